@@ -1,0 +1,18 @@
+// Paths through a decision tree, and what their departures cost.
+
+// One decision on a path. Rank 0 is the option that was advised, and any other is a departure.
+pub data Choice { rank: Size, option_count: Size } where rank < option_count
+
+// What a departure costs. A free one would tie with the greedy path, so the least is 1. A weight
+// has 32 bits so that a total, which has 64, has room for two billion of them.
+pub type Weight = Int where 1 <= it <= 0xffff_ffff
+
+pub fn Choice.departs(self) -> Bool { @rank > 0 }
+
+// The last weight also serves for every depth after it, since a tree's depth may not be known.
+pub fn weight_at(weights: [Weight], depth: Size) -> Weight {
+  if weights.is_empty() { 1 } else { weights[min(depth, weights.size - 1)] }
+}
+
+expect weight_at([], 7) == 1
+expect [0, 1, 2].map(depth => weight_at([5, 3], depth)) == [5, 3, 3]

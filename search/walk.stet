@@ -1,0 +1,69 @@
+// The order in which a tree's states are visited. A walk never sees a state, and is only told how
+// many options each one has.
+//
+// It goes in rounds. A round is a depth-first pass over the paths whose total departure is within
+// its allowance, and those that spend all of it are the new ones. Going over the cheaper paths
+// again is the price of remembering just one path, and not a frontier that grows with the work.
+//
+// At each state the departures come first, and the advice last. So among paths with the same total,
+// the one that departs earliest is tried first, where a greedy rule had the least to go on.
+
+import ./path { Choice, Weight, weight_at }
+
+pub type Walk {
+  pub readonly weights: List<Weight>,
+  // The way to the state that's visited next.
+  pub readonly path: List<Choice> = [],
+  // The path's total departure.
+  pub readonly spent: Int = 0,
+  pub readonly allowance: Int = 0,
+  // The least total that this round couldn't afford. Totals that no path has get no round.
+  next_allowance: Int? = none,
+  pub readonly is_exhausted: Bool = false,
+}
+
+pub fn Walk.new(take weights: List<Weight>) -> Walk { Walk { weights } }
+
+// Whether no earlier round came this way.
+pub fn Walk.is_first_visit(self) -> Bool { @spent == @allowance }
+
+// Moves on from the current state, which has this many options.
+pub fn Walk.advance(edit self, option_count: Size) {
+  require not @is_exhausted
+
+  if option_count > 0 {
+    @descend(option_count)
+  } else if @path.find_last_where(choice => choice.departs()) is some(depth) {
+    @take_next_option(depth)
+  } else {
+    @end_round()
+  }
+}
+
+fn Walk.descend(edit self, option_count: Size) {
+  total = @spent + weight_at(@weights, @path.size)
+  if option_count > 1 and total <= @allowance {
+    @path.push(Choice { rank: 1, option_count })
+    @spent = total
+  } else {
+    @path.push(Choice { rank: 0, option_count })
+    if option_count > 1 { @next_allowance = min(total, @next_allowance else total) }
+  }
+}
+
+// Backs up to the departure at this depth, and takes the option after it, or at last the advice.
+fn Walk.take_next_option(edit self, depth: Size) {
+  Choice { rank, option_count } = @path[depth]
+  @path.truncate(depth)
+  if rank + 1 < option_count {
+    @path.push(Choice { rank: rank + 1, option_count })
+  } else {
+    @path.push(Choice { rank: 0, option_count })
+    @spent -= weight_at(@weights, depth)
+  }
+}
+
+fn Walk.end_round(edit self) {
+  @path.clear()
+  if @next_allowance.take() is some(total) { @allowance = total } else { @is_exhausted = true }
+}
