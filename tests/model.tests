@@ -1,0 +1,60 @@
+// Irregular trees to search, and a slow model of the search, which lists every path and sorts them.
+// It's written from the spec, and calls nothing in the package.
+import departures { Choice, Departure, Solution, Weight }
+import random
+
+// A state is the ranks that led to it.
+pub type Ranks = List<Size>
+
+// Small weights make different paths tie.
+pub type SmallWeight = Int where 1 <= it <= 4
+
+pub data Tree { seed: u32, small_weights: List<SmallWeight> }
+
+pub fn Tree.weights(self) -> List<Weight> { @small_weights.map(weight => Weight(weight)) }
+
+// A number that depends only on the tree and the state.
+fn noise(state: Ranks, seed: u32) -> Int {
+  var code = Int(seed) + 1
+  for rank in state { code = code * 5 + rank + 1 }
+  var rng = random.new(code)
+  rng.below(1_000_000)
+}
+
+// The trees have dead ends, forced moves and wide choices, and are up to five deep.
+pub fn options_of(state: Ranks, seed: u32) -> List<Ranks> {
+  count = if state.size == 5 { 0 } else { [0, 1, 2, 2, 2, 3, 4][noise(state, seed) % 7] }
+  List.filled_by(count, rank => state + [Size(rank)])
+}
+
+pub fn passes(state: Ranks, seed: u32) -> Bool { noise(state, seed) % 3 > 0 }
+
+pub fn Tree.solutions(self) -> List<Solution<Ranks>> {
+  @every_path().filter(path => passes(path.state, @seed))
+}
+
+pub fn Tree.every_path(self) -> List<Solution<Ranks>> {
+  var paths = @paths_from(Solution { state: [], total: 0, departures: [], path: [] })
+  paths.sort_by(path => (path.total, path.departures.map(place => (place.depth, place.rank))))
+  paths
+}
+
+fn Tree.paths_from(self, so_far: Solution<Ranks>) -> List<Solution<Ranks>> {
+  options = options_of(so_far.state, @seed)
+  if options.is_empty() { return [so_far] }
+
+  depth = so_far.path.size
+  var paths = List<Solution<Ranks>>()
+  for rank, chosen in options {
+    var longer = Solution { ..so_far, state: chosen }
+    longer.path.push(Choice { rank, option_count: options.size })
+    if rank != 0 {
+      longer.departures.push(Departure { depth, rank, advised: options[0], chosen })
+      longer.total += @small_weights.get(depth) else @small_weights.last() else 1
+    }
+
+    paths.append(@paths_from(longer))
+  }
+
+  paths
+}
