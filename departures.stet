@@ -34,6 +34,9 @@ pub data Solution<State> {
   path: List<Choice>,
 }
 
+// Why `advance` stopped. After a pause, it can be called again to carry on.
+pub type Outcome<State> = found(Solution<State>) | paused | exhausted
+
 // A search in progress. It only works while it's asked for solutions.
 pub type Search<State: Owned + Copy> {
   start: State,
@@ -42,6 +45,8 @@ pub type Search<State: Owned + Copy> {
   walk: Walk,
   // The options at each depth of the walk's path.
   levels: List<List<State>> = [],
+  // How many times the search has visited a state, which takes one call for its options.
+  pub readonly steps: Size = 0,
 }
 
 // Searches for the finished states that pass a test.
@@ -66,6 +71,49 @@ pub fn Search.next(edit self) -> Solution<State>? {
   none
 }
 
+// Looks for the next solution, but pauses after `max_steps` more steps, or once it has tried every
+// path whose total departure is at most `max_total`.
+pub fn Search.advance(
+  edit self,
+  max_steps: Size? = none,
+  max_total: Int? = none,
+) -> Outcome<State> {
+  first_step = @steps
+  while not @walk.is_exhausted {
+    if @must_pause(@steps - first_step, max_steps, max_total) { return :paused }
+    if @step() is some(solution) { return :found(solution) }
+  }
+
+  :exhausted
+}
+
+// Returns all the solutions up to the next pause or the end. The limits are those of `advance`.
+pub fn Search.collect(
+  edit self,
+  max_steps: Size? = none,
+  max_total: Int? = none,
+) -> List<Solution<State>> {
+  first_step = @steps
+  var solutions = List<Solution<State>>()
+  while not @walk.is_exhausted {
+    if @must_pause(@steps - first_step, max_steps, max_total) { break }
+    if @step() is some(solution) { solutions.push(solution) }
+  }
+
+  solutions
+}
+
+// Whether every path has been tried.
+pub fn Search.is_exhausted(self) -> Bool { @walk.is_exhausted }
+
+// The total departure of the paths that are being tried. Every path with less has been tried.
+pub fn Search.current_total(self) -> Int { @walk.allowance }
+
+fn Search.must_pause(self, steps_taken: Int, max_steps: Size?, max_total: Int?) -> Bool {
+  (max_steps is some(steps) and steps_taken >= steps)
+    or (max_total is some(total) and @walk.allowance > total)
+}
+
 // Visits one state, and returns it if it's a new solution.
 fn Search.step(edit self) -> Solution<State>? {
   state = state_after(@start, @levels, @walk.path)
@@ -75,6 +123,7 @@ fn Search.step(edit self) -> Solution<State>? {
 
   @walk.advance(options.size)
   if options.is_empty() { @levels.truncate(@walk.path.size) } else { @levels.push(options) }
+  @steps += 1
   found
 }
 

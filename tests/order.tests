@@ -1,13 +1,9 @@
-import departures { Departure, Weight }
-import ./model { Ranks, Tree }
+import departures { Departure }
+import ./model { Tree }
+import ./searches
 
 test "solutions are the model's, in the model's order" (tree: Tree) {
-  var search = departures.satisfy(
-    Ranks(),
-    model.options_of(_, tree.seed),
-    model.passes(_, tree.seed),
-    tree.weights(),
-  )
+  var search = searches.for_passing(tree)
   for solution in tree.solutions() { expect search.next() == solution }
   expect search.next() is none
   expect search.next() is none
