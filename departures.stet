@@ -7,6 +7,7 @@
 pub module
 
 import ./search/path as paths
+import ./search/tally as tallies
 import ./search/walk { Walk }
 
 // One decision on a path: the `rank` of the option that was taken, out of `option_count`.
@@ -14,6 +15,9 @@ pub type Choice = paths.Choice
 
 // What a departure costs, from 1 to 2^32 - 1.
 pub type Weight = paths.Weight
+
+// How many solutions `followed` the advice at one `depth`, and how many `departed` from it.
+pub type DepthTally = tallies.DepthTally
 
 // A place where a path didn't take the advice.
 pub data Departure<State> {
@@ -47,6 +51,8 @@ pub type Search<State: Owned + Copy> {
   levels: List<List<State>> = [],
   // How many times the search has visited a state, which takes one call for its options.
   pub readonly steps: Size = 0,
+  // What the solutions so far did at each depth. A forced move isn't counted.
+  pub readonly tally: List<DepthTally> = [],
 }
 
 // Searches for the finished states that pass a test.
@@ -109,6 +115,10 @@ pub fn Search.is_exhausted(self) -> Bool { @walk.is_exhausted }
 // The total departure of the paths that are being tried. Every path with less has been tried.
 pub fn Search.current_total(self) -> Int { @walk.allowance }
 
+// The depths where the advice has failed, with the most departures first. Ties go to the depth that
+// was followed less, and then to the shallower.
+pub fn Search.trouble_spots(self) -> List<DepthTally> { tallies.trouble_spots(@tally) }
+
 fn Search.must_pause(self, steps_taken: Int, max_steps: Size?, max_total: Int?) -> Bool {
   (max_steps is some(steps) and steps_taken >= steps)
     or (max_total is some(total) and @walk.allowance > total)
@@ -120,6 +130,7 @@ fn Search.step(edit self) -> Solution<State>? {
   options = @options_of(state)
   is_found = options.is_empty() and @walk.is_first_visit() and @is_solution(state)
   found = if is_found { some(solution_at(@start, @levels, @walk.path, @walk.spent)) } else { none }
+  if is_found { tallies.record(edit @tally, @walk.path) }
 
   @walk.advance(options.size)
   if options.is_empty() { @levels.truncate(@walk.path.size) } else { @levels.push(options) }

@@ -1,6 +1,6 @@
 // Irregular trees to search, and a slow model of the search, which lists every path and sorts them.
 // It's written from the spec, and calls nothing in the package.
-import departures { Choice, Departure, Solution, Weight }
+import departures { Choice, Departure, DepthTally, Solution, Weight }
 import random
 
 // A state is the ranks that led to it.
@@ -57,4 +57,13 @@ fn Tree.paths_from(self, so_far: Solution<Ranks>) -> List<Solution<Ranks>> {
   }
 
   paths
+}
+
+pub fn tally_of(solutions: [Solution<Ranks>]) -> List<DepthTally> {
+  deepest = solutions.map(solution => solution.path.size).max() else 0
+  List.filled_by(deepest, depth => {
+    decided = solutions.count(it => depth < it.path.size and it.path[depth].option_count >= 2)
+    departed = solutions.count(it => it.departures.any(place => place.depth == depth))
+    DepthTally { depth, followed: decided - departed, departed }
+  })
 }
