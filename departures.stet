@@ -6,6 +6,7 @@
 
 pub module
 
+import ./search/judge { Judge }
 import ./search/path as paths
 import ./search/tally as tallies
 import ./search/walk { Walk }
@@ -42,10 +43,10 @@ pub data Solution<State> {
 pub type Outcome<State> = found(Solution<State>) | paused | exhausted
 
 // A search in progress. It only works while it's asked for solutions.
-pub type Search<State: Owned + Copy> {
+pub type Search<State: Owned + Copy, Score: Ordered + Owned = Int> {
   start: State,
   options_of: fn(State) -> List<State>,
-  is_solution: fn(State) -> Bool,
+  judge: Judge<State, Score>,
   walk: Walk,
   // The options at each depth of the walk's path.
   levels: List<List<State>> = [],
@@ -53,6 +54,8 @@ pub type Search<State: Owned + Copy> {
   pub readonly steps: Size = 0,
   // What the solutions so far did at each depth. A forced move isn't counted.
   pub readonly tally: List<DepthTally> = [],
+  // The last solution that was returned. With a score, it's the best so far.
+  pub readonly latest: Solution<State>? = none,
 }
 
 // Searches for the finished states that pass a test.
@@ -65,7 +68,33 @@ pub fn satisfy<State: Owned + Copy>(
   take is_solution: fn(State) -> Bool,
   weights: [Weight] = [],
 ) -> Search<State> {
-  Search { start, options_of, is_solution, walk: Walk.new(weights) }
+  Search {
+    start,
+    options_of,
+    judge: Judge { goal: :satisfy(is_solution) },
+    walk: Walk.new(weights),
+  }
+}
+
+// Like `satisfy`, but a solution is a finished state that scores lower than every one before it.
+// `score_of` returns none for a dead end. A score that's NaN is a panic.
+pub fn minimize<State: Owned + Copy, Score: Ordered + Owned>(
+  take start: State,
+  take options_of: fn(State) -> List<State>,
+  take score_of: fn(State) -> Score?,
+  weights: [Weight] = [],
+) -> Search<State, Score> {
+  Search { start, options_of, judge: Judge { goal: :minimize(score_of) }, walk: Walk.new(weights) }
+}
+
+// Like `minimize`, but each solution scores higher than the last.
+pub fn maximize<State: Owned + Copy, Score: Ordered + Owned>(
+  take start: State,
+  take options_of: fn(State) -> List<State>,
+  take score_of: fn(State) -> Score?,
+  weights: [Weight] = [],
+) -> Search<State, Score> {
+  Search { start, options_of, judge: Judge { goal: :maximize(score_of) }, walk: Walk.new(weights) }
 }
 
 // Returns the next solution, or none once every path has been tried.
@@ -128,9 +157,12 @@ fn Search.must_pause(self, steps_taken: Int, max_steps: Size?, max_total: Int?) 
 fn Search.step(edit self) -> Solution<State>? {
   state = state_after(@start, @levels, @walk.path)
   options = @options_of(state)
-  is_found = options.is_empty() and @walk.is_first_visit() and @is_solution(state)
+  is_found = options.is_empty() and @walk.is_first_visit() and @judge.admit(state)
   found = if is_found { some(solution_at(@start, @levels, @walk.path, @walk.spent)) } else { none }
-  if is_found { tallies.record(edit @tally, @walk.path) }
+  if is_found {
+    tallies.record(edit @tally, @walk.path)
+    @latest = found
+  }
 
   @walk.advance(options.size)
   if options.is_empty() { @levels.truncate(@walk.path.size) } else { @levels.push(options) }

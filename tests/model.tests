@@ -33,6 +33,23 @@ pub fn Tree.solutions(self) -> List<Solution<Ranks>> {
   @every_path().filter(path => passes(path.state, @seed))
 }
 
+// There are few scores, so that they often tie.
+pub fn score_of(state: Ranks, seed: u32) -> Int? {
+  if passes(state, seed) { noise(state, seed) % 20 - 10 } else { none }
+}
+
+// The paths that score better than all those before them.
+pub fn Tree.record_breakers(self, beats: fn(Int, Int) -> Bool) -> List<Solution<Ranks>> {
+  scored = @solutions()
+  scores = scored.filter_map(solution => score_of(solution.state, @seed))
+  var breakers = List<Solution<Ranks>>()
+  for at, score in scores {
+    if scores[..at].all(earlier => beats(score, earlier)) { breakers.push(scored[at]) }
+  }
+
+  breakers
+}
+
 pub fn Tree.every_path(self) -> List<Solution<Ranks>> {
   var paths = @paths_from(Solution { state: [], total: 0, departures: [], path: [] })
   paths.sort_by(path => (path.total, path.departures.map(place => (place.depth, place.rank))))
