@@ -6,6 +6,8 @@
 
 pub module
 
+import bytes { Bytes }
+import json { Json }
 import ./search/judge { Judge }
 import ./search/path as paths
 import ./search/tally as tallies
@@ -56,6 +58,27 @@ pub type Search<State: Owned + Copy, Score: Ordered + Owned = Int> {
   pub readonly tally: List<DepthTally> = [],
   // The last solution that was returned. With a score, it's the best so far.
   pub readonly latest: Solution<State>? = none,
+}
+
+// How far a search has got. It holds paths and no states, so it can be saved as JSON or as bytes
+// whatever the states are, and its size depends only on the tree's depth and the weights.
+pub type Checkpoint { walk: Walk, steps: Size, tally: List<DepthTally>, latest_path: List<Choice>? }
+  where every depth in 0..tally.size { tally[depth].depth == depth }
+
+pub Checkpoint is Json { is_saved = true }
+pub Checkpoint is Bytes
+
+// Why a checkpoint can't be from a search like this one.
+pub type Mismatch = weights | options | goal
+
+pub Mismatch is Shown {
+  fn text(self) -> Text {
+    match self {
+      :weights => "the checkpoint was made with other weights"
+      :options => "the checkpoint's paths aren't in this tree"
+      :goal => "the checkpoint's latest solution isn't a solution here"
+    }
+  }
 }
 
 // Searches for the finished states that pass a test.
@@ -147,6 +170,51 @@ pub fn Search.current_total(self) -> Int { @walk.allowance }
 // The depths where the advice has failed, with the most departures first. Ties go to the depth that
 // was followed less, and then to the shallower.
 pub fn Search.trouble_spots(self) -> List<DepthTally> { tallies.trouble_spots(@tally) }
+
+pub fn Search.checkpoint(self) -> Checkpoint {
+  Checkpoint { walk: @walk, steps: @steps, tally: @tally, latest_path: @latest?.path }
+}
+
+// Puts the search where the checkpoint was made, or fails and changes nothing.
+//
+// The search must have the same start, functions and weights as the one that made the checkpoint.
+// Only the current path and the latest solution's are replayed, so a change elsewhere in the tree
+// isn't noticed.
+pub fn Search.restore(edit self, take checkpoint: Checkpoint) fails Mismatch {
+  Checkpoint { walk, steps, tally, latest_path } = take checkpoint
+  if walk.weights != @walk.weights { fail :weights }
+  levels = @replay(walk.path)
+
+  var judge = Judge { goal: @judge.goal }, latest: Solution<State>? = none
+  if latest_path is some(path) {
+    total = paths.total_departure(path, walk.weights)
+    solution = solution_at(@start, @replay(path), path, total)
+    if not @options_of(solution.state).is_empty() { fail :options }
+
+    // This also gives the judge its score to beat.
+    if not judge.admit(solution.state) { fail :goal }
+    latest = solution
+  }
+
+  @judge = judge
+  @walk = walk
+  @levels = levels
+  @steps = steps
+  @tally = tally
+  @latest = latest
+}
+
+// Follows a path from the start, and returns the options at each depth.
+fn Search.replay(self, path: [Choice]) -> List<List<State>> fails Mismatch {
+  var levels = List<List<State>>()
+  for depth, choice in path {
+    options = @options_of(state_after(@start, levels, path[..depth]))
+    if options.size != choice.option_count { fail :options }
+    levels.push(options)
+  }
+
+  levels
+}
 
 fn Search.must_pause(self, steps_taken: Int, max_steps: Size?, max_total: Int?) -> Bool {
   (max_steps is some(steps) and steps_taken >= steps)

@@ -16,3 +16,21 @@ pub fn weight_at(weights: [Weight], depth: Size) -> Weight {
 
 expect weight_at([], 7) == 1
 expect [0, 1, 2].map(depth => weight_at([5, 3], depth)) == [5, 3, 3]
+
+pub fn total_departure(path: [Choice], weights: [Weight]) -> Int {
+  claim result == total_of(path, weights)
+
+  var total = 0
+  for depth, choice in path {
+    if choice.departs() { total += weight_at(weights, depth) }
+  }
+
+  total
+}
+
+// A path's total departure, as the claims define it.
+pub spec fn total_of(path: [Choice], weights: [Weight]) -> Int {
+  range_list(0, path.size).sum(depth => {
+    if path[depth].rank == 0 { 0 } else { weights.get(depth) else weights.last() else 1 }
+  })
+}

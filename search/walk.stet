@@ -8,7 +8,7 @@
 // At each state the departures come first, and the advice last. So among paths with the same total,
 // the one that departs earliest is tried first, where a greedy rule had the least to go on.
 
-import ./path { Choice, Weight, weight_at }
+import ./path { Choice, Weight, total_departure, total_of, weight_at }
 
 pub type Walk {
   pub readonly weights: List<Weight>,
@@ -21,6 +21,9 @@ pub type Walk {
   next_allowance: Int? = none,
   pub readonly is_exhausted: Bool = false,
 }
+  claim @spent == total_of(@path, @weights)
+  claim @spent <= @allowance
+  claim if @next_allowance is some(total) { total > @allowance }
 
 pub fn Walk.new(take weights: List<Weight>) -> Walk { Walk { weights } }
 
@@ -66,4 +69,30 @@ fn Walk.take_next_option(edit self, depth: Size) {
 fn Walk.end_round(edit self) {
   @path.clear()
   if @next_allowance.take() is some(total) { @allowance = total } else { @is_exhausted = true }
+}
+
+// A walk as it's saved. What it has spent is worked out again, so that can't disagree with its
+// path.
+pub data SavedWalk {
+  weights: List<Weight>,
+  path: List<Choice>,
+  allowance: Int,
+  next_allowance: Int?,
+  is_exhausted: Bool,
+}
+
+pub Walk is StandIn {
+  rejection = "isn't a place that a search could reach"
+
+  fn stand_in(self) -> SavedWalk {
+    Walk { weights, path, allowance, next_allowance, is_exhausted, .. } = self
+    SavedWalk { weights, path, allowance, next_allowance, is_exhausted }
+  }
+
+  fn from_stand_in(take saved: SavedWalk) -> Walk? {
+    SavedWalk { weights, path, allowance, next_allowance, is_exhausted } = take saved
+    spent = total_departure(path, weights)
+    if spent > allowance or (next_allowance is some(total) and total <= allowance) { return none }
+    Walk { weights, path, spent, allowance, next_allowance, is_exhausted }
+  }
 }

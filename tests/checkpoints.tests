@@ -1,0 +1,86 @@
+import bytes
+import departures { Checkpoint, Mismatch, Search }
+import json
+import ./model { Ranks, Tree }
+import ./searches
+
+type Kind = passing | lowest | highest
+type Stride = Int where 1 <= it <= 30
+
+fn new_search(tree: Tree, kind: Kind) -> Search<Ranks> {
+  match kind {
+    :passing => searches.for_passing(tree)
+    :lowest => searches.for_lowest(tree)
+    :highest => searches.for_highest(tree)
+  }
+}
+
+test "a search that's saved and restored again and again keeps up with one that isn't" (
+  tree: Tree,
+  kind: Kind,
+  stride: Stride,
+) {
+  var steady = new_search(tree, kind), saved = json.encode(steady.checkpoint())
+  loop {
+    var resumed = new_search(tree, kind)
+    resumed.restore(json.decode<Checkpoint>(saved))
+    expect resumed.latest == steady.latest and resumed.tally == steady.tally
+    expect resumed.steps == steady.steps and resumed.is_exhausted() == steady.is_exhausted()
+    if steady.is_exhausted() { break }
+
+    expect resumed.collect(max_steps: stride) == steady.collect(max_steps: stride)
+    saved = json.encode(resumed.checkpoint())
+  }
+}
+
+test "an earlier checkpoint, kept as bytes, rewinds a search" (tree: Tree, kind: Kind, steps: u8) {
+  var search = new_search(tree, kind)
+  _ = search.collect(max_steps: steps)
+  saved = bytes.encode(search.checkpoint())
+  rest = search.collect()
+  tally = search.tally
+
+  search.restore(try bytes.try_decode<Checkpoint>(saved))
+  expect search.collect() == rest and search.tally == tally
+}
+
+fn spell(word: Text, letters: Str, size: Int) -> List<Text> {
+  if word.size == size { [] } else { letters.chars.map(letter => "{word}{letter}") }
+}
+
+fn is_not(word: Text, banned: Str) -> Bool { word != banned }
+
+// This has found "aa", and is about to visit "b".
+fn spelling_under_way() -> Search<Text> {
+  var search = departures.satisfy(Text(), spell(_, "ab", 2), is_not(_, "bb"))
+  _ = search.collect(max_steps: 4)
+  search
+}
+
+test "another search's checkpoint is refused, and changes nothing" {
+  (other, mismatch) = each<(Search<Text>, Mismatch)>(
+    (departures.satisfy(Text(), spell(_, "ab", 2), is_not(_, "bb"), [2]), :weights),
+    (departures.satisfy(Text(), spell(_, "abc", 2), is_not(_, "bb")), :options),
+    (departures.satisfy(Text(), spell(_, "ab", 1), is_not(_, "bb")), :options),
+    (departures.satisfy(Text(), spell(_, "ab", 3), is_not(_, "bb")), :options),
+    (departures.satisfy(Text(), spell(_, "ab", 2), is_not(_, "aa")), :goal),
+  )
+
+  var search = copy other, untouched = copy other
+  expect search.restore(spelling_under_way().checkpoint()) fails reason and reason == mismatch
+  expect search.collect() == untouched.collect()
+}
+
+test "a checkpoint that contradicts itself can't be read" {
+  (good, bad) = each(
+    (`"rank":1`, `"rank":2`),
+    (`"allowance":1`, `"allowance":0`),
+    (`"allowance":1`, `"allowance":1,"next_allowance":1`),
+    (`"weights":[]`, `"weights":[1,0]`),
+    (`"depth":1`, `"depth":0`),
+  )
+
+  saved = json.encode(spelling_under_way().checkpoint())
+  expect json.try_decode<Checkpoint>(saved) is not none
+  expect json.try_decode<Checkpoint>(saved.replace(good, bad)) is none
+}
