@@ -1,0 +1,10 @@
+import system { FakeStdout }
+
+test "the demo starts with the greedy round, and improves on it" {
+  var stdout = FakeStdout.new()
+  with Console = edit stdout { main() }
+  printed = stdout.out.utf8_lossy()
+  expect printed.starts_with("120 blocks, with 0 departures\n108 blocks, with 1 departure\n")
+  expect printed.contains("86 blocks, with 3 departures\n  stop 2: Harbor, not Chapel\n")
+  expect printed.contains("passed over:\n  stop 1, in 5 of 11 rounds\n")
+}
