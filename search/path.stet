@@ -30,7 +30,22 @@ pub fn total_departure(path: [Choice], weights: [Weight]) -> Int {
 
 // A path's total departure, as the claims define it.
 pub spec fn total_of(path: [Choice], weights: [Weight]) -> Int {
-  range_list(0, path.size).sum(depth => {
-    if path[depth].rank == 0 { 0 } else { weights.get(depth) else weights.last() else 1 }
-  })
+  last = path.last() else return 0
+  total_of(path[..path.size - 1], weights) + cost_of(last, path.size - 1, weights)
+}
+
+pub spec fn cost_of(choice: Choice, depth: Int, weights: [Weight]) -> Int {
+  if choice.rank == 0 { 0 } else { weights.get(depth) else weights.last() else 1 }
+}
+
+pub proof fn total_of_longer(path: [Choice], choice: Choice, weights: [Weight]) {
+  claim total_of(path + [choice], weights)
+    == total_of(path, weights) + cost_of(choice, path.size, weights)
+}
+
+pub proof fn total_of_prefix(path: [Choice], size: Int, weights: [Weight]) {
+  require 0 <= size <= path.size
+  claim total_of(path[..size], weights) <= total_of(path, weights)
+  claim (total_of(path[..size], weights) == total_of(path, weights))
+    == every depth in size..path.size { path[depth].rank == 0 }
 }

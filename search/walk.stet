@@ -8,7 +8,8 @@
 // At each state the departures come first, and the advice last. So among paths with the same total,
 // the one that departs earliest is tried first, where a greedy rule had the least to go on.
 
-import ./path { Choice, Weight, total_departure, total_of, weight_at }
+import ./order { comes_before, forks_first }
+import ./path { Choice, Weight, total_departure, total_of, total_of_prefix, weight_at }
 
 pub type Walk {
   pub readonly weights: List<Weight>,
@@ -30,9 +31,15 @@ pub fn Walk.new(take weights: List<Weight>) -> Walk { Walk { weights } }
 // Whether no earlier round came this way.
 pub fn Walk.is_first_visit(self) -> Bool { @spent == @allowance }
 
+pub spec fn Walk.has_passed(self, total: Int, path: [Choice]) -> Bool {
+  @is_exhausted or comes_before(total, path, @allowance, @path)
+}
+
 // Moves on from the current state, which has this many options.
 pub fn Walk.advance(edit self, option_count: Size) {
   require not @is_exhausted
+  claim @has_passed(old @allowance, old @path)
+  claim @weights == old @weights
 
   if option_count > 0 {
     @descend(option_count)
@@ -56,6 +63,11 @@ fn Walk.descend(edit self, option_count: Size) {
 
 // Backs up to the departure at this depth, and takes the option after it, or at last the advice.
 fn Walk.take_next_option(edit self, depth: Size) {
+  proved require depth < @path.size and @path[depth].departs()
+  proved require every below in depth + 1..@path.size { not @path[below].departs() }
+  claim forks_first(old @path, @path, depth)
+
+  proof total_of_prefix(@path, depth + 1, @weights)
   Choice { rank, option_count } = @path[depth]
   @path.truncate(depth)
   if rank + 1 < option_count {
@@ -67,6 +79,9 @@ fn Walk.take_next_option(edit self, depth: Size) {
 }
 
 fn Walk.end_round(edit self) {
+  proved require every choice in @path { not choice.departs() }
+
+  proof total_of_prefix(@path, 0, @weights)
   @path.clear()
   if @next_allowance.take() is some(total) { @allowance = total } else { @is_exhausted = true }
 }
