@@ -8,7 +8,7 @@
 // At each state the departures come first, and the advice last. So among paths with the same total,
 // the one that departs earliest is tried first, where a greedy rule had the least to go on.
 
-import ./order { comes_before, forks_first }
+import ./order { agree_to, comes_before, forks_first, precedes }
 import ./path { Choice, Weight, total_departure, total_of, total_of_prefix, weight_at }
 
 pub type Walk {
@@ -26,13 +26,39 @@ pub type Walk {
   claim @spent <= @allowance
   claim if @next_allowance is some(total) { total > @allowance }
 
-pub fn Walk.new(take weights: List<Weight>) -> Walk { Walk { weights } }
+pub fn Walk.new(take weights: List<Weight>) -> Walk {
+  claim every target: List<Choice> { result.has_ahead(target) }
+
+  Walk { weights }
+}
 
 // Whether no earlier round came this way.
-pub fn Walk.is_first_visit(self) -> Bool { @spent == @allowance }
+pub fn Walk.is_first_visit(self) -> Bool {
+  claim if @has_ahead(@path) { result }
+
+  @spent == @allowance
+}
 
 pub spec fn Walk.has_passed(self, total: Int, path: [Choice]) -> Bool {
   @is_exhausted or comes_before(total, path, @allowance, @path)
+}
+
+// The walk hasn't moved past the target's total. Either this round has yet to go by the target, or
+// it has noted a later round that won't be too late for it.
+pub spec fn Walk.has_ahead(self, target: [Choice]) -> Bool {
+  total = total_of(target, @weights)
+  not @is_exhausted
+    and @allowance <= total
+    and (agree_to(@path, target, @path.size)
+      or precedes(@path, target)
+      or (@next_allowance is some(next) and next <= total))
+}
+
+// Whether the target can be a finished path of a tree that has this many options at the end of
+// `path`.
+spec fn can_share_tree(target: [Choice], path: [Choice], option_count: Int) -> Bool {
+  if not agree_to(path, target, path.size) { return true }
+  option_count == if path.size < target.size { target[path.size].option_count } else { 0 }
 }
 
 // Moves on from the current state, which has this many options.
@@ -40,6 +66,13 @@ pub fn Walk.advance(edit self, option_count: Size) {
   require not @is_exhausted
   claim @has_passed(old @allowance, old @path)
   claim @weights == old @weights
+
+  // No path is skipped: it stays ahead until the walk has stood on it.
+  claim every target: List<Choice> {
+    if (old self).has_ahead(target) and can_share_tree(target, old @path, option_count) {
+      target == old @path or @has_ahead(target)
+    }
+  }
 
   if option_count > 0 {
     @descend(option_count)
