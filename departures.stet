@@ -9,6 +9,7 @@ pub module
 import bytes { Bytes }
 import json { Json }
 import ./search/judge { Judge }
+import ./search/order
 import ./search/path as paths
 import ./search/tally as tallies
 import ./search/walk { Walk }
@@ -59,11 +60,17 @@ pub type Search<State: Owned + Copy, Score: Ordered + Owned = Int> {
   // The last solution that was returned. With a score, it's the best so far.
   pub readonly latest: Solution<State>? = none,
 }
+  claim if @latest is some(solution) {
+    solution.total == paths.total_of(solution.path, @walk.weights)
+      and @walk.has_passed(solution.total, solution.path)
+  }
+  claim every method { @weights() == (old self).weights() }
 
 // How far a search has got. It holds paths and no states, so it can be saved as JSON or as bytes
 // whatever the states are, and its size depends only on the tree's depth and the weights.
 pub type Checkpoint { walk: Walk, steps: Size, tally: List<DepthTally>, latest_path: List<Choice>? }
-  where every depth in 0..tally.size { tally[depth].depth == depth }
+  where every depth in 0..tally.size { tally[depth].depth == depth },
+    if latest_path is some(path) { walk.is_past(path) }
 
 pub Checkpoint is Json { is_saved = true }
 pub Checkpoint is Bytes
@@ -122,6 +129,12 @@ pub fn maximize<State: Owned + Copy, Score: Ordered + Owned>(
 
 // Returns the next solution, or none once every path has been tried.
 pub fn Search.next(edit self) -> Solution<State>? {
+  claim if result is some(solution) {
+    (old self).may_return(solution) and identical(@latest, result)
+  } else {
+    @is_exhausted() and identical(@latest, old @latest)
+  }
+
   while not @walk.is_exhausted {
     if @step() is some(solution) { return solution }
   }
@@ -136,6 +149,21 @@ pub fn Search.advance(
   max_steps: Size? = none,
   max_total: Int? = none,
 ) -> Outcome<State> {
+  claim if result is :found(solution) {
+    (old self).may_return(solution) and identical(@latest, some(solution))
+  } else {
+    identical(@latest, old @latest)
+  }
+
+  // It keeps to its limits, and doesn't stop short of them.
+  claim if max_steps is some(limit) { @steps - old @steps <= limit }
+  claim match result {
+    :found(solution) => if max_total is some(limit) { solution.total <= limit }
+    :paused => (max_steps is some(steps) and @steps - old @steps == steps)
+      or (max_total is some(total) and @current_total() > total)
+    :exhausted => @is_exhausted()
+  }
+
   first_step = @steps
   while not @walk.is_exhausted {
     if @must_pause(@steps - first_step, max_steps, max_total) { return :paused }
@@ -151,6 +179,13 @@ pub fn Search.collect(
   max_steps: Size? = none,
   max_total: Int? = none,
 ) -> List<Solution<State>> {
+  claim every solution in result { (old self).may_return(solution) }
+  claim in_order(result)
+  claim identical(
+    @latest,
+    if result.is_empty() { old @latest } else { some(result[result.size - 1]) },
+  )
+
   first_step = @steps
   var solutions = List<Solution<State>>()
   while not @walk.is_exhausted {
@@ -171,6 +206,7 @@ pub fn Search.current_total(self) -> Int { @walk.allowance }
 // was followed less, and then to the shallower.
 pub fn Search.trouble_spots(self) -> List<DepthTally> { tallies.trouble_spots(@tally) }
 
+// Records how far the search has got, for `restore`.
 pub fn Search.checkpoint(self) -> Checkpoint {
   Checkpoint { walk: @walk, steps: @steps, tally: @tally, latest_path: @latest?.path }
 }
@@ -181,6 +217,8 @@ pub fn Search.checkpoint(self) -> Checkpoint {
 // Only the current path and the latest solution's are replayed, so a change elsewhere in the tree
 // isn't noticed.
 pub fn Search.restore(edit self, take checkpoint: Checkpoint) fails Mismatch {
+  claim if succeeds { identical(@checkpoint(), old checkpoint) } else { identical(self, old self) }
+
   Checkpoint { walk, steps, tally, latest_path } = take checkpoint
   if walk.weights != @walk.weights { fail :weights }
   levels = @replay(walk.path)
@@ -223,6 +261,15 @@ fn Search.must_pause(self, steps_taken: Int, max_steps: Size?, max_total: Int?) 
 
 // Visits one state, and returns it if it's a new solution.
 fn Search.step(edit self) -> Solution<State>? {
+  claim if result is some(solution) {
+    (old self).may_return(solution) and identical(@latest, result)
+  } else {
+    identical(@latest, old @latest)
+  }
+
+  claim if result is some(solution) { solution.total == old @walk.allowance }
+  claim @steps == old @steps + 1
+
   state = state_after(@start, @levels, @walk.path)
   options = @options_of(state)
   is_found = options.is_empty() and @walk.is_first_visit() and @judge.admit(state)
@@ -257,4 +304,24 @@ fn solution_at<State: Owned + Copy>(
   }
 
   Solution { state: state_after(start, levels, path), total, departures, path }
+}
+
+// The claims above are written in these terms.
+
+pub spec fn Search.weights(self) -> [Weight] { @walk.weights }
+
+// A solution has its path's true total, and comes strictly after the last one that was returned.
+pub spec fn Search.may_return(self, solution: Solution<State>) -> Bool {
+  solution.total == paths.total_of(solution.path, @walk.weights)
+    and if @latest is some(latest) { latest.comes_before(solution) }
+}
+
+pub spec fn Solution.comes_before(self, other: Solution<State>) -> Bool {
+  order.comes_before(@total, @path, other.total, other.path)
+}
+
+pub spec fn in_order<State>(solutions: [Solution<State>]) -> Bool {
+  every later in 0..solutions.size {
+    every earlier in 0..later { solutions[earlier].comes_before(solutions[later]) }
+  }
 }

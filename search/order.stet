@@ -1,6 +1,23 @@
-// The order in which paths are tried, as the claims define it.
+// The order in which paths are tried.
 
-import ./path { Choice }
+import ./path { Choice, Weight, total_of }
+
+// Whether a round comes to `a` before `b`.
+pub fn is_tried_before(a: [Choice], b: [Choice]) -> Bool {
+  claim result == precedes(a, b)
+
+  for depth in 0..min(a.size, b.size) {
+    invariant agree_to(a, b, depth)
+
+    (ours, theirs) = (a[depth], b[depth])
+    if ours == theirs { continue }
+    prove precedes(a, b) == forks_first(a, b, depth)
+    if ours.option_count != theirs.option_count { return false }
+    return ours.departs() and (not theirs.departs() or ours.rank < theirs.rank)
+  }
+
+  a.size < b.size
+}
 
 // A lower total comes first, and ties go by the order of a round.
 pub spec fn comes_before(a_total: Int, a: [Choice], b_total: Int, b: [Choice]) -> Bool {
@@ -35,8 +52,21 @@ pub proof fn precedes_is_transitive(a: [Choice], b: [Choice], c: [Choice]) {
   claim if precedes(a, b) and precedes(b, c) { precedes(a, c) }
 }
 
-pub proof fn earlier_path_differs(a: [Choice], b: [Choice]) {
-  claim if precedes(a, b) {
-    a.size != b.size or any depth in 0..a.size { a[depth].rank != b[depth].rank }
+pub spec fn take_same_options(a: [Choice], b: [Choice]) -> Bool {
+  a.size == b.size and every depth in 0..a.size { a[depth].rank == b[depth].rank }
+}
+
+pub proof fn earlier_path_differs(a: [Choice], b: [Choice], weights: [Weight]) {
+  require comes_before(total_of(a, weights), a, total_of(b, weights), b)
+  claim not take_same_options(a, b)
+
+  same_options_same_total(a, b, weights)
+}
+
+proof fn same_options_same_total(a: [Choice], b: [Choice], weights: [Weight]) {
+  claim if take_same_options(a, b) { total_of(a, weights) == total_of(b, weights) }
+
+  if a.size > 0 and b.size > 0 {
+    same_options_same_total(a[..a.size - 1], b[..b.size - 1], weights)
   }
 }

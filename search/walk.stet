@@ -8,7 +8,7 @@
 // At each state the departures come first, and the advice last. So among paths with the same total,
 // the one that departs earliest is tried first, where a greedy rule had the least to go on.
 
-import ./order { agree_to, comes_before, forks_first, precedes }
+import ./order { agree_to, comes_before, forks_first, is_tried_before, precedes }
 import ./path { Choice, Weight, total_departure, total_of, total_of_prefix, weight_at }
 
 pub type Walk {
@@ -34,9 +34,18 @@ pub fn Walk.new(take weights: List<Weight>) -> Walk {
 
 // Whether no earlier round came this way.
 pub fn Walk.is_first_visit(self) -> Bool {
+  claim result == (total_of(@path, @weights) == @allowance)
   claim if @has_ahead(@path) { result }
 
   @spent == @allowance
+}
+
+// Whether the walk has left a path behind, for good.
+pub fn Walk.is_past(self, path: [Choice]) -> Bool {
+  claim result == @has_passed(total_of(path, @weights), path)
+
+  total = total_departure(path, @weights)
+  @is_exhausted or total < @allowance or (total == @allowance and is_tried_before(path, @path))
 }
 
 pub spec fn Walk.has_passed(self, total: Int, path: [Choice]) -> Bool {

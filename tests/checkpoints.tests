@@ -78,6 +78,7 @@ test "a checkpoint that contradicts itself can't be read" {
     (`"allowance":1`, `"allowance":1,"next_allowance":1`),
     (`"weights":[]`, `"weights":[1,0]`),
     (`"depth":1`, `"depth":0`),
+    (`"latest_path":[{"rank":0`, `"latest_path":[{"rank":1`),
   )
 
   saved = json.encode(spelling_under_way().checkpoint())
