@@ -295,8 +295,12 @@ fn solution_at<State: Owned + Copy>(
   path: [Choice],
   total: Int,
 ) -> Solution<State> {
+  claim result.path == path and result.total == total and lists_departures(result.departures, path)
+
   var departures = List<Departure<State>>()
   for depth, choice in path {
+    invariant lists_departures(departures, path[..depth])
+
     if not choice.departs() { continue }
     options = levels[depth]
     rank = choice.rank
@@ -310,10 +314,22 @@ fn solution_at<State: Owned + Copy>(
 
 pub spec fn Search.weights(self) -> [Weight] { @walk.weights }
 
-// A solution has its path's true total, and comes strictly after the last one that was returned.
+// A solution has its path's true total and departures, and comes strictly after the last one that
+// was returned.
 pub spec fn Search.may_return(self, solution: Solution<State>) -> Bool {
   solution.total == paths.total_of(solution.path, @walk.weights)
+    and lists_departures(solution.departures, solution.path)
     and if @latest is some(latest) { latest.comes_before(solution) }
+}
+
+// The list has each of the path's departures, in order, and nothing else.
+pub spec fn lists_departures<State>(departures: [Departure<State>], path: [Choice]) -> Bool {
+  departures.size == path.count(choice => choice.rank != 0) and every at, place in departures {
+    place.depth < path.size
+      and place.rank == path[place.depth].rank
+      and place.rank != 0
+      and (at == 0 or departures[at - 1].depth < place.depth)
+  }
 }
 
 pub spec fn Solution.comes_before(self, other: Solution<State>) -> Bool {

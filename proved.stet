@@ -1,8 +1,9 @@
-// Laws about several calls. This file is only here for its proofs, and users can't import it.
+// Laws about the search as a whole. This file is only here for its proofs, and users can't import
+// it.
 
 import ./departures { Search, Solution, in_order }
 import ./search/order { earlier_path_differs, take_same_options }
-import ./search/path { total_of }
+import ./search/path { Choice, Weight, total_of, total_of_prefix }
 
 pub data Limits { max_steps: Size?, max_total: Int? }
 pub type Call = next | advance(Limits) | collect(Limits) | resume
@@ -55,4 +56,13 @@ pub fn gather(edit search: Search<Int>, spare: Search<Int>, calls: [Call]) -> Li
   }
 
   found
+}
+
+// Whatever the weights, no path that departs can tie with the greedy one, or come before it.
+pub proof fn greedy_is_cheapest(greedy: [Choice], other: [Choice], weights: [Weight]) {
+  require greedy.all(choice => choice.rank == 0), other.any(choice => choice.rank != 0)
+  claim total_of(greedy, weights) == 0 and total_of(other, weights) > 0
+
+  total_of_prefix(greedy, 0, weights)
+  total_of_prefix(other, 0, weights)
 }
