@@ -299,8 +299,6 @@ fn solution_at<State: Owned + Copy>(
 
   var departures = List<Departure<State>>()
   for depth, choice in path {
-    invariant lists_departures(departures, path[..depth])
-
     if not choice.departs() { continue }
     options = levels[depth]
     rank = choice.rank

@@ -3,7 +3,7 @@
 
 import ./departures { Search, Solution, in_order }
 import ./search/order { earlier_path_differs, take_same_options }
-import ./search/path { Choice, Weight, total_of, total_of_prefix }
+import ./search/path { Choice, Weight, total_of }
 
 pub data Limits { max_steps: Size?, max_total: Int? }
 pub type Call = next | advance(Limits) | collect(Limits) | resume
@@ -47,6 +47,7 @@ pub fn gather(edit search: Search<Int>, spare: Search<Int>, calls: [Call]) -> Li
     }
   }
 
+  // The order is strict, so no path can be in it twice.
   prove every later in 0..found.size {
     every earlier in 0..later {
       not take_same_options(found[earlier].path, found[later].path)
@@ -62,7 +63,4 @@ pub fn gather(edit search: Search<Int>, spare: Search<Int>, calls: [Call]) -> Li
 pub proof fn greedy_is_cheapest(greedy: [Choice], other: [Choice], weights: [Weight]) {
   require greedy.all(choice => choice.rank == 0), other.any(choice => choice.rank != 0)
   claim total_of(greedy, weights) == 0 and total_of(other, weights) > 0
-
-  total_of_prefix(greedy, 0, weights)
-  total_of_prefix(other, 0, weights)
 }

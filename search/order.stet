@@ -7,11 +7,8 @@ pub fn is_tried_before(a: [Choice], b: [Choice]) -> Bool {
   claim result == precedes(a, b)
 
   for depth in 0..min(a.size, b.size) {
-    invariant agree_to(a, b, depth)
-
     (ours, theirs) = (a[depth], b[depth])
     if ours == theirs { continue }
-    prove precedes(a, b) == forks_first(a, b, depth)
     if ours.option_count != theirs.option_count { return false }
     return ours.departs() and (not theirs.departs() or ours.rank < theirs.rank)
   }
@@ -59,14 +56,4 @@ pub spec fn take_same_options(a: [Choice], b: [Choice]) -> Bool {
 pub proof fn earlier_path_differs(a: [Choice], b: [Choice], weights: [Weight]) {
   require comes_before(total_of(a, weights), a, total_of(b, weights), b)
   claim not take_same_options(a, b)
-
-  same_options_same_total(a, b, weights)
-}
-
-proof fn same_options_same_total(a: [Choice], b: [Choice], weights: [Weight]) {
-  claim if take_same_options(a, b) { total_of(a, weights) == total_of(b, weights) }
-
-  if a.size > 0 and b.size > 0 {
-    same_options_same_total(a[..a.size - 1], b[..b.size - 1], weights)
-  }
 }

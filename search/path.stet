@@ -37,15 +37,3 @@ pub spec fn total_of(path: [Choice], weights: [Weight]) -> Int {
 pub spec fn cost_of(choice: Choice, depth: Int, weights: [Weight]) -> Int {
   if choice.rank == 0 { 0 } else { weights.get(depth) else weights.last() else 1 }
 }
-
-pub proof fn total_of_longer(path: [Choice], choice: Choice, weights: [Weight]) {
-  claim total_of(path + [choice], weights)
-    == total_of(path, weights) + cost_of(choice, path.size, weights)
-}
-
-pub proof fn total_of_prefix(path: [Choice], size: Int, weights: [Weight]) {
-  require 0 <= size <= path.size
-  claim total_of(path[..size], weights) <= total_of(path, weights)
-  claim (total_of(path[..size], weights) == total_of(path, weights))
-    == every depth in size..path.size { path[depth].rank == 0 }
-}

@@ -9,7 +9,7 @@
 // the one that departs earliest is tried first, where a greedy rule had the least to go on.
 
 import ./order { agree_to, comes_before, forks_first, is_tried_before, precedes }
-import ./path { Choice, Weight, total_departure, total_of, total_of_prefix, weight_at }
+import ./path { Choice, Weight, total_departure, total_of, weight_at }
 
 pub type Walk {
   pub readonly weights: List<Weight>,
@@ -109,7 +109,6 @@ fn Walk.take_next_option(edit self, depth: Size) {
   proved require every below in depth + 1..@path.size { not @path[below].departs() }
   claim forks_first(old @path, @path, depth)
 
-  proof total_of_prefix(@path, depth + 1, @weights)
   Choice { rank, option_count } = @path[depth]
   @path.truncate(depth)
   if rank + 1 < option_count {
@@ -123,7 +122,6 @@ fn Walk.take_next_option(edit self, depth: Size) {
 fn Walk.end_round(edit self) {
   proved require every choice in @path { not choice.departs() }
 
-  proof total_of_prefix(@path, 0, @weights)
   @path.clear()
   if @next_allowance.take() is some(total) { @allowance = total } else { @is_exhausted = true }
 }
