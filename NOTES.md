@@ -18,3 +18,12 @@
 5. Pausing and resuming gives exactly the same sequence, even from a saved checkpoint.
 6. A solution's departures and total are those of its path, and the tally counts just the solutions
    that I was given.
+
+## Other rules
+- Depth counts every move from the start, including forced ones, so each uses up a weight.
+- The tally counts a forced move as neither followed nor departed.
+- A weight can't be 0, since a free departure would tie with the greedy path.
+- States are never compared, so two paths to the same state are two solutions.
+- A score that only ties the best so far isn't a solution.
+- A checkpoint keeps the tally, the step count and the latest solution, but no call's limits.
+- Restoring an earlier checkpoint rewinds the search, which then gives the later solutions again.
