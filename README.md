@@ -77,7 +77,7 @@ saved = json.encode(search.checkpoint())
 
 var resumed = departures.satisfy(11, after_a_stamp, is_paid)
 resumed.restore(json.decode<departures.Checkpoint>(saved))
-Console.print("{early.size} before, {resumed.collect().size} after")  // 1 before, 1 after
+Console.print("{early.size} before, {resumed.collect().size} after")  // 1 before, 2 after
 ```
 Restore into a search with the same start, functions and weights. `restore` fails if the weights
 differ, or if the current path or the latest solution no longer fits. It can't see other changes.
@@ -85,7 +85,7 @@ differ, or if the current path or the latest solution no longer fits. It can't s
 ## What it costs
 A search keeps only the options along one path, however long it runs. In return, it makes a round
 for each total that some path has, and each round goes over the cheaper paths again. Your test or
-score still runs only once for each path. A step takes under 20 ns, apart from your functions.
+score isn't run on those again. A step takes under 20 ns, apart from your functions.
 
 So keep weights small, or use few different ones. Trying all the paths through 14 two-way choices
 takes 0.3 million steps with no weights, 2 million with weights 1 to 14, and 358 million with
@@ -95,7 +95,8 @@ A tree may be infinite, but following the advice has to finish from every state.
 search stays on that path, and only `max_steps` stops it.
 
 ## What's proved
-- Across any mix of calls, pauses and resumptions, totals never go down, and no path comes twice.
+- Totals never go down, and no path comes twice, across any mix of calls, pauses and resumptions
+  from where the search stopped. (Restoring an older checkpoint rewinds it.)
 - A solution's total, and its departures' depths and ranks, are those of its path.
 - The greedy path has a lower total than any that departs.
 - The code that chooses the next path skips none, if it's told how many options each state has.
