@@ -1,28 +1,19 @@
 import bytes
 import departures { Checkpoint, Mismatch, Search }
 import json
-import ./model { Ranks, Tree }
+import ./model { Kind, Tree }
 import ./searches
 
-type Kind = passing | lowest | highest
 type Stride = Int where 1 <= it <= 30
-
-fn new_search(tree: Tree, kind: Kind) -> Search<Ranks> {
-  match kind {
-    :passing => searches.for_passing(tree)
-    :lowest => searches.for_lowest(tree)
-    :highest => searches.for_highest(tree)
-  }
-}
 
 test "a search that's saved and restored again and again keeps up with one that isn't" (
   tree: Tree,
   kind: Kind,
   stride: Stride,
 ) {
-  var steady = new_search(tree, kind), saved = json.encode(steady.checkpoint())
+  var steady = searches.new(tree, kind), saved = json.encode(steady.checkpoint())
   loop {
-    var resumed = new_search(tree, kind)
+    var resumed = searches.new(tree, kind)
     resumed.restore(json.decode<Checkpoint>(saved))
     expect resumed.latest == steady.latest and resumed.tally == steady.tally
     expect resumed.steps == steady.steps and resumed.is_exhausted() == steady.is_exhausted()
@@ -34,7 +25,7 @@ test "a search that's saved and restored again and again keeps up with one that 
 }
 
 test "an earlier checkpoint, kept as bytes, rewinds a search" (tree: Tree, kind: Kind, steps: u8) {
-  var search = new_search(tree, kind)
+  var search = searches.new(tree, kind)
   _ = search.collect(max_steps: steps)
   saved = bytes.encode(search.checkpoint())
   rest = search.collect()

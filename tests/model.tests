@@ -50,6 +50,16 @@ pub fn Tree.record_breakers(self, beats: fn(Int, Int) -> Bool) -> List<Solution<
   breakers
 }
 
+pub type Kind = passing | lowest | highest
+
+pub fn Tree.solutions_for(self, kind: Kind) -> List<Solution<Ranks>> {
+  match kind {
+    :passing => @solutions()
+    :lowest => @record_breakers((a, b) => a < b)
+    :highest => @record_breakers((a, b) => a > b)
+  }
+}
+
 pub fn Tree.every_path(self) -> List<Solution<Ranks>> {
   var paths = @paths_from(Solution { state: [], total: 0, departures: [], path: [] })
   paths.sort_by(path => (path.total, path.departures.map(place => (place.depth, place.rank))))

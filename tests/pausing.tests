@@ -1,12 +1,31 @@
-import departures { Solution }
-import ./model { Ranks, Tree }
+import bytes
+import departures { Checkpoint, Solution }
+import json
+import ./model { Kind, Ranks, Tree }
 import ./searches
 
 type Limit = Int where 0 <= it <= 12
-type Call = next | advance(Limit?, Limit?) | collect(Limit?, Limit?)
+type Storage = memory | as_json | as_bytes
 
-test "any mix of calls and pauses gives the same sequence" (tree: Tree, calls: List<Call>) {
-  var search = searches.for_passing(tree), found = List<Solution<Ranks>>()
+// To resume is to carry on in a new search. To rewind is to go back to where it last resumed.
+type Call = next | advance(Limit?, Limit?) | collect(Limit?, Limit?) | resume(Storage) | rewind
+
+fn stored(take checkpoint: Checkpoint, storage: Storage) -> Checkpoint {
+  match storage {
+    :memory => checkpoint
+    :as_json => json.decode<Checkpoint>(json.encode(checkpoint))
+    :as_bytes => bytes.try_decode<Checkpoint>(bytes.encode(checkpoint)) else panic("unreadable")
+  }
+}
+
+test "any mix of calls, pauses and checkpoints gives the same sequence" (
+  tree: Tree,
+  kind: Kind,
+  calls: List<Call>,
+) {
+  expected = tree.solutions_for(kind)
+  var search = searches.new(tree, kind), found = List<Solution<Ranks>>()
+  var saved = search.checkpoint(), found_when_saved = 0
   for call in calls {
     match call {
       :next => if search.next() is some(solution) { found.push(solution) }
@@ -16,16 +35,37 @@ test "any mix of calls and pauses gives the same sequence" (tree: Tree, calls: L
         :exhausted => expect search.is_exhausted()
       }
       :collect(steps, total) => found.append(search.collect(steps, total))
+      :resume(storage) => {
+        (saved, found_when_saved) = (stored(search.checkpoint(), storage), found.size)
+        search = searches.new(tree, kind)
+        search.restore(saved)
+      }
+      :rewind => {
+        search.restore(saved)
+        found.truncate(found_when_saved)
+      }
     }
+
+    expect found == expected.first_items(found.size)
+    expect search.latest == found.last() and search.tally == model.tally_of(found)
   }
 
-  expect found + search.collect() == tree.solutions()
+  expect found + search.collect() == expected
+
+  // The pauses have cost no steps.
+  var steady = searches.new(tree, kind)
+  _ = steady.collect()
+  expect search.steps == steady.steps
 }
 
-test "a limit on the total gives just the solutions within it" (tree: Tree, max_total: Limit) {
-  var search = searches.for_passing(tree)
+test "a limit on the total gives just the solutions within it" (
+  tree: Tree,
+  kind: Kind,
+  max_total: Limit,
+) {
+  var search = searches.new(tree, kind)
   expect search.collect(max_total: max_total)
-    == tree.solutions().filter(it => it.total <= max_total)
+    == tree.solutions_for(kind).filter(it => it.total <= max_total)
 
   beyond = tree.every_path().map(path => path.total).first_where(total => total > max_total)
   expect search.advance(max_total: max_total) == if beyond is none { :exhausted } else { :paused }
