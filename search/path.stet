@@ -17,6 +17,8 @@ pub fn weight_at(weights: [Weight], depth: Size) -> Weight {
 expect weight_at([], 7) == 1
 expect [0, 1, 2].map(depth => weight_at([5, 3], depth)) == [5, 3, 3]
 
+pub fn heaviest(weights: [Weight]) -> Weight { weights.max() else 1 }
+
 pub fn total_departure(path: [Choice], weights: [Weight]) -> Int {
   claim result == total_of(path, weights)
 
@@ -35,5 +37,9 @@ pub spec fn total_of(path: [Choice], weights: [Weight]) -> Int {
 }
 
 pub spec fn cost_of(choice: Choice, depth: Int, weights: [Weight]) -> Int {
-  if choice.rank == 0 { 0 } else { weights.get(depth) else weights.last() else 1 }
+  if choice.rank == 0 { 0 } else { weight_of(weights, depth) }
+}
+
+pub spec fn weight_of(weights: [Weight], depth: Int) -> Int {
+  weights.get(depth) else weights.last() else 1
 }

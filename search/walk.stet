@@ -9,7 +9,7 @@
 // the one that departs earliest is tried first, where a greedy rule had the least to go on.
 
 import ./order { agree_to, comes_before, forks_first, is_tried_before, precedes }
-import ./path { Choice, Weight, total_departure, total_of, weight_at }
+import ./path { Choice, Weight, heaviest, total_departure, total_of, weight_at, weight_of }
 
 pub type Walk {
   pub readonly weights: List<Weight>,
@@ -24,7 +24,36 @@ pub type Walk {
 }
   claim @spent == total_of(@path, @weights)
   claim @spent <= @allowance
-  claim if @next_allowance is some(total) { total > @allowance }
+  claim if @next_allowance is some(total) { @allowance < total <= @allowance + heaviest(@weights) }
+  claim notes_forks(@path, @weights, @allowance, @next_allowance)
+  // A round starts at the root with nothing noted, and the last one ends there.
+  claim if @path.is_empty() { @next_allowance is none } else { not @is_exhausted }
+
+// Each departure from the path that the allowance can't afford has a later round noted, which won't
+// be too late for it.
+spec fn notes_forks(path: [Choice], weights: [Weight], allowance: Int, next: Int?) -> Bool {
+  every depth, choice in path {
+    fork = total_of(path[..depth], weights) + weight_of(weights, depth)
+    if choice.option_count > 1 and fork > allowance { next is some(total) and total <= fork }
+  }
+}
+
+fn forks_are_noted(path: [Choice], weights: [Weight], allowance: Int, next: Int?) -> Bool {
+  claim result == notes_forks(path, weights, allowance, next)
+
+  var spent = 0
+  for depth, choice in path {
+    invariant spent == total_of(path[..depth], weights)
+    invariant notes_forks(path[..depth], weights, allowance, next)
+
+    fork = spent + weight_at(weights, depth)
+    is_noted = next is some(total) and total <= fork
+    if choice.option_count > 1 and fork > allowance and not is_noted { return false }
+    if choice.departs() { spent = fork }
+  }
+
+  true
+}
 
 pub fn Walk.new(take weights: List<Weight>) -> Walk {
   claim every target: List<Choice> { result.has_ahead(target) }
@@ -93,6 +122,8 @@ pub fn Walk.advance(edit self, option_count: Size) {
 }
 
 fn Walk.descend(edit self, option_count: Size) {
+  proved require not @is_exhausted
+
   total = @spent + weight_at(@weights, @path.size)
   if option_count > 1 and total <= @allowance {
     @path.push(Choice { rank: 1, option_count })
@@ -147,7 +178,14 @@ pub Walk is StandIn {
   fn from_stand_in(take saved: SavedWalk) -> Walk? {
     SavedWalk { weights, path, allowance, next_allowance, is_exhausted } = take saved
     spent = total_departure(path, weights)
-    if spent > allowance or (next_allowance is some(total) and total <= allowance) { return none }
+    if spent > allowance or (is_exhausted and not path.is_empty()) { return none }
+    if next_allowance is some(total) {
+      if path.is_empty() or total <= allowance or total - allowance > heaviest(weights) {
+        return none
+      }
+    }
+
+    if not forks_are_noted(path, weights, allowance, next_allowance) { return none }
     Walk { weights, path, spent, allowance, next_allowance, is_exhausted }
   }
 }
