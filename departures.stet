@@ -11,7 +11,7 @@ import json { Json }
 import ./search/judge { Judge }
 import ./search/order
 import ./search/path as paths
-import ./search/tally as tallies
+import ./search/tally as tallies { departed_at, departs_at, followed_at, follows_at }
 import ./search/walk { Walk }
 
 // One decision on a path: the `rank` of the option that was taken, out of `option_count`.
@@ -64,6 +64,7 @@ pub type Search<State: Owned + Copy, Score: Ordered + Owned = Int> {
     solution.total == paths.total_of(solution.path, @walk.weights)
       and @walk.has_passed(solution.total, solution.path)
   }
+  claim tallies.is_numbered(@tally)
   claim every method { @weights() == (old self).weights() }
 
 // How far a search has got. It holds paths and no states, so it can be saved as JSON or as bytes
@@ -135,6 +136,8 @@ pub fn Search.next(edit self) -> Solution<State>? {
     @is_exhausted() and identical(@latest, old @latest)
   }
 
+  claim counts(@tally, old @tally, if result is some(solution) { [solution] } else { [] })
+
   while not @walk.is_exhausted {
     if @step() is some(solution) { return solution }
   }
@@ -154,6 +157,8 @@ pub fn Search.advance(
   } else {
     identical(@latest, old @latest)
   }
+
+  claim counts(@tally, old @tally, if result is :found(solution) { [solution] } else { [] })
 
   // It keeps to its limits, and doesn't stop short of them.
   claim if max_steps is some(limit) { @steps - old @steps <= limit }
@@ -185,6 +190,18 @@ pub fn Search.collect(
     @latest,
     if result.is_empty() { old @latest } else { some(result[result.size - 1]) },
   )
+
+  claim counts(@tally, old @tally, result)
+
+  // It keeps to its limits, and doesn't stop short of them.
+  claim if max_steps is some(limit) { @steps - old @steps <= limit }
+  claim if max_total is some(limit) {
+    every solution in result { solution.total <= limit }
+  }
+
+  claim @is_exhausted()
+    or (max_steps is some(steps) and @steps - old @steps == steps)
+    or (max_total is some(total) and @current_total() > total)
 
   first_step = @steps
   var solutions = List<Solution<State>>()
@@ -269,6 +286,7 @@ fn Search.step(edit self) -> Solution<State>? {
 
   claim if result is some(solution) { solution.total == old @walk.allowance }
   claim @steps == old @steps + 1
+  claim counts(@tally, old @tally, if result is some(solution) { [solution] } else { [] })
 
   state = state_after(@start, @levels, @walk.path)
   options = @options_of(state)
@@ -337,5 +355,19 @@ pub spec fn Solution.comes_before(self, other: Solution<State>) -> Bool {
 pub spec fn in_order<State>(solutions: [Solution<State>]) -> Bool {
   every later in 0..solutions.size {
     every earlier in 0..later { solutions[earlier].comes_before(solutions[later]) }
+  }
+}
+
+// The tally has gone up from `before` by just what these solutions did at each depth.
+pub spec fn counts<State>(
+  tally: [DepthTally],
+  before: [DepthTally],
+  solutions: [Solution<State>],
+) -> Bool {
+  every depth: Size {
+    departed = solutions.count(solution => departs_at(solution.path, depth))
+    followed = solutions.count(solution => follows_at(solution.path, depth))
+    departed_at(tally, depth) == departed_at(before, depth) + departed
+      and followed_at(tally, depth) == followed_at(before, depth) + followed
   }
 }

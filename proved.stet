@@ -1,7 +1,7 @@
 // Laws about the search as a whole. This file is only here for its proofs, and users can't import
 // it.
 
-import ./departures { Search, Solution, in_order }
+import ./departures { Search, Solution, counts, in_order }
 import ./search/order { earlier_path_differs, take_same_options }
 import ./search/path { Choice, Weight, total_of }
 
@@ -21,9 +21,13 @@ pub fn gather(edit search: Search<Int>, spare: Search<Int>, calls: [Call]) -> Li
     }
   }
 
+  // The tally counts each of them, and nothing else.
+  claim if succeeds { counts(search.tally, old search.tally, result) }
+
   var found = List<Solution<Int>>()
   for call in calls {
     invariant in_order(found)
+    invariant counts(search.tally, old search.tally, found)
     invariant every solution in found {
       solution.total == total_of(solution.path, search.weights())
     }
