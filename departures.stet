@@ -11,6 +11,7 @@ import json { Json }
 import ./search/judge { Judge }
 import ./search/order
 import ./search/path as paths
+import ./search/progress
 import ./search/tally as tallies { departed_at, departs_at, followed_at, follows_at }
 import ./search/walk { Walk }
 
@@ -62,22 +63,25 @@ pub type Search<State: Owned + Copy, Score: Ordered + Owned = Int> {
 }
   claim if @latest is some(solution) {
     solution.total == paths.total_of(solution.path, @walk.weights)
-      and @walk.has_passed(solution.total, solution.path)
   }
-  claim tallies.is_numbered(@tally)
+  claim progress.is_consistent(@walk, @steps, @tally, @latest?.path)
   claim every method { @weights() == (old self).weights() }
 
 // How far a search has got. It holds paths and no states, so it can be saved as JSON or as bytes
 // whatever the states are, and its size depends only on the tree's depth and the weights.
 pub type Checkpoint { walk: Walk, steps: Size, tally: List<DepthTally>, latest_path: List<Choice>? }
-  where every depth in 0..tally.size { tally[depth].depth == depth },
-    if latest_path is some(path) { walk.is_past(path) }
+  // This is tested as a checkpoint is read, and proved of each one that a search makes.
+  claim progress.parts_agree(@walk, @steps, @tally, @latest_path)
 
 pub Checkpoint is Json { is_saved = true }
 pub Checkpoint is Bytes
 
+// Half of what the step counter holds, so a restored search has as many again before it overflows.
+// At 10 ns a step, they'd take 11 years.
+const max_restored_steps = 1 << 55
+
 // Why a checkpoint can't be from a search like this one.
-pub type Mismatch = weights | options | goal
+pub type Mismatch = weights | options | goal | steps
 
 pub Mismatch is Shown {
   fn text(self) -> Text {
@@ -85,6 +89,7 @@ pub Mismatch is Shown {
       :weights => "the checkpoint was made with other weights"
       :options => "the checkpoint's paths aren't in this tree"
       :goal => "the checkpoint's latest solution isn't a solution here"
+      :steps => "the checkpoint counts more steps than a search could have taken"
     }
   }
 }
@@ -238,11 +243,12 @@ pub fn Search.restore(edit self, take checkpoint: Checkpoint) fails Mismatch {
 
   Checkpoint { walk, steps, tally, latest_path } = take checkpoint
   if walk.weights != @walk.weights { fail :weights }
+  if steps > max_restored_steps { fail :steps }
   levels = @replay(walk.path)
 
   var judge = Judge { goal: @judge.goal }, latest: Solution<State>? = none
   if latest_path is some(path) {
-    total = paths.total_departure(path, walk.weights)
+    total = Int(paths.total_departure(path, walk.weights))
     solution = solution_at(@start, @replay(path), path, total)
     if not @options_of(solution.state).is_empty() { fail :options }
 
@@ -294,6 +300,9 @@ fn Search.step(edit self) -> Solution<State>? {
   found = if is_found { some(solution_at(@start, @levels, @walk.path, @walk.spent)) } else { none }
   if is_found {
     tallies.record(edit @tally, @walk.path)
+    proof paths.total_covers_each_departure(@walk.path, @walk.weights)
+    prove every row in @tally { row.followed + row.departed <= @steps + 1 }
+    prove tallies.could_end_with(@tally, @walk.path, @walk.weights)
     @latest = found
   }
 

@@ -1,7 +1,9 @@
 // Laws about the search as a whole. This file is only here for its proofs, and users can't import
 // it.
 
-import ./departures { Search, Solution, counts, in_order }
+import bytes
+import json
+import ./departures { Checkpoint, Search, Solution, counts, in_order }
 import ./search/order { earlier_path_differs, take_same_options }
 import ./search/path { Choice, Weight, total_of }
 
@@ -67,4 +69,10 @@ pub fn gather(edit search: Search<Int>, spare: Search<Int>, calls: [Call]) -> Li
 pub proof fn greedy_is_cheapest(greedy: [Choice], other: [Choice], weights: [Weight]) {
   require greedy.all(choice => choice.rank == 0), other.any(choice => choice.rank != 0)
   claim total_of(greedy, weights) == 0 and total_of(other, weights) > 0
+}
+
+// The reader refuses no checkpoint that a search has made, and changes none.
+pub proof fn checkpoint_reads_back(checkpoint: Checkpoint) {
+  claim identical(json.try_decode<Checkpoint>(json.encode(checkpoint)), some(checkpoint))
+  claim identical(bytes.try_decode<Checkpoint>(bytes.encode(checkpoint)), some(checkpoint))
 }

@@ -19,11 +19,14 @@ expect [0, 1, 2].map(depth => weight_at([5, 3], depth)) == [5, 3, 3]
 
 pub fn heaviest(weights: [Weight]) -> Weight { weights.max() else 1 }
 
-pub fn total_departure(path: [Choice], weights: [Weight]) -> Int {
+// This can't overflow, since a reader calls it on paths that nothing has checked.
+pub fn total_departure(path: [Choice], weights: [Weight]) -> i128 {
   claim result == total_of(path, weights)
 
-  var total = 0
+  var total: i128 = 0
   for depth, choice in path {
+    invariant 0 <= total <= depth * 0xffff_ffff
+
     if choice.departs() { total += weight_at(weights, depth) }
   }
 
@@ -34,6 +37,10 @@ pub fn total_departure(path: [Choice], weights: [Weight]) -> Int {
 pub spec fn total_of(path: [Choice], weights: [Weight]) -> Int {
   last = path.last() else return 0
   total_of(path[..path.size - 1], weights) + cost_of(last, path.size - 1, weights)
+}
+
+pub proof fn total_covers_each_departure(path: [Choice], weights: [Weight]) {
+  claim every depth, choice in path { cost_of(choice, depth, weights) <= total_of(path, weights) }
 }
 
 pub spec fn cost_of(choice: Choice, depth: Int, weights: [Weight]) -> Int {

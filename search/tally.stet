@@ -1,6 +1,6 @@
 // Counts, at each depth, how many solutions took the advice and how many departed from it.
 
-import ./path { Choice }
+import ./path { Choice, Weight, total_departure, total_of, weight_at, weight_of }
 
 // A forced move isn't counted either way, since it says nothing about the advice.
 pub data DepthTally { depth: Size, followed: Size = 0, departed: Size = 0 }
@@ -35,6 +35,31 @@ pub fn record(edit tally: List<DepthTally>, path: [Choice]) {
 
 pub fn trouble_spots(tally: [DepthTally]) -> List<DepthTally> {
   tally.filter(row => row.departed > 0).sorted_by(row => (-row.departed, row.followed))
+}
+
+// Whether this could be the last solution that the tally has counted.
+pub fn fits_latest(tally: [DepthTally], path: [Choice], weights: [Weight]) -> Bool {
+  claim result == could_end_with(tally, path, weights)
+
+  if tally.size < path.size { return false }
+  total = total_departure(path, weights)
+  for depth, row in tally {
+    if row.departed > 0 and weight_at(weights, depth) > total { return false }
+    choice = path.get(depth) else continue
+    if choice.departs() and row.departed == 0 { return false }
+    if not choice.departs() and choice.option_count > 1 and row.followed == 0 { return false }
+  }
+
+  true
+}
+
+// The path is counted at each depth, and no departure is counted that costs more than all of it.
+pub spec fn could_end_with(tally: [DepthTally], path: [Choice], weights: [Weight]) -> Bool {
+  path.size <= tally.size and every depth, row in tally {
+    (if departs_at(path, depth) { row.departed > 0 })
+      and (if follows_at(path, depth) { row.followed > 0 })
+      and (if row.departed > 0 { weight_of(weights, depth) <= total_of(path, weights) })
+  }
 }
 
 pub spec fn is_numbered(tally: [DepthTally]) -> Bool {

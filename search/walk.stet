@@ -41,9 +41,10 @@ spec fn notes_forks(path: [Choice], weights: [Weight], allowance: Int, next: Int
 fn forks_are_noted(path: [Choice], weights: [Weight], allowance: Int, next: Int?) -> Bool {
   claim result == notes_forks(path, weights, allowance, next)
 
-  var spent = 0
+  var spent: i128 = 0
   for depth, choice in path {
     invariant spent == total_of(path[..depth], weights)
+    invariant 0 <= spent <= depth * 0xffff_ffff
     invariant notes_forks(path[..depth], weights, allowance, next)
 
     fork = spent + weight_at(weights, depth)
@@ -69,12 +70,32 @@ pub fn Walk.is_first_visit(self) -> Bool {
   @spent == @allowance
 }
 
-// Whether the walk has left a path behind, for good.
-pub fn Walk.is_past(self, path: [Choice]) -> Bool {
-  claim result == @has_passed(total_of(path, @weights), path)
+// Whether the walk could have stood on this path, and left it behind for good.
+pub fn Walk.fits_visit(self, path: [Choice]) -> Bool {
+  claim result == @could_have_visited(path)
 
   total = total_departure(path, @weights)
-  @is_exhausted or total < @allowance or (total == @allowance and is_tried_before(path, @path))
+  if total != @allowance { return total < @allowance }
+  (@is_exhausted or is_tried_before(path, @path))
+    and forks_are_noted(path, @weights, @allowance, @next_allowance)
+}
+
+pub spec fn Walk.could_have_visited(self, path: [Choice]) -> Bool {
+  total = total_of(path, @weights)
+  total <= @allowance
+    and @has_passed(total, path)
+    and if total == @allowance { notes_forks(path, @weights, @allowance, @next_allowance) }
+}
+
+// The first round goes straight down, and later ones come after at least one step.
+pub fn Walk.fits_steps(self, steps: Size) -> Bool {
+  claim result == @could_have_taken(steps)
+
+  if @allowance == 0 and not @is_exhausted { steps == @path.size } else { steps > @path.size }
+}
+
+pub spec fn Walk.could_have_taken(self, steps: Int) -> Bool {
+  if @allowance == 0 and not @is_exhausted { steps == @path.size } else { steps > @path.size }
 }
 
 pub spec fn Walk.has_passed(self, total: Int, path: [Choice]) -> Bool {
@@ -104,6 +125,14 @@ pub fn Walk.advance(edit self, option_count: Size) {
   require not @is_exhausted
   claim @has_passed(old @allowance, old @path)
   claim @weights == old @weights
+  claim every steps: Size {
+    if (old self).could_have_taken(steps) { @could_have_taken(steps + 1) }
+  }
+
+  claim if old @spent == old @allowance { @could_have_visited(old @path) }
+  claim every path: List<Choice> {
+    if (old self).could_have_visited(path) { @could_have_visited(path) }
+  }
 
   // No path is skipped: it stays ahead until the walk has stood on it.
   claim every target: List<Choice> {
@@ -177,7 +206,7 @@ pub Walk is StandIn {
 
   fn from_stand_in(take saved: SavedWalk) -> Walk? {
     SavedWalk { weights, path, allowance, next_allowance, is_exhausted } = take saved
-    spent = total_departure(path, weights)
+    spent = try Int.of(total_departure(path, weights))
     if spent > allowance or (is_exhausted and not path.is_empty()) { return none }
     if next_allowance is some(total) {
       if path.is_empty() or total <= allowance or total - allowance > heaviest(weights) {

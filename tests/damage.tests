@@ -1,6 +1,10 @@
 // Saved checkpoints that no search could have made.
+import bytes
+import codec
 import departures { Checkpoint, Search }
 import json
+import ./model { Kind, Tree }
+import ./searches
 
 fn after_a_stamp(owed: Int) -> List<Int> { [owed - 5, owed - 3].filter(rest => rest >= 0) }
 
@@ -26,9 +30,14 @@ test "a position that would lose solutions can't be read" {
     // It has ended in the middle of a round.
     (7, `"is_exhausted":false`, `"is_exhausted":true`),
     (4, `"is_exhausted":false`, `"is_exhausted":true`),
+    // It has ended, or reached a later round, without taking a step.
+    (0, `"is_exhausted":false`, `"is_exhausted":true`),
+    (0, `"allowance":0`, `"allowance":1`),
     // Its path has gone by a departure that no later round would try.
     (1, `"next_allowance":1,`, ""),
     (5, `"next_allowance":2,`, ""),
+    // So has its latest solution's.
+    (7, `"next_allowance":2,`, ""),
     // No departure costs enough to skip a total.
     (7, `"next_allowance":2`, `"next_allowance":3`),
     // The round hasn't begun, so it can't have noted anything.
@@ -36,4 +45,108 @@ test "a position that would lose solutions can't be read" {
   )
 
   expect edit_is_refused(saved_after(steps), good, bad)
+}
+
+test "a tally that disagrees with the rest can't be read" {
+  (steps, good, bad) = each<(Size, Str, Str)>(
+    // It leaves out the latest solution.
+    (7, `"departed":1`, `"departed":0`),
+    (7, `"followed":1`, `"followed":0`),
+    (7, `,{"depth":2,"followed":0,"departed":0}`, ""),
+    // It counts a solution when there has been none.
+    (6, `"tally":[]`, `"tally":[{"depth":0,"followed":1,"departed":0}]`),
+    // It counts more solutions than there have been steps.
+    (7, `"departed":1`, `"departed":8`),
+    (7, `"followed":1`, `"followed":72057594037927936`),
+  )
+
+  expect edit_is_refused(saved_after(steps), good, bad)
+}
+
+test "a tally can't count a departure before the greedy solution" {
+  var search = departures.satisfy(8, after_a_stamp, is_paid)
+  expect search.next()?.total == 0
+  saved = json.encode(search.checkpoint())
+  expect edit_is_refused(saved, `"followed":1,"departed":0`, `"followed":1,"departed":1`)
+}
+
+test "a count of steps that disagrees with the position can't be read" {
+  (steps, claimed) = each<(Size, Size)>((7, 1), (3, 0), (2, 3))
+  expect edit_is_refused(saved_after(steps), `"steps":` + "{steps}", `"steps":` + "{claimed}")
+}
+
+fn claiming_steps(steps: Size) -> Checkpoint {
+  json.decode<Checkpoint>(saved_after(7).replace(`"steps":7`, `"steps":` + "{steps}"))
+}
+
+test "a count of steps that would overflow isn't restored" {
+  var search = paying_postage()
+  expect search.restore(claiming_steps(each(1 << 56, (1 << 55) + 1))) fails :steps
+  expect search.collect().size == 3
+}
+
+test "a search with the most steps that can be restored runs on" {
+  var search = paying_postage()
+  search.restore(claiming_steps(1 << 55))
+  expect search.collect().size == 2 and search.steps > 1 << 55
+}
+
+test "a latest solution can't be from a round that never came" {
+  saved = saved_after(1000)
+  expect edit_is_refused(saved, `"allowance":3`, `"allowance":1`)
+}
+
+// Each text that has `number` in place of one of this text's numbers.
+fn with_one_number_changed(text: Str, number: Int) -> List<Text> {
+  runs = text.bytes.chunks_by(byte => byte.is_digit())
+  var changed = List<Text>(), at = 0
+  for run in runs {
+    if run[0].is_digit() { changed.push("{text[..at]}{number}{text[at + run.size..]}") }
+    at += run.size
+  }
+
+  changed
+}
+
+// Some edits give a checkpoint that a search of another tree could have made, so not all are
+// refused. Those may lose solutions, but mustn't do worse.
+test "no edit to a number makes a search panic, or give a false or repeated solution" (
+  tree: Tree,
+  kind: Kind,
+  steps: u8,
+) {
+  var original = searches.new(tree, kind)
+  _ = original.collect(max_steps: steps)
+  solutions = tree.solutions()
+
+  for number in [0, 1, 3, 1 << 55, 1 << 56, Int.max_value()] {
+    for damaged in with_one_number_changed(json.encode(original.checkpoint()), number) {
+      checkpoint = json.try_decode<Checkpoint>(damaged) else continue
+      var search = searches.new(tree, kind)
+      search.restore(checkpoint) catch _ { continue }
+
+      var last_place = if search.latest is some(latest) { try solutions.find(latest) } else { -1 }
+      for solution in search.collect(max_steps: 40) {
+        place = try solutions.find(solution)
+        expect place > last_place
+        last_place = place
+      }
+
+      expect json.try_decode<Checkpoint>(json.encode(search.checkpoint())) is not none
+    }
+  }
+}
+
+const first_json = `{"walk":{"weights":[],"path":[{"rank":0,"option_count":2}],"allowance":1,"next_allowance":2,"is_exhausted":false},"steps":7,"tally":[{"depth":0,"followed":0,"departed":1},{"depth":1,"followed":1,"departed":0},{"depth":2,"followed":0,"departed":0}],"latest_path":[{"rank":1,"option_count":2},{"rank":0,"option_count":2},{"rank":0,"option_count":1}]}`
+const first_hex = "841214997d3682019da302bc324560010200020001a30336379f603dd300000101010000020085810827412d7ae3afb1c900400102a102bc324560000207"
+
+test "what the first version saved is still written, read and resumed" {
+  first_bytes = try codec.from_hex(first_hex)
+  checkpoint =
+    each(json.decode<Checkpoint>(first_json), try bytes.try_decode<Checkpoint>(first_bytes))
+  expect json.encode(checkpoint) == first_json and bytes.encode(checkpoint) == first_bytes
+
+  var search = paying_postage()
+  search.restore(checkpoint)
+  expect search.collect().map(solution => solution.total) == [1, 2]
 }
