@@ -13,6 +13,7 @@ import ./search/order
 import ./search/path as paths
 import ./search/progress
 import ./search/tally as tallies { departed_at, departs_at, followed_at, follows_at }
+import ./search/tree { Tree }
 import ./search/walk { Walk }
 
 // One decision on a path: the `rank` of the option that was taken, out of `option_count`.
@@ -48,8 +49,7 @@ pub type Outcome<State> = found(Solution<State>) | paused | exhausted
 
 // A search in progress. It only works while it's asked for solutions.
 pub type Search<State: Owned + Copy, Score: Ordered + Owned = Int> {
-  start: State,
-  options_of: fn(State) -> List<State>,
+  tree: Tree<State>,
   judge: Judge<State, Score>,
   walk: Walk,
   // The options at each depth of the walk's path.
@@ -61,11 +61,12 @@ pub type Search<State: Owned + Copy, Score: Ordered + Owned = Int> {
   // The last solution that was returned. With a score, it's the best so far.
   pub readonly latest: Solution<State>? = none,
 }
-  claim if @latest is some(solution) {
-    solution.total == paths.total_of(solution.path, @walk.weights)
-  }
+  claim @tree.has_levels(@levels, @walk.path)
+  claim if @latest is some(solution) { is_true_to(solution, @tree, @walk.weights) }
   claim progress.is_consistent(@walk, @steps, @tally, @latest?.path)
-  claim every method { @weights() == (old self).weights() }
+  claim every method {
+    identical(@tree, old @tree) and @weights() == (old self).weights()
+  }
 
 // How far a search has got. It holds paths and no states, so it can be saved as JSON or as bytes
 // whatever the states are, and its size depends only on the tree's depth and the weights.
@@ -105,8 +106,7 @@ pub fn satisfy<State: Owned + Copy>(
   weights: [Weight] = [],
 ) -> Search<State> {
   Search {
-    start,
-    options_of,
+    tree: Tree { start, options_of },
     judge: Judge { goal: :satisfy(is_solution) },
     walk: Walk.new(weights),
   }
@@ -120,7 +120,11 @@ pub fn minimize<State: Owned + Copy, Score: Ordered + Owned>(
   take score_of: fn(State) -> Score?,
   weights: [Weight] = [],
 ) -> Search<State, Score> {
-  Search { start, options_of, judge: Judge { goal: :minimize(score_of) }, walk: Walk.new(weights) }
+  Search {
+    tree: Tree { start, options_of },
+    judge: Judge { goal: :minimize(score_of) },
+    walk: Walk.new(weights),
+  }
 }
 
 // Like `minimize`, but each solution scores higher than the last.
@@ -130,7 +134,11 @@ pub fn maximize<State: Owned + Copy, Score: Ordered + Owned>(
   take score_of: fn(State) -> Score?,
   weights: [Weight] = [],
 ) -> Search<State, Score> {
-  Search { start, options_of, judge: Judge { goal: :maximize(score_of) }, walk: Walk.new(weights) }
+  Search {
+    tree: Tree { start, options_of },
+    judge: Judge { goal: :maximize(score_of) },
+    walk: Walk.new(weights),
+  }
 }
 
 // Returns the next solution, or none once every path has been tried.
@@ -244,13 +252,14 @@ pub fn Search.restore(edit self, take checkpoint: Checkpoint) fails Mismatch {
   Checkpoint { walk, steps, tally, latest_path } = take checkpoint
   if walk.weights != @walk.weights { fail :weights }
   if steps > max_restored_steps { fail :steps }
-  levels = @replay(walk.path)
+  levels = @tree.replay(walk.path) else fail :options
 
   var judge = Judge { goal: @judge.goal }, latest: Solution<State>? = none
   if latest_path is some(path) {
     total = Int(paths.total_departure(path, walk.weights))
-    solution = solution_at(@start, @replay(path), path, total)
-    if not @options_of(solution.state).is_empty() { fail :options }
+    latest_levels = @tree.replay(path) else fail :options
+    solution = solution_at(@tree, latest_levels, path, total)
+    if not @tree.options_of(solution.state).is_empty() { fail :options }
 
     // This also gives the judge its score to beat.
     if not judge.admit(solution.state) { fail :goal }
@@ -263,18 +272,6 @@ pub fn Search.restore(edit self, take checkpoint: Checkpoint) fails Mismatch {
   @steps = steps
   @tally = tally
   @latest = latest
-}
-
-// Follows a path from the start, and returns the options at each depth.
-fn Search.replay(self, path: [Choice]) -> List<List<State>> fails Mismatch {
-  var levels = List<List<State>>()
-  for depth, choice in path {
-    options = @options_of(state_after(@start, levels, path[..depth]))
-    if options.size != choice.option_count { fail :options }
-    levels.push(options)
-  }
-
-  levels
 }
 
 fn Search.must_pause(self, steps_taken: Int, max_steps: Size?, max_total: Int?) -> Bool {
@@ -294,10 +291,10 @@ fn Search.step(edit self) -> Solution<State>? {
   claim @steps == old @steps + 1
   claim counts(@tally, old @tally, if result is some(solution) { [solution] } else { [] })
 
-  state = state_after(@start, @levels, @walk.path)
-  options = @options_of(state)
+  state = @tree.state_after(@levels, @walk.path)
+  options = @tree.options_of(state)
   is_found = options.is_empty() and @walk.is_first_visit() and @judge.admit(state)
-  found = if is_found { some(solution_at(@start, @levels, @walk.path, @walk.spent)) } else { none }
+  found = if is_found { some(solution_at(@tree, @levels, @walk.path, @walk.spent)) } else { none }
   if is_found {
     tallies.record(edit @tally, @walk.path)
     proof paths.total_covers_each_departure(@walk.path, @walk.weights)
@@ -312,17 +309,15 @@ fn Search.step(edit self) -> Solution<State>? {
   found
 }
 
-fn state_after<State>(start: State, levels: [List<State>], path: [Choice]) -> read State {
-  if path.last() is some(choice) { levels[path.size - 1][choice.rank] } else { start }
-}
-
 fn solution_at<State: Owned + Copy>(
-  start: State,
+  tree: Tree<State>,
   levels: [List<State>],
   path: [Choice],
   total: Int,
 ) -> Solution<State> {
+  proved require tree.has_levels(levels, path)
   claim result.path == path and result.total == total and lists_departures(result.departures, path)
+  claim has_its_states(result, tree)
 
   var departures = List<Departure<State>>()
   for depth, choice in path {
@@ -332,19 +327,40 @@ fn solution_at<State: Owned + Copy>(
     departures.push(Departure { depth, rank, advised: options[0], chosen: options[rank] })
   }
 
-  Solution { state: state_after(start, levels, path), total, departures, path }
+  Solution { state: tree.state_after(levels, path), total, departures, path }
 }
 
 // The claims above are written in these terms.
 
 pub spec fn Search.weights(self) -> [Weight] { @walk.weights }
 
-// A solution has its path's true total and departures, and comes strictly after the last one that
-// was returned.
+// A solution is true to its path, and comes strictly after the last one that was returned.
 pub spec fn Search.may_return(self, solution: Solution<State>) -> Bool {
-  solution.total == paths.total_of(solution.path, @walk.weights)
-    and lists_departures(solution.departures, solution.path)
+  is_true_to(solution, @tree, @walk.weights)
     and if @latest is some(latest) { latest.comes_before(solution) }
+}
+
+// The solution's path is a finished one of the tree, and the rest of it is that path's.
+spec fn is_true_to<State: Owned + Copy>(
+  solution: Solution<State>,
+  tree: Tree<State>,
+  weights: [Weight],
+) -> Bool {
+  tree.is_finished(solution.path)
+    and solution.total == paths.total_of(solution.path, weights)
+    and lists_departures(solution.departures, solution.path)
+    and has_its_states(solution, tree)
+}
+
+spec fn has_its_states<State: Owned + Copy>(solution: Solution<State>, tree: Tree<State>) -> Bool {
+  identical(solution.state, tree.state_at(solution.path)) and every place in solution.departures {
+    place.depth < solution.path.size
+      and identical(tree.options_at(solution.path[..place.depth]).get(0), some(place.advised))
+      and identical(
+        tree.options_at(solution.path[..place.depth]).get(place.rank),
+        some(place.chosen),
+      )
+  }
 }
 
 // The list has each of the path's departures, in order, and nothing else.

@@ -1,0 +1,52 @@
+// The caller's tree, and the states that its paths lead to.
+
+import ./path { Choice }
+
+pub data Tree<State: Owned + Copy> { start: State, options_of: fn(State) -> List<State> }
+
+// Follows a path from the start, and returns the options at each depth, or none if it doesn't fit.
+pub fn Tree.replay(self, path: [Choice]) -> List<List<State>>? {
+  claim if result is some(levels) { @has_levels(levels, path) } else { not @has_path(path) }
+
+  var levels = List<List<State>>()
+  for depth, choice in path {
+    invariant @has_levels(levels, path[..depth])
+
+    options = @options_of(@state_after(levels, path[..depth]))
+    if options.size != choice.option_count { return none }
+    levels.push(options)
+  }
+
+  levels
+}
+
+// Looks up the state at the end of a path, among the options at each depth.
+pub fn Tree.state_after(self, levels: [List<State>], path: [Choice]) -> read State {
+  claim if @has_levels(levels, path) { identical(result, @state_at(path)) }
+
+  if path.last() is some(choice) { levels[path.size - 1][choice.rank] } else { @start }
+}
+
+// The state that a path leads to, if the tree has that path.
+pub spec fn Tree.state_at(self, path: [Choice]) -> State {
+  last = path.last() else return @start
+  @options_of(@state_at(path[..path.size - 1])).get(last.rank) else @start
+}
+
+pub spec fn Tree.options_at(self, path: [Choice]) -> [State] { @options_of(@state_at(path)) }
+
+pub spec fn Tree.has_path(self, path: [Choice]) -> Bool {
+  every depth, choice in path { @options_at(path[..depth]).size == choice.option_count }
+}
+
+// The path goes all the way to a state that has no options.
+pub spec fn Tree.is_finished(self, path: [Choice]) -> Bool {
+  @has_path(path) and @options_at(path).is_empty()
+}
+
+// These are the options at each depth of a path that the tree has.
+pub spec fn Tree.has_levels(self, levels: [List<State>], path: [Choice]) -> Bool {
+  @has_path(path)
+    and levels.size == path.size
+    and every depth, options in levels { identical(options, @options_at(path[..depth])) }
+}
