@@ -63,10 +63,14 @@ pub type Search<State: Owned + Copy, Score: Ordered + Owned = Int> {
 }
   claim @tree.has_levels(@levels, @walk.path)
   claim if @latest is some(solution) { is_true_to(solution, @tree, @walk.weights) }
-  claim progress.is_consistent(@walk, @steps, @tally, @latest?.path)
-  claim every method {
-    identical(@tree, old @tree) and @weights() == (old self).weights()
+  claim if @latest is some(solution) {
+    @judge.goal.accepts(solution.state, none)
+      and identical(@judge.best_score, @judge.goal.score_of(solution.state))
+  } else {
+    @judge.best_score is none
   }
+  claim progress.is_consistent(@walk, @steps, @tally, @latest?.path)
+  claim every method { @has_same_problem(old self) }
 
 // How far a search has got. It holds paths and no states, so it can be saved as JSON or as bytes
 // whatever the states are, and its size depends only on the tree's depth and the weights.
@@ -249,6 +253,15 @@ pub fn Search.checkpoint(self) -> Checkpoint {
 pub fn Search.restore(edit self, take checkpoint: Checkpoint) fails Mismatch {
   claim if succeeds { identical(@checkpoint(), old checkpoint) } else { identical(self, old self) }
 
+  // A checkpoint from a search of the same problem is accepted, and gives exactly that search.
+  claim every original: Search<State, Score> {
+    if original.has_same_problem(old self)
+        and identical(original.checkpoint(), old checkpoint)
+        and original.steps <= max_restored_steps {
+      succeeds and identical(self, original)
+    }
+  }
+
   Checkpoint { walk, steps, tally, latest_path } = take checkpoint
   if walk.weights != @walk.weights { fail :weights }
   if steps > max_restored_steps { fail :steps }
@@ -263,6 +276,14 @@ pub fn Search.restore(edit self, take checkpoint: Checkpoint) fails Mismatch {
 
     // This also gives the judge its score to beat.
     if not judge.admit(solution.state) { fail :goal }
+    prove every other: Solution<State> {
+      if is_true_to(other, @tree, walk.weights) and other.path == path {
+        identical(solution, other)
+      }
+    } by {
+      path_decides_solution(solution, other, @tree, walk.weights)
+    }
+
     latest = solution
   }
 
@@ -321,6 +342,9 @@ fn solution_at<State: Owned + Copy>(
 
   var departures = List<Departure<State>>()
   for depth, choice in path {
+    invariant departures.map(place => Int(place.depth))
+      == range_list(0, depth).filter(at => departs_at(path, at))
+
     if not choice.departs() { continue }
     options = levels[depth]
     rank = choice.rank
@@ -333,6 +357,13 @@ fn solution_at<State: Owned + Copy>(
 // The claims above are written in these terms.
 
 pub spec fn Search.weights(self) -> [Weight] { @walk.weights }
+
+// The two searches have the same start, functions and weights.
+pub spec fn Search.has_same_problem(self, other: Search<State, Score>) -> Bool {
+  identical(@tree, other.tree)
+    and identical(@judge.goal, other.judge.goal)
+    and @walk.weights == other.walk.weights
+}
 
 // A solution is true to its path, and comes strictly after the last one that was returned.
 pub spec fn Search.may_return(self, solution: Solution<State>) -> Bool {
@@ -365,12 +396,29 @@ spec fn has_its_states<State: Owned + Copy>(solution: Solution<State>, tree: Tre
 
 // The list has each of the path's departures, in order, and nothing else.
 pub spec fn lists_departures<State>(departures: [Departure<State>], path: [Choice]) -> Bool {
-  departures.size == path.count(choice => choice.rank != 0) and every at, place in departures {
-    place.depth < path.size
-      and place.rank == path[place.depth].rank
-      and place.rank != 0
-      and (at == 0 or departures[at - 1].depth < place.depth)
-  }
+  departures.map(place => Int(place.depth)) == departure_depths(path)
+    and every place in departures {
+      path.get(place.depth) is some(choice) and place.rank == choice.rank
+    }
+}
+
+spec fn departure_depths(path: [Choice]) -> [Int] {
+  range_list(0, path.size).filter(depth => departs_at(path, depth))
+}
+
+// A path decides all the rest of a solution.
+proof fn path_decides_solution<State: Owned + Copy>(
+  a: Solution<State>,
+  b: Solution<State>,
+  tree: Tree<State>,
+  weights: [Weight],
+) {
+  require is_true_to(a, tree, weights), is_true_to(b, tree, weights), a.path == b.path
+  claim identical(a, b)
+
+  prove a.departures.size == b.departures.size
+  prove every at, place in a.departures { place.depth == b.departures[at].depth }
+  prove every at, place in a.departures { identical(place, b.departures[at]) }
 }
 
 pub spec fn Solution.comes_before(self, other: Solution<State>) -> Bool {
