@@ -1,0 +1,92 @@
+// The terms in which the claims of departures.stet are written.
+
+part of departures
+
+pub spec fn Search.weights(self) -> [Weight] { @walk.weights }
+
+// The two searches have the same start, functions and weights.
+pub spec fn Search.has_same_problem(self, other: Search<State, Score>) -> Bool {
+  identical(@tree, other.tree)
+    and identical(@judge.goal, other.judge.goal)
+    and @walk.weights == other.walk.weights
+}
+
+// A solution is true to its path, and comes strictly after the last one that was returned.
+pub spec fn Search.may_return(self, solution: Solution<State>) -> Bool {
+  is_true_to(solution, @tree, @walk.weights)
+    and if @latest is some(latest) { latest.comes_before(solution) }
+}
+
+// The solution's path is a finished one of the tree, and the rest of it is that path's.
+spec fn is_true_to<State: Owned + Copy>(
+  solution: Solution<State>,
+  tree: Tree<State>,
+  weights: [Weight],
+) -> Bool {
+  tree.is_finished(solution.path)
+    and solution.total == paths.total_of(solution.path, weights)
+    and lists_departures(solution.departures, solution.path)
+    and has_its_states(solution, tree)
+}
+
+spec fn has_its_states<State: Owned + Copy>(solution: Solution<State>, tree: Tree<State>) -> Bool {
+  identical(solution.state, tree.state_at(solution.path)) and every place in solution.departures {
+    place.depth < solution.path.size
+      and identical(tree.options_at(solution.path[..place.depth]).get(0), some(place.advised))
+      and identical(
+        tree.options_at(solution.path[..place.depth]).get(place.rank),
+        some(place.chosen),
+      )
+  }
+}
+
+// The list has each of the path's departures, in order, and nothing else.
+pub spec fn lists_departures<State>(departures: [Departure<State>], path: [Choice]) -> Bool {
+  departures.map(place => Int(place.depth)) == departure_depths(path)
+    and every place in departures {
+      path.get(place.depth) is some(choice) and place.rank == choice.rank
+    }
+}
+
+spec fn departure_depths(path: [Choice]) -> [Int] {
+  range_list(0, path.size).filter(depth => departs_at(path, depth))
+}
+
+// A path decides all the rest of a solution.
+proof fn path_decides_solution<State: Owned + Copy>(
+  a: Solution<State>,
+  b: Solution<State>,
+  tree: Tree<State>,
+  weights: [Weight],
+) {
+  require is_true_to(a, tree, weights), is_true_to(b, tree, weights), a.path == b.path
+  claim identical(a, b)
+
+  prove a.departures.size == b.departures.size
+  prove every at, place in a.departures { place.depth == b.departures[at].depth }
+  prove every at, place in a.departures { identical(place, b.departures[at]) }
+}
+
+pub spec fn Solution.comes_before(self, other: Solution<State>) -> Bool {
+  order.comes_before(@total, @path, other.total, other.path)
+}
+
+pub spec fn in_order<State>(solutions: [Solution<State>]) -> Bool {
+  every later in 0..solutions.size {
+    every earlier in 0..later { solutions[earlier].comes_before(solutions[later]) }
+  }
+}
+
+// The tally has gone up from `before` by just what these solutions did at each depth.
+pub spec fn counts<State>(
+  tally: [DepthTally],
+  before: [DepthTally],
+  solutions: [Solution<State>],
+) -> Bool {
+  every depth: Size {
+    departed = solutions.count(solution => departs_at(solution.path, depth))
+    followed = solutions.count(solution => follows_at(solution.path, depth))
+    departed_at(tally, depth) == departed_at(before, depth) + departed
+      and followed_at(tally, depth) == followed_at(before, depth) + followed
+  }
+}
