@@ -10,7 +10,7 @@ part search/terms
 
 import bytes { Bytes }
 import json { Json }
-import ./search/judge { Judge }
+import ./search/judge { Goal, Judge }
 import ./search/order
 import ./search/path as paths
 import ./search/progress
@@ -72,7 +72,10 @@ pub type Search<State: Owned + Copy, Score: Ordered + Owned = Int> {
     @judge.best_score is none
   }
   claim progress.is_consistent(@walk, @steps, @tally, @latest?.path)
-  claim every method { @has_same_problem(old self) }
+  claim every method { identical(@problem(), (old self).problem()) }
+  claim every method except [restore] {
+    if (old self).has_missed_nothing() { @has_missed_nothing() }
+  }
 
 // How far a search has got. It holds paths and no states, so it can be saved as JSON or as bytes
 // whatever the states are, and its size depends only on the tree's depth and the weights.
@@ -111,6 +114,12 @@ pub fn satisfy<State: Owned + Copy>(
   take is_solution: fn(State) -> Bool,
   weights: [Weight] = [],
 ) -> Search<State> {
+  claim result.begins(Problem {
+    tree: Tree { start, options_of },
+    goal: :satisfy(is_solution),
+    weights,
+  })
+
   Search {
     tree: Tree { start, options_of },
     judge: Judge { goal: :satisfy(is_solution) },
@@ -126,6 +135,12 @@ pub fn minimize<State: Owned + Copy, Score: Ordered + Owned>(
   take score_of: fn(State) -> Score?,
   weights: [Weight] = [],
 ) -> Search<State, Score> {
+  claim result.begins(Problem {
+    tree: Tree { start, options_of },
+    goal: :minimize(score_of),
+    weights,
+  })
+
   Search {
     tree: Tree { start, options_of },
     judge: Judge { goal: :minimize(score_of) },
@@ -140,6 +155,12 @@ pub fn maximize<State: Owned + Copy, Score: Ordered + Owned>(
   take score_of: fn(State) -> Score?,
   weights: [Weight] = [],
 ) -> Search<State, Score> {
+  claim result.begins(Problem {
+    tree: Tree { start, options_of },
+    goal: :maximize(score_of),
+    weights,
+  })
+
   Search {
     tree: Tree { start, options_of },
     judge: Judge { goal: :maximize(score_of) },
@@ -156,6 +177,9 @@ pub fn Search.next(edit self) -> Solution<State>? {
   }
 
   claim counts(@tally, old @tally, if result is some(solution) { [solution] } else { [] })
+  claim if (old self).has_missed_nothing() and result is some(solution) {
+    @problem().is_next(old @latest, solution)
+  }
 
   while not @walk.is_exhausted {
     if @step() is some(solution) { return solution }
@@ -178,6 +202,9 @@ pub fn Search.advance(
   }
 
   claim counts(@tally, old @tally, if result is :found(solution) { [solution] } else { [] })
+  claim if (old self).has_missed_nothing() and result is :found(solution) {
+    @problem().is_next(old @latest, solution)
+  }
 
   // It keeps to its limits, and doesn't stop short of them.
   claim if max_steps is some(limit) { @steps - old @steps <= limit }
@@ -211,6 +238,7 @@ pub fn Search.collect(
   )
 
   claim counts(@tally, old @tally, result)
+  claim if (old self).has_missed_nothing() { @problem().are_next(old @latest, result) }
 
   // It keeps to its limits, and doesn't stop short of them.
   claim if max_steps is some(limit) { @steps - old @steps <= limit }
@@ -233,10 +261,24 @@ pub fn Search.collect(
 }
 
 // Whether every path has been tried.
-pub fn Search.is_exhausted(self) -> Bool { @walk.is_exhausted }
+pub fn Search.is_exhausted(self) -> Bool {
+  claim if result and @has_missed_nothing() {
+    every path: List<Choice> { not @problem().could_follow(@latest, path) }
+  }
+
+  @walk.is_exhausted
+}
 
 // The total departure of the paths that are being tried. Every path with less has been tried.
-pub fn Search.current_total(self) -> Int { @walk.allowance }
+pub fn Search.current_total(self) -> Int {
+  claim if @has_missed_nothing() {
+    every path: List<Choice> {
+      if @problem().could_follow(@latest, path) { @problem().total_of(path) >= result }
+    }
+  }
+
+  @walk.allowance
+}
 
 // The depths where the advice has failed, with the most departures first. Ties go to the depth that
 // was followed less, and then to the shallower.
@@ -257,7 +299,7 @@ pub fn Search.restore(edit self, take checkpoint: Checkpoint) fails Mismatch {
 
   // A checkpoint from a search of the same problem is accepted, and gives exactly that search.
   claim every original: Search<State, Score> {
-    if original.has_same_problem(old self)
+    if identical(original.problem(), (old self).problem())
         and identical(original.checkpoint(), old checkpoint)
         and original.steps <= max_restored_steps {
       succeeds and identical(self, original)
@@ -313,6 +355,9 @@ fn Search.step(edit self) -> Solution<State>? {
   claim if result is some(solution) { solution.total == old @walk.allowance }
   claim @steps == old @steps + 1
   claim counts(@tally, old @tally, if result is some(solution) { [solution] } else { [] })
+  claim if (old self).has_missed_nothing() and result is some(solution) {
+    @problem().is_next(old @latest, solution)
+  }
 
   state = @tree.state_after(@levels, @walk.path)
   options = @tree.options_of(state)

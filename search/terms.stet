@@ -4,11 +4,66 @@ part of departures
 
 pub spec fn Search.weights(self) -> [Weight] { @walk.weights }
 
-// The two searches have the same start, functions and weights.
-pub spec fn Search.has_same_problem(self, other: Search<State, Score>) -> Bool {
-  identical(@tree, other.tree)
-    and identical(@judge.goal, other.judge.goal)
-    and @walk.weights == other.walk.weights
+// What a search was asked to do. It says which solutions come, and in what order, without
+// mentioning rounds, steps or pauses.
+pub spec type Problem<State: Owned + Copy, Score: Ordered + Owned> {
+  tree: Tree<State>,
+  goal: Goal<State, Score>,
+  weights: List<Weight>,
+}
+
+pub spec fn Search.problem(self) -> Problem<State, Score> {
+  Problem { tree: @tree, goal: @judge.goal, weights: @walk.weights }
+}
+
+pub spec fn Problem.total_of(self, path: [Choice]) -> Int { paths.total_of(path, @weights) }
+
+// The path is a finished one that comes after `latest`, and passes the test or scores better than
+// `latest` does.
+pub spec fn Problem.could_follow(self, latest: Solution<State>?, path: [Choice]) -> Bool {
+  @tree.is_finished(path)
+    and if latest is some(solution) {
+      order.comes_before(solution.total, solution.path, @total_of(path), path)
+        and @goal.accepts(@tree.state_at(path), @goal.score_of(solution.state))
+    } else {
+      @goal.accepts(@tree.state_at(path), none)
+    }
+}
+
+// Of all the paths that could follow `latest`, this solution's is the first.
+pub spec fn Problem.is_next(self, latest: Solution<State>?, solution: Solution<State>) -> Bool {
+  is_true_to(solution, @tree, @weights)
+    and @could_follow(latest, solution.path)
+    and every path: List<Choice> {
+      if @could_follow(latest, path) {
+        path == solution.path
+          or order.comes_before(solution.total, solution.path, @total_of(path), path)
+      }
+    }
+}
+
+// These are the solutions that come after `latest`, with none left out between them.
+pub spec fn Problem.are_next(self, latest: Solution<State>?, solutions: [Solution<State>]) -> Bool {
+  every at, solution in solutions {
+    @is_next(if at == 0 { latest } else { some(solutions[at - 1]) }, solution)
+  }
+}
+
+// The search has gone by no solution without returning it. That's true of a new search, and every
+// call keeps it so, unless it restores a checkpoint that was edited or is from another problem.
+pub spec fn Search.has_missed_nothing(self) -> Bool {
+  every path: List<Choice> {
+    if @problem().could_follow(@latest, path) { @walk.has_ahead(path) }
+  }
+}
+
+// The search is at the start of this problem.
+spec fn Search.begins(self, problem: Problem<State, Score>) -> Bool {
+  identical(@problem(), problem) and @is_new()
+}
+
+pub spec fn Search.is_new(self) -> Bool {
+  @has_missed_nothing() and @latest is none and @tally.is_empty() and @steps == 0
 }
 
 // A solution is true to its path, and comes strictly after the last one that was returned.
