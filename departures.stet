@@ -232,11 +232,7 @@ pub fn Search.collect(
 ) -> List<Solution<State>> {
   claim every solution in result { (old self).may_return(solution) }
   claim in_order(result)
-  claim identical(
-    @latest,
-    if result.is_empty() { old @latest } else { some(result[result.size - 1]) },
-  )
-
+  claim identical(@latest, last_of(old @latest, result))
   claim counts(@tally, old @tally, result)
   claim if (old self).has_missed_nothing() { @problem().are_next(old @latest, result) }
 

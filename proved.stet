@@ -3,7 +3,7 @@
 
 import bytes
 import json
-import ./departures { Checkpoint, Search, Solution, counts, in_order }
+import ./departures { Checkpoint, Problem, Search, Solution, counts, in_order, last_of }
 import ./search/order { earlier_path_differs, take_same_options }
 import ./search/path { Choice, Weight, total_of }
 
@@ -26,9 +26,18 @@ pub fn gather(edit search: Search<Int>, spare: Search<Int>, calls: [Call]) -> Li
   // The tally counts each of them, and nothing else.
   claim if succeeds { counts(search.tally, old search.tally, result) }
 
+  // They're the problem's next solutions, with none left out, wherever the search paused.
+  spec is_resumable =
+    (old search).has_missed_nothing() and identical(spare.problem(), (old search).problem())
+  claim if succeeds and is_resumable { has_given(search, old search, result) }
+
+  // Resuming is only refused after more steps than a search can take.
+  claim if fails and is_resumable { fails :steps }
+
   var found = List<Solution<Int>>()
   for call in calls {
     invariant in_order(found)
+    invariant if is_resumable { has_given(search, old search, found) }
     invariant counts(search.tally, old search.tally, found)
     invariant every solution in found {
       solution.total == total_of(solution.path, search.weights())
@@ -63,6 +72,47 @@ pub fn gather(edit search: Search<Int>, spare: Search<Int>, calls: [Call]) -> Li
   }
 
   found
+}
+
+spec fn has_given(search: Search<Int>, before: Search<Int>, solutions: [Solution<Int>]) -> Bool {
+  identical(search.problem(), before.problem())
+    and search.problem().are_next(before.latest, solutions)
+    and search.has_missed_nothing()
+    and identical(search.latest, last_of(before.latest, solutions))
+}
+
+// Runs two copies of a search through different calls, pauses and resumptions.
+pub fn gather_twice(
+  search: Search<Int>,
+  spare: Search<Int>,
+  calls: [Call],
+  other_calls: [Call],
+) -> ProofOnly<Bool> {
+  proved require search.has_missed_nothing() and identical(spare.problem(), search.problem())
+  claim if succeeds { result }
+
+  var one = copy search, other = copy search
+  ours = gather(edit one, spare, calls)
+  theirs = gather(edit other, spare, other_calls)
+  proof search.problem().has_one_sequence(search.latest, ours, theirs)
+  prove identical(one.problem(), search.problem())
+  prove if ours.size < theirs.size {
+    identical(one.latest, last_of(search.latest, theirs[..ours.size]))
+  }
+
+  prove if ours.size < theirs.size { one.problem().is_next(one.latest, theirs[ours.size]) }
+  prove if ours.size < theirs.size {
+    one.problem().could_follow(one.latest, theirs[ours.size].path)
+  }
+
+  prove if ours.size < theirs.size { not one.is_exhausted() }
+
+  // They give exactly the same solutions as far as both have got, and neither ends before the
+  // other.
+  proof_only(
+    (every at in 0..min(ours.size, theirs.size) { identical(ours[at], theirs[at]) })
+      and if one.is_exhausted() { ours.size >= theirs.size }
+  )
 }
 
 // Whatever the weights, no path that departs can tie with the greedy one, or come before it.
