@@ -6,7 +6,7 @@
 
 pub module
 
-part search/terms
+part search/terms, search/lemmas
 
 import bytes { Bytes }
 import json { Json }

@@ -6,6 +6,7 @@ import json
 import ./departures { Checkpoint, Problem, Search, Solution, counts, in_order, last_of }
 import ./search/order { earlier_path_differs, take_same_options }
 import ./search/path { Choice, Weight, total_of }
+import ./search/tree { Tree }
 
 pub data Limits { max_steps: Size?, max_total: Int? }
 pub type Call = next | advance(Limits) | collect(Limits) | resume
@@ -113,6 +114,90 @@ pub fn gather_twice(
     (every at in 0..min(ours.size, theirs.size) { identical(ours[at], theirs[at]) })
       and if one.is_exhausted() { ours.size >= theirs.size }
   )
+}
+
+// If following the advice all the way works, that's the first solution.
+pub fn first_solution(edit search: Search<Int>) -> Solution<Int>? {
+  proved require search.is_new()
+  claim every greedy: List<Choice> {
+    if greedy.all(choice => choice.rank == 0) and search.problem().could_follow(none, greedy) {
+      result is some(first) and first.path == greedy
+    }
+  }
+
+  first = search.next()
+  prove every greedy: List<Choice> {
+    if greedy.all(choice => choice.rank == 0) and search.problem().could_follow(none, greedy) {
+      first is some(solution) and solution.path == greedy
+    }
+  } by {
+    if first is some(solution) { search.problem().greedy_leads(greedy, solution.path) }
+  }
+
+  first
+}
+
+// The next three are stated from the caller's own functions, and not in a Problem's terms.
+
+// Every finished path that passes the test is returned, if it's within the limit, and no other is.
+pub fn all_that_pass(
+  start: Int,
+  take options_of: fn(Int) -> List<Int>,
+  take is_solution: fn(Int) -> Bool,
+  weights: [Weight],
+  max_total: Int?,
+) -> List<Solution<Int>> {
+  spec tree = Tree { start, options_of: old options_of }
+  claim every path: List<Choice> {
+    is_within = if max_total is some(limit) { total_of(path, weights) <= limit }
+    is_wanted = tree.is_finished(path) and is_solution(tree.state_at(path)) and is_within
+    is_wanted == any solution in result { solution.path == path }
+  }
+
+  var search = departures.satisfy(start, options_of, is_solution, weights)
+  found = search.collect(max_total: max_total)
+  proof search.problem().leaves_out_none(found)
+  found
+}
+
+// When a search for the lowest score has ended, no finished path scores lower than its latest.
+pub fn lowest(
+  start: Int,
+  take options_of: fn(Int) -> List<Int>,
+  take score_of: fn(Int) -> Int?,
+  weights: [Weight],
+) -> Solution<Int>? {
+  spec tree = Tree { start, options_of: old options_of }
+  claim every path: List<Choice> {
+    if tree.is_finished(path) and score_of(tree.state_at(path)) is some(score) {
+      result is some(best) and score_of(best.state) is some(low) and low <= score
+    }
+  }
+
+  var search = departures.minimize(start, options_of, score_of, weights)
+  found = search.collect()
+  proof search.problem().leaves_out_no_better(found)
+  search.latest
+}
+
+// The same, for the highest.
+pub fn highest(
+  start: Int,
+  take options_of: fn(Int) -> List<Int>,
+  take score_of: fn(Int) -> Int?,
+  weights: [Weight],
+) -> Solution<Int>? {
+  spec tree = Tree { start, options_of: old options_of }
+  claim every path: List<Choice> {
+    if tree.is_finished(path) and score_of(tree.state_at(path)) is some(score) {
+      result is some(best) and score_of(best.state) is some(high) and high >= score
+    }
+  }
+
+  var search = departures.maximize(start, options_of, score_of, weights)
+  found = search.collect()
+  proof search.problem().leaves_out_no_better(found)
+  search.latest
 }
 
 // Whatever the weights, no path that departs can tie with the greedy one, or come before it.

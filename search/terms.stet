@@ -56,36 +56,6 @@ pub spec fn last_of<State>(
   if solutions.is_empty() { latest } else { some(solutions[solutions.size - 1]) }
 }
 
-proof fn Problem.has_one_next(
-  self,
-  latest: Solution<State>?,
-  a: Solution<State>,
-  b: Solution<State>,
-) {
-  require @is_next(latest, a), @is_next(latest, b)
-  claim identical(a, b)
-
-  prove a.path == b.path
-
-  path_decides_solution(a, b, @tree, @weights)
-}
-
-pub proof fn Problem.has_one_sequence(
-  self,
-  latest: Solution<State>?,
-  a: [Solution<State>],
-  b: [Solution<State>],
-) {
-  require @are_next(latest, a), @are_next(latest, b)
-  decreases a.size
-  claim every at in 0..min(a.size, b.size) { identical(a[at], b[at]) }
-
-  if a.is_empty() { return }
-  last = a.size - 1
-  @has_one_sequence(latest, a[..last], b)
-  if last < b.size { @has_one_next(last_of(latest, a[..last]), a[last], b[last]) }
-}
-
 // The search has gone by no solution without returning it. That's true of a new search, and every
 // call keeps it so, unless it restores a checkpoint that was edited or is from another problem.
 pub spec fn Search.has_missed_nothing(self) -> Bool {
@@ -142,21 +112,6 @@ pub spec fn lists_departures<State>(departures: [Departure<State>], path: [Choic
 
 spec fn departure_depths(path: [Choice]) -> [Int] {
   range_list(0, path.size).filter(depth => departs_at(path, depth))
-}
-
-// A path decides all the rest of a solution.
-proof fn path_decides_solution<State: Owned + Copy>(
-  a: Solution<State>,
-  b: Solution<State>,
-  tree: Tree<State>,
-  weights: [Weight],
-) {
-  require is_true_to(a, tree, weights), is_true_to(b, tree, weights), a.path == b.path
-  claim identical(a, b)
-
-  prove a.departures.size == b.departures.size
-  prove every at, place in a.departures { place.depth == b.departures[at].depth }
-  prove every at, place in a.departures { identical(place, b.departures[at]) }
 }
 
 pub spec fn Solution.comes_before(self, other: Solution<State>) -> Bool {
