@@ -34,6 +34,9 @@ pub fn record(edit tally: List<DepthTally>, path: [Choice]) {
 }
 
 pub fn trouble_spots(tally: [DepthTally]) -> List<DepthTally> {
+  claim is_permutation(result, tally.filter(row => row.departed > 0))
+  claim every at in 1..result.size { result[at - 1].departed >= result[at].departed }
+
   tally.filter(row => row.departed > 0).sorted_by(row => (-row.departed, row.followed))
 }
 
