@@ -10,13 +10,13 @@ part search/terms, search/lemmas
 
 import bytes { Bytes }
 import json { Json }
-import ./search/judge { Goal, Judge }
+import ./search/judge { Goal }
 import ./search/order
 import ./search/path as paths
 import ./search/progress
 import ./search/tally as tallies { departed_at, departs_at, followed_at, follows_at }
 import ./search/tree { Tree }
-import ./search/walk { Walk }
+import ./search/walk { Walk, can_share_tree }
 
 // One decision on a path: the `rank` of the option that was taken, out of `option_count`.
 pub type Choice = paths.Choice
@@ -49,11 +49,18 @@ pub data Solution<State> {
 // Why `advance` stopped. After a pause, it can be called again to carry on.
 pub type Outcome<State> = found(Solution<State>) | paused | exhausted
 
+// What a search was asked to do. That decides which solutions come, and in what order.
+pub type Problem<State: Owned + Copy, Score: Ordered + Owned> {
+  tree: Tree<State>,
+  goal: Goal<State, Score>,
+  weights: List<Weight>,
+}
+
 // A search in progress. It only works while it's asked for solutions.
 pub type Search<State: Owned + Copy, Score: Ordered + Owned = Int> {
-  tree: Tree<State>,
-  judge: Judge<State, Score>,
+  problem: Problem<State, Score>,
   walk: Walk,
+  best_score: Score? = none,
   // The options at each depth of the walk's path.
   levels: List<List<State>> = [],
   // How many times the search has visited a state, which takes one call for its options.
@@ -63,16 +70,17 @@ pub type Search<State: Owned + Copy, Score: Ordered + Owned = Int> {
   // The last solution that was returned. With a score, it's the best so far.
   pub readonly latest: Solution<State>? = none,
 }
-  claim @tree.has_levels(@levels, @walk.path)
-  claim if @latest is some(solution) { is_true_to(solution, @tree, @walk.weights) }
+  claim @walk.weights == @problem.weights
+  claim @problem.tree.has_levels(@levels, @walk.path)
+  claim if @latest is some(solution) { is_true_to(solution, @problem.tree, @problem.weights) }
   claim if @latest is some(solution) {
-    @judge.goal.accepts(solution.state, none)
-      and identical(@judge.best_score, @judge.goal.score_of(solution.state))
+    @problem.goal.accepts(solution.state, none)
+      and identical(@best_score, @problem.goal.score_of(solution.state))
   } else {
-    @judge.best_score is none
+    @best_score is none
   }
   claim progress.is_consistent(@walk, @steps, @tally, @latest?.path)
-  claim every method { identical(@problem(), (old self).problem()) }
+  claim every method { identical(@problem, old @problem) }
   claim every method except [restore] {
     if (old self).has_missed_nothing() { @has_missed_nothing() }
   }
@@ -120,11 +128,7 @@ pub fn satisfy<State: Owned + Copy>(
     weights,
   })
 
-  Search {
-    tree: Tree { start, options_of },
-    judge: Judge { goal: :satisfy(is_solution) },
-    walk: Walk.new(weights),
-  }
+  new_search(Problem { tree: Tree { start, options_of }, goal: :satisfy(is_solution), weights })
 }
 
 // Like `satisfy`, but a solution is a finished state that scores lower than every one before it.
@@ -141,11 +145,7 @@ pub fn minimize<State: Owned + Copy, Score: Ordered + Owned>(
     weights,
   })
 
-  Search {
-    tree: Tree { start, options_of },
-    judge: Judge { goal: :minimize(score_of) },
-    walk: Walk.new(weights),
-  }
+  new_search(Problem { tree: Tree { start, options_of }, goal: :minimize(score_of), weights })
 }
 
 // Like `minimize`, but each solution scores higher than the last.
@@ -161,11 +161,14 @@ pub fn maximize<State: Owned + Copy, Score: Ordered + Owned>(
     weights,
   })
 
-  Search {
-    tree: Tree { start, options_of },
-    judge: Judge { goal: :maximize(score_of) },
-    walk: Walk.new(weights),
-  }
+  new_search(Problem { tree: Tree { start, options_of }, goal: :maximize(score_of), weights })
+}
+
+fn new_search<State: Owned + Copy, Score: Ordered + Owned>(
+  take problem: Problem<State, Score>,
+) -> Search<State, Score> {
+  walk = Walk.new(problem.weights)
+  Search { problem, walk }
 }
 
 // Returns the next solution, or none once every path has been tried.
@@ -178,7 +181,7 @@ pub fn Search.next(edit self) -> Solution<State>? {
 
   claim counts(@tally, old @tally, if result is some(solution) { [solution] } else { [] })
   claim if (old self).has_missed_nothing() and result is some(solution) {
-    @problem().is_next(old @latest, solution)
+    @problem.is_next(old @latest, solution)
   }
 
   while not @walk.is_exhausted {
@@ -203,7 +206,7 @@ pub fn Search.advance(
 
   claim counts(@tally, old @tally, if result is :found(solution) { [solution] } else { [] })
   claim if (old self).has_missed_nothing() and result is :found(solution) {
-    @problem().is_next(old @latest, solution)
+    @problem.is_next(old @latest, solution)
   }
 
   // It keeps to its limits, and doesn't stop short of them.
@@ -234,7 +237,7 @@ pub fn Search.collect(
   claim in_order(result)
   claim identical(@latest, last_of(old @latest, result))
   claim counts(@tally, old @tally, result)
-  claim if (old self).has_missed_nothing() { @problem().are_next(old @latest, result) }
+  claim if (old self).has_missed_nothing() { @problem.are_next(old @latest, result) }
 
   // It keeps to its limits, and doesn't stop short of them.
   claim if max_steps is some(limit) { @steps - old @steps <= limit }
@@ -259,7 +262,7 @@ pub fn Search.collect(
 // Whether every path has been tried.
 pub fn Search.is_exhausted(self) -> Bool {
   claim if result and @has_missed_nothing() {
-    every path: List<Choice> { not @problem().could_follow(@latest, path) }
+    every path: List<Choice> { not @problem.could_follow(@latest, path) }
   }
 
   @walk.is_exhausted
@@ -269,7 +272,7 @@ pub fn Search.is_exhausted(self) -> Bool {
 pub fn Search.current_total(self) -> Int {
   claim if @has_missed_nothing() {
     every path: List<Choice> {
-      if @problem().could_follow(@latest, path) { @problem().total_of(path) >= result }
+      if @problem.could_follow(@latest, path) { @problem.total_of(path) >= result }
     }
   }
 
@@ -293,41 +296,26 @@ pub fn Search.checkpoint(self) -> Checkpoint {
 pub fn Search.restore(edit self, take checkpoint: Checkpoint) fails Mismatch {
   claim if succeeds { identical(@checkpoint(), old checkpoint) } else { identical(self, old self) }
 
-  // A checkpoint from a search of the same problem is accepted, and gives exactly that search.
-  claim every original: Search<State, Score> {
-    if identical(original.problem(), (old self).problem())
-        and identical(original.checkpoint(), old checkpoint)
-        and original.steps <= max_restored_steps {
-      succeeds and identical(self, original)
-    }
-  }
+  claim succeeds == @problem.fits(old checkpoint)
 
   Checkpoint { walk, steps, tally, latest_path } = take checkpoint
   if walk.weights != @walk.weights { fail :weights }
   if steps > max_restored_steps { fail :steps }
-  levels = @tree.replay(walk.path) else fail :options
+  levels = @problem.tree.replay(walk.path) else fail :options
 
-  var judge = Judge { goal: @judge.goal }, latest: Solution<State>? = none
+  var best_score: Score? = none, latest: Solution<State>? = none
   if latest_path is some(path) {
     total = Int(paths.total_departure(path, walk.weights))
-    latest_levels = @tree.replay(path) else fail :options
-    solution = solution_at(@tree, latest_levels, path, total)
-    if not @tree.options_of(solution.state).is_empty() { fail :options }
+    latest_levels = @problem.tree.replay(path) else fail :options
+    solution = solution_at(@problem.tree, latest_levels, path, total)
+    if not @problem.tree.options(solution.state).is_empty() { fail :options }
 
-    // This also gives the judge its score to beat.
-    if not judge.admit(solution.state) { fail :goal }
-    prove every other: Solution<State> {
-      if is_true_to(other, @tree, walk.weights) and other.path == path {
-        identical(solution, other)
-      }
-    } by {
-      path_decides_solution(solution, other, @tree, walk.weights)
-    }
-
+    // This also finds the score to beat.
+    if not @problem.goal.admit(solution.state, edit best_score) { fail :goal }
     latest = solution
   }
 
-  @judge = judge
+  @best_score = best_score
   @walk = walk
   @levels = levels
   @steps = steps
@@ -342,6 +330,7 @@ fn Search.must_pause(self, steps_taken: Int, max_steps: Size?, max_total: Int?) 
 
 // Visits one state, and returns it if it's a new solution.
 fn Search.step(edit self) -> Solution<State>? {
+  require not @walk.is_exhausted
   claim if result is some(solution) {
     (old self).may_return(solution) and identical(@latest, result)
   } else {
@@ -352,13 +341,19 @@ fn Search.step(edit self) -> Solution<State>? {
   claim @steps == old @steps + 1
   claim counts(@tally, old @tally, if result is some(solution) { [solution] } else { [] })
   claim if (old self).has_missed_nothing() and result is some(solution) {
-    @problem().is_next(old @latest, solution)
+    @problem.is_next(old @latest, solution)
   }
 
-  state = @tree.state_after(@levels, @walk.path)
-  options = @tree.options_of(state)
-  is_found = options.is_empty() and @walk.is_first_visit() and @judge.admit(state)
-  found = if is_found { some(solution_at(@tree, @levels, @walk.path, @walk.spent)) } else { none }
+  state = @problem.tree.state_after(@levels, @walk.path)
+  options = @problem.tree.options(state)
+  is_found =
+    options.is_empty() and @walk.is_first_visit() and @problem.goal.admit(state, edit @best_score)
+  found = if is_found {
+    some(solution_at(@problem.tree, @levels, @walk.path, @walk.spent))
+  } else {
+    none
+  }
+
   if is_found {
     tallies.record(edit @tally, @walk.path)
     proof paths.total_covers_each_departure(@walk.path, @walk.weights)
@@ -370,6 +365,7 @@ fn Search.step(edit self) -> Solution<State>? {
   @walk.advance(options.size)
   if options.is_empty() { @levels.truncate(@walk.path.size) } else { @levels.push(options) }
   @steps += 1
+  proof @problem.step_misses_nothing(old @latest, found, old @walk, @walk)
   found
 }
 

@@ -11,8 +11,31 @@ import ./search/tree { Tree }
 pub data Limits { max_steps: Size?, max_total: Int? }
 pub type Call = next | advance(Limits) | collect(Limits) | resume
 
-// Gathers the solutions from any series of calls. To resume, it carries on in a copy of `spare`.
-pub fn gather(edit search: Search<Int>, spare: Search<Int>, calls: [Call]) -> List<Solution<Int>> {
+// Carries a search on in a copy of `spare`, by way of a checkpoint.
+pub fn resumed<State: Owned + Copy, Score: Ordered + Owned + Copy>(
+  search: Search<State, Score>,
+  spare: Search<State, Score>,
+) -> Search<State, Score> {
+  claim if succeeds { identical(result.checkpoint(), search.checkpoint()) }
+
+  // If they have the same problem, that gives exactly the same search. It's only refused after more
+  // steps than one can take.
+  claim if identical(spare.problem(), search.problem()) {
+    if search.steps <= 1 << 55 { succeeds and identical(result, search) } else { fails :steps }
+  }
+
+  var restored = copy spare
+  restored.restore(search.checkpoint())
+  proof if identical(spare.problem(), search.problem()) { restored.checkpoint_decides(search) }
+  restored
+}
+
+// Gathers the solutions from any series of calls.
+pub fn gather<State: Owned + Copy, Score: Ordered + Owned + Copy>(
+  edit search: Search<State, Score>,
+  spare: Search<State, Score>,
+  calls: [Call],
+) -> List<Solution<State>> {
   // A solution never has less total departure than an earlier one, and never takes the same
   // options.
   claim if succeeds {
@@ -35,7 +58,7 @@ pub fn gather(edit search: Search<Int>, spare: Search<Int>, calls: [Call]) -> Li
   // Resuming is only refused after more steps than a search can take.
   claim if fails and is_resumable { fails :steps }
 
-  var found = List<Solution<Int>>()
+  var found = List<Solution<State>>()
   for call in calls {
     invariant in_order(found)
     invariant if is_resumable { has_given(search, old search, found) }
@@ -56,9 +79,8 @@ pub fn gather(edit search: Search<Int>, spare: Search<Int>, calls: [Call]) -> Li
       :collect(Limits { max_steps, max_total }) =>
         found.append(search.collect(max_steps, max_total))
       :resume => {
-        checkpoint = search.checkpoint()
-        search = spare
-        search.restore(checkpoint)
+        carried_on = resumed(search, spare)
+        search = carried_on
       }
     }
   }
@@ -75,11 +97,27 @@ pub fn gather(edit search: Search<Int>, spare: Search<Int>, calls: [Call]) -> Li
   found
 }
 
-spec fn has_given(search: Search<Int>, before: Search<Int>, solutions: [Solution<Int>]) -> Bool {
+spec fn has_given<State: Owned + Copy, Score: Ordered + Owned>(
+  search: Search<State, Score>,
+  before: Search<State, Score>,
+  solutions: [Solution<State>],
+) -> Bool {
   identical(search.problem(), before.problem())
     and search.problem().are_next(before.latest, solutions)
     and search.has_missed_nothing()
     and identical(search.latest, last_of(before.latest, solutions))
+}
+
+// A generic function is only proved for the types that it's given, and floats compare unlike Ints.
+pub fn gather_by_float(
+  edit search: Search<Text, F64>,
+  spare: Search<Text, F64>,
+  calls: [Call],
+) -> List<Solution<Text>> {
+  proved require search.has_missed_nothing() and identical(spare.problem(), search.problem())
+  claim if succeeds { has_given(search, old search, result) }
+
+  gather(edit search, spare, calls)
 }
 
 // Runs two copies of a search through different calls, pauses and resumptions.
@@ -198,6 +236,13 @@ pub fn highest(
   found = search.collect()
   proof search.problem().leaves_out_no_better(found)
   search.latest
+}
+
+// The claims and the code both get a state's options this way, and they're just the caller's.
+pub fn options_in(tree: Tree<Int>, state: Int) -> List<Int> {
+  claim result == tree.options_of(state)
+
+  tree.options(state)
 }
 
 // Whatever the weights, no path that departs can tie with the greedy one, or come before it.

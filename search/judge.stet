@@ -5,24 +5,31 @@ pub type Goal<State, Score> =
   | minimize(fn(State) -> Score?)
   | maximize(fn(State) -> Score?)
 
-pub data Judge<State, Score: Ordered + Owned> {
-  goal: Goal<State, Score>,
-  best_score: Score? = none,
+// Whether a finished state is a solution. If it's scored, the next one will have to beat it.
+pub fn Goal.admit<State, Score: Ordered + Owned>(self, state: State, edit best: Score?) -> Bool {
+  claim result == @accepts(state, old best)
+  claim identical(
+    best,
+    if result and self is not :satisfy(_) { @score_of(state) } else { old best },
+  )
+
+  match self {
+    :satisfy(_) => @passes(state) == true
+    :minimize(_) => keep_if_better(edit best, @score_of(state), (a, b) => a < b)
+    :maximize(_) => keep_if_better(edit best, @score_of(state), (a, b) => a > b)
+  }
 }
 
-// Whether a finished state is a solution. If it's scored, the next one will have to beat it.
-pub fn Judge.admit(edit self, state: State) -> Bool {
-  claim result == (old @goal).accepts(state, old @best_score)
-  claim identical(
-    @best_score,
-    if result and @goal is not :satisfy(_) { @goal.score_of(state) } else { old @best_score },
-  )
-  claim identical(@goal, old @goal)
+// The claims reach the caller's function only through these two. To a proof, an optional result is
+// none if the call panics, so the claims can be proved again for a function that might.
+fn Goal.passes<State, Score: Ordered + Owned>(self, state: State) -> Bool? {
+  if self is :satisfy(is_solution) { is_solution(state) } else { none }
+}
 
-  match @goal {
-    :satisfy(is_solution) => is_solution(state)
-    :minimize(score_of) => keep_if_better(edit @best_score, score_of(state), (a, b) => a < b)
-    :maximize(score_of) => keep_if_better(edit @best_score, score_of(state), (a, b) => a > b)
+pub fn Goal.score_of<State, Score: Ordered + Owned>(self, state: State) -> Score? {
+  match self {
+    :satisfy(_) => none
+    :minimize(score_of) | :maximize(score_of) => score_of(state)
   }
 }
 
@@ -43,18 +50,23 @@ fn keep_if_better<Score: Ordered + Owned>(
   true
 }
 
-pub spec fn Goal.score_of<State, Score: Ordered + Owned>(self, state: State) -> Score? {
-  match self {
-    :satisfy(_) => none
-    :minimize(score_of) | :maximize(score_of) => score_of(state)
-  }
-}
-
 // A finished state is a solution if it passes the test, or has a score that beats the best so far.
 pub spec fn Goal.accepts<State, Score: Ordered + Owned>(self, state: State, best: Score?) -> Bool {
   match self {
-    :satisfy(is_solution) => is_solution(state)
-    :minimize(score_of) => score_of(state) is some(score) and if best is some(low) { score < low }
-    :maximize(score_of) => score_of(state) is some(score) and if best is some(high) { score > high }
+    :satisfy(_) => @passes(state) == true
+    :minimize(_) => @score_of(state) is some(score) and if best is some(low) { score < low }
+    :maximize(_) => @score_of(state) is some(score) and if best is some(high) { score > high }
+  }
+}
+
+// What beats a solution also beats the score that the solution beat.
+pub proof fn Goal.only_gets_harder<State, Score: Ordered + Owned>(
+  self,
+  best: Score?,
+  solution: State,
+  other: State,
+) {
+  claim if @accepts(solution, best) and @accepts(other, @score_of(solution)) {
+    @accepts(other, best)
   }
 }

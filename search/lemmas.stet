@@ -17,6 +17,102 @@ proof fn path_decides_solution<State: Owned + Copy>(
   prove every at, place in a.departures { identical(place, b.departures[at]) }
 }
 
+// A walk that's told how many options a state has is told the truth about every finished path.
+proof fn Problem.paths_share_tree(self, path: [Choice]) {
+  claim every target: List<Choice> {
+    if @tree.is_finished(target) { can_share_tree(target, path, @tree.options_at(path).size) }
+  }
+}
+
+// A path that's ahead of a walk is the one that it's on, or comes after that.
+proof fn ahead_is_later(walk: Walk) {
+  claim every target: List<Choice> {
+    if walk.has_ahead(target) {
+      target == walk.path
+        or order.comes_before(
+          walk.allowance,
+          walk.path,
+          paths.total_of(target, walk.weights),
+          target,
+        )
+    }
+  }
+}
+
+// Finding a solution makes no path worth returning that wasn't before.
+proof fn Problem.solution_narrows(self, latest: Solution<State>?, solution: Solution<State>) {
+  require is_true_to(solution, @tree, @weights), @could_follow(latest, solution.path)
+  claim every path: List<Choice> {
+    if @could_follow(some(solution), path) { @could_follow(latest, path) and path != solution.path }
+  } by {
+    @goal.only_gets_harder(@score_to_beat(latest), solution.state, @tree.state_at(path))
+    if latest is some(last) { order.precedes_is_transitive(last.path, solution.path, path) }
+  }
+}
+
+// A step returns the state that it visits if that could follow, and keeps every other one ahead.
+proof fn Problem.step_misses_nothing(
+  self,
+  latest: Solution<State>?,
+  found: Solution<State>?,
+  before: Walk,
+  after: Walk,
+) {
+  spec option_count = @tree.options_at(before.path).size
+
+  require before.weights == @weights, after.skips_nothing_from(before, option_count)
+  require if latest is some(last) {
+    order.comes_before(last.total, last.path, before.allowance, before.path)
+  }
+
+  require (found is not none)
+    == (option_count == 0
+      and before.spent == before.allowance
+      and @goal.accepts(@tree.state_at(before.path), @score_to_beat(latest)))
+  require if found is some(solution) {
+    solution.path == before.path and is_true_to(solution, @tree, @weights)
+  }
+
+  claim if @is_all_ahead(latest, before) {
+    if found is some(solution) {
+      @is_next(latest, solution) and @is_all_ahead(found, after)
+    } else {
+      @is_all_ahead(latest, after)
+    }
+  }
+
+  if not @is_all_ahead(latest, before) { return }
+  unfold @is_all_ahead(latest, before)
+  @paths_share_tree(before.path)
+  if found is some(solution) {
+    prove @could_follow(latest, solution.path)
+    @solution_narrows(latest, solution)
+    ahead_is_later(before)
+    unfold @is_next(latest, solution)
+    prove @is_next(latest, solution)
+    unfold @is_all_ahead(found, after)
+    prove @is_all_ahead(found, after)
+  } else {
+    prove not @could_follow(latest, before.path)
+    unfold @is_all_ahead(latest, after)
+    prove @is_all_ahead(latest, after)
+  }
+}
+
+// A search holds nothing that its problem and its checkpoint don't decide.
+pub proof fn Search.checkpoint_decides(self, other: Search<State, Score>) {
+  require identical(@problem, other.problem), identical(@checkpoint(), other.checkpoint())
+  claim identical(self, other)
+
+  prove identical(@walk, other.walk)
+  prove every depth, options in @levels { identical(options, other.levels[depth]) }
+  prove identical(@levels, other.levels)
+
+  if @latest is some(ours) and other.latest is some(theirs) {
+    path_decides_solution(ours, theirs, @problem.tree, @problem.weights)
+  }
+}
+
 proof fn Problem.has_one_next(
   self,
   latest: Solution<State>?,
@@ -92,7 +188,7 @@ pub proof fn Problem.leaves_out_no_better(self, solutions: [Solution<State>]) {
   require @are_next(none, solutions), @goal is not :satisfy(_)
   decreases solutions.size
   claim every path: List<Choice> {
-    best = if last_of(none, solutions) is some(last) { @goal.score_of(last.state) } else { none }
+    best = @score_to_beat(last_of(none, solutions))
     if @tree.is_finished(path) and @goal.accepts(@tree.state_at(path), best) {
       @could_follow(last_of(none, solutions), path)
     }

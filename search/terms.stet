@@ -4,17 +4,7 @@ part of departures
 
 pub spec fn Search.weights(self) -> [Weight] { @walk.weights }
 
-// What a search was asked to do. It says which solutions come, and in what order, without
-// mentioning rounds, steps or pauses.
-pub spec type Problem<State: Owned + Copy, Score: Ordered + Owned> {
-  tree: Tree<State>,
-  goal: Goal<State, Score>,
-  weights: List<Weight>,
-}
-
-pub spec fn Search.problem(self) -> Problem<State, Score> {
-  Problem { tree: @tree, goal: @judge.goal, weights: @walk.weights }
-}
+pub spec fn Search.problem(self) -> Problem<State, Score> { @problem }
 
 pub spec fn Problem.total_of(self, path: [Choice]) -> Int { paths.total_of(path, @weights) }
 
@@ -22,16 +12,19 @@ pub spec fn Problem.total_of(self, path: [Choice]) -> Int { paths.total_of(path,
 // `latest` does.
 pub spec fn Problem.could_follow(self, latest: Solution<State>?, path: [Choice]) -> Bool {
   @tree.is_finished(path)
+    and @goal.accepts(@tree.state_at(path), @score_to_beat(latest))
     and if latest is some(solution) {
       order.comes_before(solution.total, solution.path, @total_of(path), path)
-        and @goal.accepts(@tree.state_at(path), @goal.score_of(solution.state))
-    } else {
-      @goal.accepts(@tree.state_at(path), none)
     }
+}
+
+spec fn Problem.score_to_beat(self, latest: Solution<State>?) -> Score? {
+  if latest is some(solution) { @goal.score_of(solution.state) } else { none }
 }
 
 // Of all the paths that could follow `latest`, this solution's is the first.
 pub spec fn Problem.is_next(self, latest: Solution<State>?, solution: Solution<State>) -> Bool {
+  opaque
   is_true_to(solution, @tree, @weights)
     and @could_follow(latest, solution.path)
     and every path: List<Choice> {
@@ -58,15 +51,26 @@ pub spec fn last_of<State>(
 
 // The search has gone by no solution without returning it. That's true of a new search, and every
 // call keeps it so, unless it restores a checkpoint that was edited or is from another problem.
-pub spec fn Search.has_missed_nothing(self) -> Bool {
+pub spec fn Search.has_missed_nothing(self) -> Bool { @problem.is_all_ahead(@latest, @walk) }
+
+spec fn Problem.is_all_ahead(self, latest: Solution<State>?, walk: Walk) -> Bool {
+  opaque
   every path: List<Choice> {
-    if @problem().could_follow(@latest, path) { @walk.has_ahead(path) }
+    if @could_follow(latest, path) { walk.has_ahead(path) }
   }
+}
+
+// What `restore` asks of a checkpoint.
+spec fn Problem.fits(self, checkpoint: Checkpoint) -> Bool {
+  checkpoint.walk.weights == @weights
+    and checkpoint.steps <= max_restored_steps
+    and @tree.has_path(checkpoint.walk.path)
+    and if checkpoint.latest_path is some(path) { @could_follow(none, path) }
 }
 
 // The search is at the start of this problem.
 spec fn Search.begins(self, problem: Problem<State, Score>) -> Bool {
-  identical(@problem(), problem) and @is_new()
+  identical(@problem, problem) and @is_new()
 }
 
 pub spec fn Search.is_new(self) -> Bool {
@@ -75,7 +79,7 @@ pub spec fn Search.is_new(self) -> Bool {
 
 // A solution is true to its path, and comes strictly after the last one that was returned.
 pub spec fn Search.may_return(self, solution: Solution<State>) -> Bool {
-  is_true_to(solution, @tree, @walk.weights)
+  is_true_to(solution, @problem.tree, @problem.weights)
     and if @latest is some(latest) { latest.comes_before(solution) }
 }
 

@@ -115,9 +115,18 @@ pub spec fn Walk.has_ahead(self, target: [Choice]) -> Bool {
 
 // Whether the target can be a finished path of a tree that has this many options at the end of
 // `path`.
-spec fn can_share_tree(target: [Choice], path: [Choice], option_count: Int) -> Bool {
+pub spec fn can_share_tree(target: [Choice], path: [Choice], option_count: Int) -> Bool {
   if not agree_to(path, target, path.size) { return true }
   option_count == if path.size < target.size { target[path.size].option_count } else { 0 }
+}
+
+// No path is skipped: it stays ahead until the walk has stood on it.
+pub spec fn Walk.skips_nothing_from(self, before: Walk, option_count: Int) -> Bool {
+  every target: List<Choice> {
+    if before.has_ahead(target) and can_share_tree(target, before.path, option_count) {
+      target == before.path or @has_ahead(target)
+    }
+  }
 }
 
 // Moves on from the current state, which has this many options.
@@ -134,12 +143,7 @@ pub fn Walk.advance(edit self, option_count: Size) {
     if (old self).could_have_visited(path) { @could_have_visited(path) }
   }
 
-  // No path is skipped: it stays ahead until the walk has stood on it.
-  claim every target: List<Choice> {
-    if (old self).has_ahead(target) and can_share_tree(target, old @path, option_count) {
-      target == old @path or @has_ahead(target)
-    }
-  }
+  claim @skips_nothing_from(old self, option_count)
 
   if option_count > 0 {
     @descend(option_count)

@@ -1,0 +1,48 @@
+#!/bin/sh
+# A program that relies on the package's claims proves them again, for its own functions. That can
+# fail even though the package's own proofs pass, so this tries it from a separate project.
+set -eu
+
+package=$PWD
+project=$(mktemp -d)
+trap 'rm -rf "$project"' EXIT
+cd "$project"
+stet new . tool empty
+stet add "$package" local/departures
+
+cat > src/main.stet <<'END'
+import local/departures
+
+fn after_a_stamp(owed: Int) -> List<Int> { [owed - 5, owed - 3].filter(rest => rest >= 0) }
+
+fn is_paid(owed: Int) -> Bool { owed == 0 }
+
+fn ways_after_a_pause() -> List<departures.Solution<Int>> {
+  claim if succeeds { departures.in_order(result) }
+
+  var search = departures.satisfy(11, after_a_stamp, is_paid), resumed = copy search
+  _ = search.collect(max_steps: 7)
+  resumed.restore(search.checkpoint())
+  resumed.collect()
+}
+
+fn spell(word: Text, letters: Str) -> List<Text> {
+  if word.size == 2 { [] } else { letters.chars.map(letter => "{word}{letter}") }
+}
+
+fn as_float(word: Text) -> F64? { word.to_float() }
+
+fn ever_lower() -> List<departures.Solution<Text>> {
+  claim departures.in_order(result)
+
+  var search = departures.minimize(Text(), spell(_, "91"), as_float)
+  search.collect()
+}
+
+fn main() {
+  Console.print("{ways_after_a_pause().map(way => way.total)} {ever_lower().map(it => it.total)}")
+}
+END
+
+stet prove --thorough
+test "$(stet run src/main.stet)" = "[1, 2] [0, 1, 2]"
