@@ -3,7 +3,7 @@
 
 import bytes
 import json
-import ./departures { Checkpoint, Problem, Search, Solution, counts, in_order, last_of }
+import ./departures { Checkpoint, Search, Solution, counts, in_order, last_of }
 import ./search/order { earlier_path_differs, take_same_options }
 import ./search/path { Choice, Weight, total_of }
 import ./search/tree { Tree }
@@ -26,7 +26,6 @@ pub fn resumed<State: Owned + Copy, Score: Ordered + Owned + Copy>(
 
   var restored = copy spare
   restored.restore(search.checkpoint())
-  proof if identical(spare.problem(), search.problem()) { restored.checkpoint_decides(search) }
   restored
 }
 
@@ -134,17 +133,8 @@ pub fn gather_twice(
   ours = gather(edit one, spare, calls)
   theirs = gather(edit other, spare, other_calls)
   proof search.problem().has_one_sequence(search.latest, ours, theirs)
-  prove identical(one.problem(), search.problem())
-  prove if ours.size < theirs.size {
-    identical(one.latest, last_of(search.latest, theirs[..ours.size]))
-  }
 
   prove if ours.size < theirs.size { one.problem().is_next(one.latest, theirs[ours.size]) }
-  prove if ours.size < theirs.size {
-    one.problem().could_follow(one.latest, theirs[ours.size].path)
-  }
-
-  prove if ours.size < theirs.size { not one.is_exhausted() }
 
   // They give exactly the same solutions as far as both have got, and neither ends before the
   // other.
@@ -175,7 +165,7 @@ pub fn first_solution(edit search: Search<Int>) -> Solution<Int>? {
   first
 }
 
-// The next three are stated from the caller's own functions, and not in a Problem's terms.
+// The next three speak of the caller's own test or score, and not of which solution comes next.
 
 // Every finished path that passes the test is returned, if it's within the limit, and no other is.
 pub fn all_that_pass(

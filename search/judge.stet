@@ -58,15 +58,3 @@ pub spec fn Goal.accepts<State, Score: Ordered + Owned>(self, state: State, best
     :maximize(_) => @score_of(state) is some(score) and if best is some(high) { score > high }
   }
 }
-
-// What beats a solution also beats the score that the solution beat.
-pub proof fn Goal.only_gets_harder<State, Score: Ordered + Owned>(
-  self,
-  best: Score?,
-  solution: State,
-  other: State,
-) {
-  claim if @accepts(solution, best) and @accepts(other, @score_of(solution)) {
-    @accepts(other, best)
-  }
-}

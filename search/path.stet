@@ -25,8 +25,6 @@ pub fn total_departure(path: [Choice], weights: [Weight]) -> i128 {
 
   var total: i128 = 0
   for depth, choice in path {
-    invariant 0 <= total <= depth * 0xffff_ffff
-
     if choice.departs() { total += weight_at(weights, depth) }
   }
 

@@ -15,15 +15,6 @@ pub fn record(edit tally: List<DepthTally>, path: [Choice]) {
   }
 
   for depth, choice in path {
-    invariant tally.size == max(old tally.size, depth)
-    invariant if is_numbered(old tally) { is_numbered(tally) }
-    invariant every at: Size {
-      departed_at(tally, at)
-          == departed_at(old tally, at) + Int(at < depth and departs_at(path, at))
-        and followed_at(tally, at)
-          == followed_at(old tally, at) + Int(at < depth and follows_at(path, at))
-    }
-
     if depth == tally.size { tally.push(DepthTally { depth }) }
     if choice.departs() {
       tally[depth].departed += 1

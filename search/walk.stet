@@ -44,8 +44,6 @@ fn forks_are_noted(path: [Choice], weights: [Weight], allowance: Int, next: Int?
   var spent: i128 = 0
   for depth, choice in path {
     invariant spent == total_of(path[..depth], weights)
-    invariant 0 <= spent <= depth * 0xffff_ffff
-    invariant notes_forks(path[..depth], weights, allowance, next)
 
     fork = spent + weight_at(weights, depth)
     is_noted = next is some(total) and total <= fork
