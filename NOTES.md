@@ -9,6 +9,8 @@
 - **When is a state finished?** When it has no options. The test or the score tells a solution from
   a dead end.
 - **When has the advice failed?** When a solution departed from it. The tally counts that by depth.
+- **Must every edit to a saved checkpoint be noticed?** No, only those listed below. Noticing all of
+  them would take a checksum in the saved format, or running the whole search again.
 
 ## Rules that must always hold
 1. Solutions come out in order of total departure.
@@ -18,6 +20,7 @@
 5. Pausing and resuming gives exactly the same sequence, even from a saved checkpoint.
 6. A solution's departures and total are those of its path, and the tally counts just the solutions
    that I was given.
+7. A checkpoint that a search really saved can always be read, even by a later version.
 
 ## Other rules
 - Depth counts every move from the start, including forced ones, so each uses up a weight.
@@ -27,3 +30,11 @@
 - A score that only ties the best so far isn't a solution.
 - A checkpoint keeps the tally, the step count and the latest solution, but no call's limits.
 - Restoring an earlier checkpoint rewinds the search, which then gives the later solutions again.
+- A saved checkpoint can't be read if:
+  - its path costs more than its round allows, or it has ended in the middle of a round;
+  - its next round is one that no departure could lead to, or would be too late for a departure from
+    its path, or from the path of a latest solution that's in this round;
+  - its latest solution is one that it hasn't reached;
+  - its tally has rows out of order, leaves out the latest solution, counts a departure that costs
+    more than that solution, or has rows when there has been no solution;
+  - it counts too few steps for its path or its tally, or too many for the first round.

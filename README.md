@@ -80,7 +80,8 @@ resumed.restore(json.decode<departures.Checkpoint>(saved))
 Console.print("{early.size} before, {resumed.collect().size} after")  // 1 before, 2 after
 ```
 Restore into a search with the same start, functions and weights. `restore` fails if the weights
-differ, or if the current path or the latest solution no longer fits. It can't see other changes.
+differ, if the current path or the latest solution no longer fits, or if the count of steps is
+impossibly high. It can't see other changes.
 
 ## What it costs
 A search keeps only the options along one path, however long it runs. In return, it makes a round
@@ -95,19 +96,41 @@ A tree may be infinite, but following the advice has to finish from every state.
 search stays on that path, and only `max_steps` stops it.
 
 ## What's proved
-- Totals never go down, and no path comes twice, across any mix of calls, pauses and resumptions
-  from where the search stopped. (Restoring an older checkpoint rewinds it.)
-- A solution's total, and its departures' depths and ranks, are those of its path.
-- The greedy path has a lower total than any that departs.
-- The code that chooses the next path skips none, if it's told how many options each state has.
-- `advance` keeps to its limits, and pauses only at one. A `restore` that fails changes nothing.
+These hold for any tree, test, score and weights, across any mix of calls, limits and resumptions
+from where the search stopped. (Restoring an older checkpoint rewinds it.)
+- Each solution is the very next one: the first finished path after the last solution that passes
+  your test or beats the best score. So totals never go down, and no path comes twice.
+- None is dropped. A search only ends, or moves past a total, when no solution is left behind. When
+  a search by score has ended, no finished path scores better than `latest`.
+- If following the advice all the way works, that's the first solution.
+- However two runs of a search are paused and resumed, they give exactly the same solutions as far
+  as both have got, and neither ends with fewer than the other has given.
+- Every checkpoint that a search makes reads back unchanged from JSON and from bytes. Restored into
+  a search with the same start, functions and weights, it gives exactly the search that made it, up
+  to the limit on steps below. A `restore` that fails changes nothing.
+- A solution's `state`, `total` and `departures`, with each `advised` and `chosen`, are its path's.
+- The tally counts just the solutions that were given, and `trouble_spots` lists its rows that have
+  departures, with the most first.
+- `advance` and `collect` keep to their limits, and pause only at one.
 
-The proofs of the generic calls are checked for states and scores of type Int.
+[proved.stet](proved.stet) states the rules that span several calls, and
+[search/terms.stet](search/terms.stet) defines the words that the claims use.
+
+**Where the proofs stop.**
+- They're about calls that return, so they don't say that a search ends or that it can't panic.
+- They're checked for states and scores of type Int. That each solution is the next one, across
+  calls and resumptions, is also checked for Text states with F64 scores. A program whose own claims
+  rely on them proves them again for its types and functions.
+- They take a checkpoint to be unedited, and from the same start, functions and weights. After any
+  other that's accepted, the solutions from there on are still true to their paths, in order and
+  never repeated, but some may be lost, and the tally may be wrong.
 
 **Only tested,** mostly on generated trees against a model that lists and sorts every path: that a
-path leads to the right states, and that your test or score is applied to each, so that every
-solution comes out, starting with the greedy one; the tally; the limits of `collect`; and that a
-search that's paused, or saved and restored, gives exactly the same sequence.
+search of a finite tree ends, and how many steps it takes; how `trouble_spots` breaks ties; which
+mismatch `restore` reports; that changing a number in a saved checkpoint causes no panic; and that a
+checkpoint saved by the first version still resumes.
 
 **Checked at run time:** a weight outside 1 to 2^32 - 1, or a score that's NaN, is a panic. A saved
-checkpoint whose position contradicts itself is refused as it's read.
+checkpoint is refused as it's read if its parts contradict each other in one of the ways that
+[NOTES.md](NOTES.md) lists. It has no checksum, so an edit that passes those checks isn't noticed.
+`restore` refuses a checkpoint that counts more than 2^55 steps, which would take over ten years.
