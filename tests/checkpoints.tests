@@ -62,6 +62,17 @@ test "another search's checkpoint is refused, and changes nothing" {
   expect search.collect() == untouched.collect()
 }
 
+fn as_number(word: Text) -> Int? { word.to_int() }
+
+test "a search for the highest score refuses the checkpoint of one for the lowest" {
+  var lowest = departures.minimize(Text(), spell(_, "123", 1), as_number)
+  _ = lowest.collect()
+
+  var highest = departures.maximize(Text(), spell(_, "123", 1), as_number)
+  expect highest.restore(lowest.checkpoint()) fails :goal
+  expect highest.collect().last()?.state == "3"
+}
+
 test "a checkpoint that contradicts itself can't be read" {
   (good, bad) = each(
     (`"rank":1`, `"rank":2`),
