@@ -24,6 +24,12 @@ pub fn resumed<State: Owned + Copy, Score: Ordered + Owned + Copy>(
     if search.steps <= 1 << 55 { succeeds and identical(result, search) } else { fails :steps }
   }
 
+  // The caller only has to get the start and the functions right, since those can't be saved. Any
+  // other difference is refused.
+  claim if succeeds and spare.problem().has_same_start_and_functions(search.problem()) {
+    identical(result, search)
+  }
+
   var restored = copy spare
   restored.restore(search.checkpoint())
   restored

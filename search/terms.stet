@@ -60,6 +60,16 @@ spec fn Problem.is_all_ahead(self, latest: Solution<State>?, walk: Walk) -> Bool
   }
 }
 
+// The problems agree on all that a checkpoint can't hold.
+pub spec fn Problem.has_same_start_and_functions(self, other: Problem<State, Score>) -> Bool {
+  identical(@tree, other.tree) and match (@goal, other.goal) {
+    (:satisfy(ours), :satisfy(theirs)) => identical(ours, theirs)
+    (:minimize(ours) | :maximize(ours), :minimize(theirs) | :maximize(theirs)) =>
+      identical(ours, theirs)
+    else => false
+  }
+}
+
 // What `restore` asks of a checkpoint.
 spec fn Problem.fits(self, checkpoint: Checkpoint) -> Bool {
   checkpoint.walk.weights == @weights

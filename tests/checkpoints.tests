@@ -35,6 +35,24 @@ test "an earlier checkpoint, kept as bytes, rewinds a search" (tree: Tree, kind:
   expect search.collect() == rest and search.tally == tally
 }
 
+test "a checkpoint is only restored into its own kind of search, wherever it was made" (
+  tree: Tree,
+  kind: Kind,
+  other_kind: Kind,
+  steps: u8,
+) {
+  var search = searches.new(tree, kind), other = searches.new(tree, other_kind)
+  _ = search.collect(max_steps: steps)
+  checkpoint = json.decode<Checkpoint>(json.encode(search.checkpoint()))
+  if other_kind == kind {
+    other.restore(checkpoint)
+    expect other.collect() == search.collect()
+  } else {
+    expect other.restore(checkpoint) fails :goal
+    expect other.collect() == tree.solutions_for(other_kind)
+  }
+}
+
 fn spell(word: Text, letters: Str, size: Int) -> List<Text> {
   if word.size == size { [] } else { letters.chars.map(letter => "{word}{letter}") }
 }
