@@ -29,6 +29,7 @@
 - States are never compared, so two paths to the same state are two solutions.
 - A score that only ties the best so far isn't a solution.
 - A checkpoint keeps the tally, the step count and the latest solution, but no call's limits.
+- A checkpoint from before the kind of search was saved is accepted by any kind that it fits.
 - Restoring an earlier checkpoint rewinds the search, which then gives the later solutions again.
 - A saved checkpoint can't be read if:
   - its path costs more than its round allows, or it has ended in the middle of a round;

@@ -79,9 +79,10 @@ var resumed = departures.satisfy(11, after_a_stamp, is_paid)
 resumed.restore(json.decode<departures.Checkpoint>(saved))
 Console.print("{early.size} before, {resumed.collect().size} after")  // 1 before, 2 after
 ```
-Restore into a search with the same start, functions and weights. `restore` fails if the weights
-differ, if the current path or the latest solution no longer fits, or if the count of steps is
-impossibly high. It can't see other changes.
+Restore into a search of the same kind (`satisfy`, `minimize` or `maximize`), with the same start,
+functions and weights. `restore` fails if the kind or the weights differ, if the current path or the
+latest solution no longer fits, or if the count of steps is impossibly high. It can't see other
+changes.
 
 ## What it costs
 A search keeps only the options along one path, however long it runs. In return, it makes a round
@@ -106,8 +107,9 @@ from where the search stopped. (Restoring an older checkpoint rewinds it.)
 - However two runs of a search are paused and resumed, they give exactly the same solutions as far
   as both have got, and neither ends with fewer than the other has given.
 - Every checkpoint that a search makes reads back unchanged from JSON and from bytes. Restored into
-  a search with the same start, functions and weights, it gives exactly the search that made it, up
-  to the limit on steps below. A `restore` that fails changes nothing.
+  a search with the same start and functions, it gives exactly the search that made it. It's refused
+  only for another kind of search, other weights or the limit on steps below. A `restore` that fails
+  changes nothing.
 - A solution's `state`, `total` and `departures`, with each `advised` and `chosen`, are its path's.
 - The tally counts just the solutions that were given, and `trouble_spots` lists its rows that have
   departures, with the most first.
@@ -121,14 +123,14 @@ from where the search stopped. (Restoring an older checkpoint rewinds it.)
 - They're checked for states and scores of type Int. That each solution is the next one, across
   calls and resumptions, is also checked for Text states with F64 scores. A program whose own claims
   rely on them proves them again for its types and functions.
-- They take a checkpoint to be unedited, and from the same start, functions and weights. After any
-  other that's accepted, the solutions from there on are still true to their paths, in order and
-  never repeated, but some may be lost, and the tally may be wrong.
+- They take a checkpoint to be unedited, and from the same start and functions. After any other
+  that's accepted, the solutions from there on are still true to their paths, in order and never
+  repeated, but some may be lost, and the tally may be wrong.
 
 **Only tested,** mostly on generated trees against a model that lists and sorts every path: that a
 search of a finite tree ends, and how many steps it takes; how `trouble_spots` breaks ties; which
 mismatch `restore` reports; that changing a number in a saved checkpoint causes no panic; and that a
-checkpoint saved by the first version still resumes.
+checkpoint saved by an earlier version still resumes.
 
 **Checked at run time:** a weight outside 1 to 2^32 - 1, or a score that's NaN, is a panic. A saved
 checkpoint is refused as it's read if its parts contradict each other in one of the ways that

@@ -10,7 +10,7 @@ part search/terms, search/lemmas
 
 import bytes { Bytes }
 import json { Json }
-import ./search/judge { Goal }
+import ./search/judge { Goal, GoalKind }
 import ./search/order
 import ./search/path as paths
 import ./search/progress
@@ -87,7 +87,14 @@ pub type Search<State: Owned + Copy, Score: Ordered + Owned = Int> {
 
 // How far a search has got. It holds paths and no states, so it can be saved as JSON or as bytes
 // whatever the states are, and its size depends only on the tree's depth and the weights.
-pub type Checkpoint { walk: Walk, steps: Size, tally: List<DepthTally>, latest_path: List<Choice>? }
+pub type Checkpoint {
+  walk: Walk,
+  steps: Size,
+  tally: List<DepthTally>,
+  latest_path: List<Choice>?,
+  // Early versions didn't save this, so their checkpoints fit any kind of goal.
+  goal: GoalKind?,
+}
   // This is tested as a checkpoint is read, and proved of each one that a search makes.
   claim progress.parts_agree(@walk, @steps, @tally, @latest_path)
 
@@ -106,7 +113,7 @@ pub Mismatch is Shown {
     match self {
       :weights => "the checkpoint was made with other weights"
       :options => "the checkpoint's paths aren't in this tree"
-      :goal => "the checkpoint's latest solution isn't a solution here"
+      :goal => "the checkpoint was made with another goal, test or score"
       :steps => "the checkpoint counts more steps than a search could have taken"
     }
   }
@@ -285,21 +292,27 @@ pub fn Search.trouble_spots(self) -> List<DepthTally> { tallies.trouble_spots(@t
 
 // Records how far the search has got, for `restore`.
 pub fn Search.checkpoint(self) -> Checkpoint {
-  Checkpoint { walk: @walk, steps: @steps, tally: @tally, latest_path: @latest?.path }
+  goal = @problem.goal.kind()
+  Checkpoint { walk: @walk, steps: @steps, tally: @tally, latest_path: @latest?.path, goal }
 }
 
 // Puts the search where the checkpoint was made, or fails and changes nothing.
 //
-// The search must have the same start, functions and weights as the one that made the checkpoint.
-// Only the current path and the latest solution's are replayed, so a change elsewhere in the tree
-// isn't noticed.
+// The search must have been started by the same call as the one that made the checkpoint, with the
+// same start, functions and weights. Only the current path and the latest solution's are replayed,
+// so a change elsewhere in the tree isn't noticed.
 pub fn Search.restore(edit self, take checkpoint: Checkpoint) fails Mismatch {
-  claim if succeeds { identical(@checkpoint(), old checkpoint) } else { identical(self, old self) }
+  claim if succeeds {
+    identical(@checkpoint(), Checkpoint { ..old checkpoint, goal: @problem.goal.kind() })
+  } else {
+    identical(self, old self)
+  }
 
   claim succeeds == @problem.fits(old checkpoint)
 
-  Checkpoint { walk, steps, tally, latest_path } = take checkpoint
+  Checkpoint { walk, steps, tally, latest_path, goal } = take checkpoint
   if walk.weights != @walk.weights { fail :weights }
+  if goal is some(kind) and kind != @problem.goal.kind() { fail :goal }
   if steps > max_restored_steps { fail :steps }
   levels = @problem.tree.replay(walk.path) else fail :options
 

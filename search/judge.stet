@@ -5,6 +5,17 @@ pub type Goal<State, Score> =
   | minimize(fn(State) -> Score?)
   | maximize(fn(State) -> Score?)
 
+// A goal without its function, which is as much of it as can be saved.
+pub type GoalKind = satisfy | minimize | maximize
+
+pub fn Goal.kind<State, Score>(self) -> GoalKind {
+  match self {
+    :satisfy(_) => :satisfy
+    :minimize(_) => :minimize
+    :maximize(_) => :maximize
+  }
+}
+
 // Whether a finished state is a solution. If it's scored, the next one will have to beat it.
 pub fn Goal.admit<State, Score: Ordered + Owned>(self, state: State, edit best: Score?) -> Bool {
   claim result == @accepts(state, old best)

@@ -140,13 +140,27 @@ test "no edit to a number makes a search panic, or give a false or repeated solu
 const first_json = `{"walk":{"weights":[],"path":[{"rank":0,"option_count":2}],"allowance":1,"next_allowance":2,"is_exhausted":false},"steps":7,"tally":[{"depth":0,"followed":0,"departed":1},{"depth":1,"followed":1,"departed":0},{"depth":2,"followed":0,"departed":0}],"latest_path":[{"rank":1,"option_count":2},{"rank":0,"option_count":2},{"rank":0,"option_count":1}]}`
 const first_hex = "841214997d3682019da302bc324560010200020001a30336379f603dd300000101010000020085810827412d7ae3afb1c900400102a102bc324560000207"
 
-test "what the first version saved is still written, read and resumed" {
+test "what the first version saved is still read and resumed" {
   first_bytes = try codec.from_hex(first_hex)
   checkpoint =
     each(json.decode<Checkpoint>(first_json), try bytes.try_decode<Checkpoint>(first_bytes))
-  expect json.encode(checkpoint) == first_json and bytes.encode(checkpoint) == first_bytes
+  expect json.encode(checkpoint) == first_json
 
   var search = paying_postage()
   search.restore(checkpoint)
+  expect json.encode(search.checkpoint()) == second_json
+  expect search.collect().map(solution => solution.total) == [1, 2]
+}
+
+// The same checkpoint, with its kind of goal.
+const second_json = first_json.trim_suffix("}") + `,"goal":"satisfy"}`
+const second_hex = "851214997d197e3682019da302bc324560010200020001a30336379f603dd3000001010100000200c07b9f85810827412d7ae3afb1c900400102a102bc324560000207"
+
+test "what the second version saved is still written, read and resumed" {
+  expect saved_after(7) == second_json
+  expect codec.hex(bytes.encode(json.decode<Checkpoint>(second_json))) == second_hex
+
+  var search = paying_postage()
+  search.restore(try bytes.try_decode<Checkpoint>(try codec.from_hex(second_hex)))
   expect search.collect().map(solution => solution.total) == [1, 2]
 }
