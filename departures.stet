@@ -218,6 +218,10 @@ pub fn Search.advance(
 
   // It keeps to its limits, and doesn't stop short of them.
   claim if max_steps is some(limit) { @steps - old @steps <= limit }
+  claim before Walk.advance(walk, _) {
+    if max_total is some(limit) { walk.allowance <= limit }
+  }
+
   claim match result {
     :found(solution) => if max_total is some(limit) { solution.total <= limit }
     :paused => (max_steps is some(steps) and @steps - old @steps == steps)
@@ -248,6 +252,10 @@ pub fn Search.collect(
 
   // It keeps to its limits, and doesn't stop short of them.
   claim if max_steps is some(limit) { @steps - old @steps <= limit }
+  claim before Walk.advance(walk, _) {
+    if max_total is some(limit) { walk.allowance <= limit }
+  }
+
   claim if max_total is some(limit) {
     every solution in result { solution.total <= limit }
   }

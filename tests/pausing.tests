@@ -72,6 +72,21 @@ test "a limit on the total gives just the solutions within it" (
   if beyond is some(total) { expect search.current_total() == total }
 }
 
+test "a limit on the total stops the work too, just as the next round is due" (
+  tree: Tree,
+  kind: Kind,
+  max_total: Limit,
+) {
+  var stepped = searches.new(tree, kind), advanced = copy stepped, collected = copy stepped
+  while not stepped.is_exhausted() and stepped.current_total() <= max_total {
+    _ = stepped.advance(max_steps: 1)
+  }
+
+  while advanced.advance(max_total: max_total) is :found(_) {}
+  _ = collected.collect(max_total: max_total)
+  expect advanced.steps == stepped.steps and collected.steps == stepped.steps
+}
+
 fn endless(number: Int) -> List<Int> { [number + 1] }
 fn always_passes(_number: Int) -> Bool { true }
 
