@@ -296,7 +296,11 @@ pub fn Search.current_total(self) -> Int {
 
 // The depths where the advice has failed, with the most departures first. Ties go to the depth that
 // was followed less, and then to the shallower.
-pub fn Search.trouble_spots(self) -> List<DepthTally> { tallies.trouble_spots(@tally) }
+pub fn Search.trouble_spots(self) -> List<DepthTally> {
+  claim tallies.ranks_departures(result, @tally)
+
+  tallies.trouble_spots(@tally)
+}
 
 // Records how far the search has got, for `restore`.
 pub fn Search.checkpoint(self) -> Checkpoint {

@@ -25,10 +25,15 @@ pub fn record(edit tally: List<DepthTally>, path: [Choice]) {
 }
 
 pub fn trouble_spots(tally: [DepthTally]) -> List<DepthTally> {
-  claim is_permutation(result, tally.filter(row => row.departed > 0))
-  claim every at in 1..result.size { result[at - 1].departed >= result[at].departed }
+  claim ranks_departures(result, tally)
 
   tally.filter(row => row.departed > 0).sorted_by(row => (-row.departed, row.followed))
+}
+
+// These are just the tally's rows that have departures, with the most first.
+pub spec fn ranks_departures(rows: [DepthTally], tally: [DepthTally]) -> Bool {
+  is_permutation(rows, tally.filter(row => row.departed > 0))
+    and every at in 1..rows.size { rows[at - 1].departed >= rows[at].departed }
 }
 
 // Whether this could be the last solution that the tally has counted.
