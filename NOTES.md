@@ -10,7 +10,18 @@
   a dead end.
 - **When has the advice failed?** When a solution departed from it. The tally counts that by depth.
 - **Must every edit to a saved checkpoint be noticed?** No, only those listed below. Noticing all of
-  them would take a checksum in the saved format, or running the whole search again.
+  them would take a checksum in the saved format, or running the whole search again. So one changed
+  bit can lose solutions: in the README's search after 3 steps, `"allowance":3` for 1 loses them all.
+- **Must a checkpoint from another start, or other functions, be refused?** Only if its paths don't
+  fit. One from paying 7 in stamps, which ended with no solution, makes a search for 11 give none of
+  its 3. Refusing it would take states that can be hashed, or a name that the caller gives a
+  problem.
+- **May many different weights make a search slow?** Yes, so that its memory stays that of one path.
+  Trying 18 two-way choices takes 5.5 million steps with no weights, and 857 million with weights of
+  1000 / (depth + 1). Avoiding that would take a queue of paths, in memory and in each checkpoint.
+- **What if the advice never finishes?** The search follows it until `max_steps`, or until memory
+  runs out, even if one departure would succeed. A limit on depth would free it, but could skip
+  solutions.
 
 ## Rules that must always hold
 1. Solutions come out in order of total departure.

@@ -82,7 +82,8 @@ Console.print("{early.size} before, {resumed.collect().size} after")  // 1 befor
 Restore into a search of the same kind (`satisfy`, `minimize` or `maximize`), with the same start,
 functions and weights. `restore` fails if the kind or the weights differ, if the current path or the
 latest solution no longer fits, or if the count of steps is impossibly high. It can't see other
-changes.
+changes, so keep track of which problem each checkpoint is for. One from a search that ended with no
+solution has no paths to check, and would make a search from any other start end with none too.
 
 ## What it costs
 A search keeps only the options along one path, however long it runs. In return, it makes a round
@@ -94,7 +95,8 @@ takes 0.3 million steps with no weights, 2 million with weights 1 to 14, and 358
 weights that double at each depth, since every path then has a round of its own.
 
 A tree may be infinite, but following the advice has to finish from every state. If it doesn't, the
-search stays on that path, and only `max_steps` stops it.
+search stays on that path, and only `max_steps` stops it from filling memory. If your advice can go
+round in circles, count the moves in the state, and give no options past a limit.
 
 ## What's proved
 These hold for any tree, test, score and weights, across any mix of calls, limits and resumptions
@@ -122,7 +124,8 @@ from where the search stopped. (Restoring an older checkpoint rewinds it.)
 - They're about calls that return, so they don't say that a search ends or that it can't panic.
 - They're checked for states and scores of type Int. That each solution is the next one, across
   calls and resumptions, is also checked for Text states with F64 scores. A program whose own claims
-  rely on them proves them again for its types and functions.
+  rely on them proves them again for its types and functions. That fails if its score runs another
+  search with the same types, though the program still works.
 - They take a checkpoint to be unedited, and from the same start and functions. After any other
   that's accepted, the solutions from there on are still true to their paths, in order and never
   repeated, but some may be lost, and the tally may be wrong.
@@ -132,7 +135,8 @@ search of a finite tree ends, and how many steps it takes; how `trouble_spots` b
 mismatch `restore` reports; that changing a number in a saved checkpoint causes no panic; and that a
 checkpoint saved by an earlier version still resumes.
 
-**Checked at run time:** a weight outside 1 to 2^32 - 1, or a score that's NaN, is a panic. A saved
-checkpoint is refused as it's read if its parts contradict each other in one of the ways that
-[NOTES.md](NOTES.md) lists. It has no checksum, so an edit that passes those checks isn't noticed.
-`restore` refuses a checkpoint that counts more than 2^55 steps, which would take over ten years.
+**Checked at run time:** a weight outside 1 to 2^32 - 1, a `max_steps` outside 0 to 2^56, or a score
+that's NaN, is a panic. A saved checkpoint is refused as it's read if its parts contradict each
+other in one of the ways that [NOTES.md](NOTES.md) lists. It has no checksum, so an edit or damage
+that passes those checks isn't noticed. `restore` refuses a checkpoint that counts more than 2^55
+steps, which would take over ten years.
