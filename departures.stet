@@ -310,9 +310,9 @@ pub fn Search.checkpoint(self) -> Checkpoint {
 
 // Puts the search where the checkpoint was made, or fails and changes nothing.
 //
-// The search must have been started by the same call as the one that made the checkpoint, with the
-// same start, functions and weights. Only the current path and the latest solution's are replayed,
-// so a change elsewhere in the tree isn't noticed.
+// The search must be of the same kind as the one that made the checkpoint, with the same start,
+// functions and weights. Only the current path and the latest solution's are replayed, so a change
+// elsewhere in the tree isn't noticed.
 pub fn Search.restore(edit self, take checkpoint: Checkpoint) fails Mismatch {
   claim if succeeds {
     identical(@checkpoint(), Checkpoint { ..old checkpoint, goal: @problem.goal.kind() })
