@@ -54,6 +54,7 @@ pub type Problem<State: Owned + Copy, Score: Ordered + Owned> {
   tree: Tree<State>,
   goal: Goal<State, Score>,
   weights: List<Weight>,
+  name: Text,
 }
 
 // A search in progress. It only works while it's asked for solutions.
@@ -86,7 +87,7 @@ pub type Search<State: Owned + Copy, Score: Ordered + Owned = Int> {
   }
 
 // How far a search has got. It holds paths and no states, so it can be saved as JSON or as bytes
-// whatever the states are, and its size depends only on the tree's depth and the weights.
+// whatever the states are, and its size depends only on the tree's depth, the weights and the name.
 pub type Checkpoint {
   walk: Walk,
   steps: Size,
@@ -94,11 +95,16 @@ pub type Checkpoint {
   latest_path: List<Choice>?,
   // Early versions didn't save this, so their checkpoints fit any kind of goal.
   goal: GoalKind?,
+  name: Text = "",
 }
   // This is tested as a checkpoint is read, and proved of each one that a search makes.
   claim progress.parts_agree(@walk, @steps, @tally, @latest_path)
 
-pub Checkpoint is Json { is_saved = true }
+pub Checkpoint is Json {
+  is_saved = true
+  omits_defaults = true
+}
+
 pub Checkpoint is Bytes
 
 // Half of what the step counter holds, so a restored search has as many again before it overflows.
@@ -106,7 +112,7 @@ pub Checkpoint is Bytes
 const max_restored_steps = 1 << 55
 
 // Why a checkpoint can't be from a search like this one.
-pub type Mismatch = weights | options | goal | steps
+pub type Mismatch = weights | options | goal | steps | name
 
 pub Mismatch is Shown {
   fn text(self) -> Text {
@@ -115,6 +121,7 @@ pub Mismatch is Shown {
       :options => "the checkpoint's paths aren't in this tree"
       :goal => "the checkpoint was made with another goal, test or score"
       :steps => "the checkpoint counts more steps than a search could have taken"
+      :name => "the checkpoint is from a search with another name"
     }
   }
 }
@@ -123,19 +130,27 @@ pub Mismatch is Shown {
 //
 // `options_of` lists the states that can follow one, from most to least trusted. `weights` says
 // what a departure costs at each depth, and its last item also serves for every depth after that.
+// `name` tells this problem's checkpoints from those of others, which `restore` refuses.
 pub fn satisfy<State: Owned + Copy>(
   take start: State,
   take options_of: fn(State) -> List<State>,
   take is_solution: fn(State) -> Bool,
   weights: [Weight] = [],
+  name: Str = "",
 ) -> Search<State> {
   claim result.begins(Problem {
     tree: Tree { start, options_of },
     goal: :satisfy(is_solution),
     weights,
+    name,
   })
 
-  new_search(Problem { tree: Tree { start, options_of }, goal: :satisfy(is_solution), weights })
+  new_search(Problem {
+    tree: Tree { start, options_of },
+    goal: :satisfy(is_solution),
+    weights,
+    name,
+  })
 }
 
 // Like `satisfy`, but a solution is a finished state that scores lower than every one before it.
@@ -145,14 +160,16 @@ pub fn minimize<State: Owned + Copy, Score: Ordered + Owned>(
   take options_of: fn(State) -> List<State>,
   take score_of: fn(State) -> Score?,
   weights: [Weight] = [],
+  name: Str = "",
 ) -> Search<State, Score> {
   claim result.begins(Problem {
     tree: Tree { start, options_of },
     goal: :minimize(score_of),
     weights,
+    name,
   })
 
-  new_search(Problem { tree: Tree { start, options_of }, goal: :minimize(score_of), weights })
+  new_search(Problem { tree: Tree { start, options_of }, goal: :minimize(score_of), weights, name })
 }
 
 // Like `minimize`, but each solution scores higher than the last.
@@ -161,14 +178,16 @@ pub fn maximize<State: Owned + Copy, Score: Ordered + Owned>(
   take options_of: fn(State) -> List<State>,
   take score_of: fn(State) -> Score?,
   weights: [Weight] = [],
+  name: Str = "",
 ) -> Search<State, Score> {
   claim result.begins(Problem {
     tree: Tree { start, options_of },
     goal: :maximize(score_of),
     weights,
+    name,
   })
 
-  new_search(Problem { tree: Tree { start, options_of }, goal: :maximize(score_of), weights })
+  new_search(Problem { tree: Tree { start, options_of }, goal: :maximize(score_of), weights, name })
 }
 
 fn new_search<State: Owned + Copy, Score: Ordered + Owned>(
@@ -304,15 +323,21 @@ pub fn Search.trouble_spots(self) -> List<DepthTally> {
 
 // Records how far the search has got, for `restore`.
 pub fn Search.checkpoint(self) -> Checkpoint {
-  goal = @problem.goal.kind()
-  Checkpoint { walk: @walk, steps: @steps, tally: @tally, latest_path: @latest?.path, goal }
+  Checkpoint {
+    walk: @walk,
+    steps: @steps,
+    tally: @tally,
+    latest_path: @latest?.path,
+    goal: @problem.goal.kind(),
+    name: @problem.name,
+  }
 }
 
 // Puts the search where the checkpoint was made, or fails and changes nothing.
 //
-// The search must be of the same kind as the one that made the checkpoint, with the same start,
-// functions and weights. Only the current path and the latest solution's are replayed, so a change
-// elsewhere in the tree isn't noticed.
+// The search must be of the same kind as the one that made the checkpoint, with the same name,
+// start, functions and weights. Only the current path and the latest solution's are replayed, so a
+// change elsewhere in the tree isn't noticed.
 pub fn Search.restore(edit self, take checkpoint: Checkpoint) fails Mismatch {
   claim if succeeds {
     identical(@checkpoint(), Checkpoint { ..old checkpoint, goal: @problem.goal.kind() })
@@ -321,8 +346,10 @@ pub fn Search.restore(edit self, take checkpoint: Checkpoint) fails Mismatch {
   }
 
   claim succeeds == @problem.fits(old checkpoint)
+  claim (fails :name) == (old checkpoint.name != @problem.name)
 
-  Checkpoint { walk, steps, tally, latest_path, goal } = take checkpoint
+  Checkpoint { walk, steps, tally, latest_path, goal, name } = take checkpoint
+  if name != @problem.name { fail :name }
   if walk.weights != @walk.weights { fail :weights }
   if goal is some(kind) and kind != @problem.goal.kind() { fail :goal }
   if steps > max_restored_steps { fail :steps }

@@ -72,7 +72,8 @@ pub spec fn Problem.has_same_start_and_functions(self, other: Problem<State, Sco
 
 // What `restore` asks of a checkpoint.
 spec fn Problem.fits(self, checkpoint: Checkpoint) -> Bool {
-  checkpoint.walk.weights == @weights
+  checkpoint.name == @name
+    and checkpoint.walk.weights == @weights
     and (if checkpoint.goal is some(kind) { kind == @goal.kind() })
     and checkpoint.steps <= max_restored_steps
     and @tree.has_path(checkpoint.walk.path)

@@ -4,14 +4,10 @@ import codec
 import departures { Checkpoint, Search }
 import json
 import ./model { Kind, Tree }
-import ./searches
-
-fn after_a_stamp(owed: Int) -> List<Int> { [owed - 5, owed - 3].filter(rest => rest >= 0) }
-
-fn is_paid(owed: Int) -> Bool { owed == 0 }
+import ./searches { stamps }
 
 // The search in the README.
-fn paying_postage() -> Search<Int> { departures.satisfy(11, after_a_stamp, is_paid) }
+fn paying_postage() -> Search<Int> { stamps(11) }
 
 fn saved_after(steps: Size) -> Text {
   var search = paying_postage()
@@ -64,7 +60,7 @@ test "a tally that disagrees with the rest can't be read" {
 }
 
 test "a tally can't count a departure before the greedy solution" {
-  var search = departures.satisfy(8, after_a_stamp, is_paid)
+  var search = stamps(8)
   expect search.next()?.total == 0
   saved = json.encode(search.checkpoint())
   expect edit_is_refused(saved, `"followed":1,"departed":0`, `"followed":1,"departed":1`)
@@ -156,11 +152,33 @@ test "what the first version saved is still read and resumed" {
 const second_json = first_json.trim_suffix("}") + `,"goal":"satisfy"}`
 const second_hex = "851214997d197e3682019da302bc324560010200020001a30336379f603dd3000001010100000200c07b9f85810827412d7ae3afb1c900400102a102bc324560000207"
 
-test "what the second version saved is still written, read and resumed" {
-  expect saved_after(7) == second_json
-  expect codec.hex(bytes.encode(json.decode<Checkpoint>(second_json))) == second_hex
+test "what the second version saved is still read and resumed" {
+  second_bytes = try codec.from_hex(second_hex)
+  checkpoint =
+    each(json.decode<Checkpoint>(second_json), try bytes.try_decode<Checkpoint>(second_bytes))
 
   var search = paying_postage()
-  search.restore(try bytes.try_decode<Checkpoint>(try codec.from_hex(second_hex)))
+  search.restore(checkpoint)
+  expect search.collect().map(solution => solution.total) == [1, 2]
+}
+
+test "what the first two versions saved has no name" {
+  (text, hex) = each<(Str, Str)>((first_json, first_hex), (second_json, second_hex))
+  checkpoint =
+    each(json.decode<Checkpoint>(text), try bytes.try_decode<Checkpoint>(try codec.from_hex(hex)))
+
+  var named = stamps(11, name: "pay 11")
+  expect named.restore(checkpoint) fails :name
+}
+
+// The same checkpoint again. Bytes have every field, where JSON leaves out those that are unused.
+const third_hex = "861214df30997d197e3682019da302bc32456001020002000140a30336379f603dd3000001010100000200c07b9f85810827412d7ae3afb1c900400102a102bc324560000207"
+
+test "what the third version saved is still written, read and resumed" {
+  expect saved_after(7) == second_json
+  expect codec.hex(bytes.encode(json.decode<Checkpoint>(second_json))) == third_hex
+
+  var search = paying_postage()
+  search.restore(try bytes.try_decode<Checkpoint>(try codec.from_hex(third_hex)))
   expect search.collect().map(solution => solution.total) == [1, 2]
 }

@@ -1,22 +1,11 @@
-import bytes
-import departures { Checkpoint, Solution }
-import json
+import departures { Solution }
 import ./model { Kind, Ranks, Tree }
-import ./searches
+import ./searches { Storage, stored }
 
 type Limit = Int where 0 <= it <= 12
-type Storage = memory | as_json | as_bytes
 
 // To resume is to carry on in a new search. To rewind is to go back to where it last resumed.
 type Call = next | advance(Limit?, Limit?) | collect(Limit?, Limit?) | resume(Storage) | rewind
-
-fn stored(take checkpoint: Checkpoint, storage: Storage) -> Checkpoint {
-  match storage {
-    :memory => checkpoint
-    :as_json => json.decode<Checkpoint>(json.encode(checkpoint))
-    :as_bytes => bytes.try_decode<Checkpoint>(bytes.encode(checkpoint)) else panic("unreadable")
-  }
-}
 
 test "any mix of calls, pauses and checkpoints gives the same sequence" (
   tree: Tree,

@@ -1,23 +1,55 @@
-// Real searches of the model's trees.
-import departures { Search }
+// Real searches of the model's trees and of the README's, and the ways to keep their checkpoints.
+import bytes
+import departures { Checkpoint, Search, Weight }
+import json
 import ./model { Kind, Ranks, Tree, options_of, passes, score_of }
 
-pub fn for_passing(tree: Tree) -> Search<Ranks> {
-  departures.satisfy(Ranks(), options_of(_, tree.seed), passes(_, tree.seed), tree.weights())
+pub fn for_passing(tree: Tree, name: Str = "") -> Search<Ranks> {
+  departures.satisfy(Ranks(), options_of(_, tree.seed), passes(_, tree.seed), tree.weights(), name)
 }
 
-pub fn for_lowest(tree: Tree) -> Search<Ranks> {
-  departures.minimize(Ranks(), options_of(_, tree.seed), score_of(_, tree.seed), tree.weights())
+pub fn for_lowest(tree: Tree, name: Str = "") -> Search<Ranks> {
+  departures.minimize(
+    Ranks(),
+    options_of(_, tree.seed),
+    score_of(_, tree.seed),
+    tree.weights(),
+    name,
+  )
 }
 
-pub fn for_highest(tree: Tree) -> Search<Ranks> {
-  departures.maximize(Ranks(), options_of(_, tree.seed), score_of(_, tree.seed), tree.weights())
+pub fn for_highest(tree: Tree, name: Str = "") -> Search<Ranks> {
+  departures.maximize(
+    Ranks(),
+    options_of(_, tree.seed),
+    score_of(_, tree.seed),
+    tree.weights(),
+    name,
+  )
 }
 
-pub fn new(tree: Tree, kind: Kind) -> Search<Ranks> {
+pub fn new(tree: Tree, kind: Kind, name: Str = "") -> Search<Ranks> {
   match kind {
-    :passing => for_passing(tree)
-    :lowest => for_lowest(tree)
-    :highest => for_highest(tree)
+    :passing => for_passing(tree, name)
+    :lowest => for_lowest(tree, name)
+    :highest => for_highest(tree, name)
+  }
+}
+
+pub fn after_a_stamp(owed: Int) -> List<Int> { [owed - 5, owed - 3].filter(rest => rest >= 0) }
+
+pub fn is_paid(owed: Int) -> Bool { owed == 0 }
+
+pub fn stamps(owed: Int, weights: [Weight] = [], name: Str = "") -> Search<Int> {
+  departures.satisfy(owed, after_a_stamp, is_paid, weights, name)
+}
+
+pub type Storage = memory | as_json | as_bytes
+
+pub fn stored(take checkpoint: Checkpoint, storage: Storage) -> Checkpoint {
+  match storage {
+    :memory => checkpoint
+    :as_json => json.decode<Checkpoint>(json.encode(checkpoint))
+    :as_bytes => bytes.try_decode<Checkpoint>(bytes.encode(checkpoint)) else panic("unreadable")
   }
 }
