@@ -55,6 +55,7 @@ pub type Problem<State: Owned + Copy, Score: Ordered + Owned> {
   goal: Goal<State, Score>,
   weights: List<Weight>,
   name: Text,
+  max_depth: Size?,
 }
 
 // A search in progress. It only works while it's asked for solutions.
@@ -81,6 +82,7 @@ pub type Search<State: Owned + Copy, Score: Ordered + Owned = Int> {
     @best_score is none
   }
   claim progress.is_consistent(@walk, @steps, @tally, @latest?.path)
+  claim if @problem.max_depth is some(limit) { progress.is_within(@walk, @latest?.path, limit) }
   claim every method { identical(@problem, old @problem) }
   claim every method except [restore] {
     if (old self).has_missed_nothing() { @has_missed_nothing() }
@@ -96,9 +98,11 @@ pub type Checkpoint {
   // Early versions didn't save this, so their checkpoints fit any kind of goal.
   goal: GoalKind?,
   name: Text = "",
+  max_depth: Size?,
 }
-  // This is tested as a checkpoint is read, and proved of each one that a search makes.
+  // These are tested as a checkpoint is read, and proved of each one that a search makes.
   claim progress.parts_agree(@walk, @steps, @tally, @latest_path)
+  claim if @max_depth is some(limit) { progress.is_within(@walk, @latest_path, limit) }
 
 pub Checkpoint is Json {
   is_saved = true
@@ -112,7 +116,7 @@ pub Checkpoint is Bytes
 const max_restored_steps = 1 << 55
 
 // Why a checkpoint can't be from a search like this one.
-pub type Mismatch = weights | options | goal | steps | name
+pub type Mismatch = weights | options | goal | steps | name | max_depth
 
 pub Mismatch is Shown {
   fn text(self) -> Text {
@@ -122,6 +126,7 @@ pub Mismatch is Shown {
       :goal => "the checkpoint was made with another goal, test or score"
       :steps => "the checkpoint counts more steps than a search could have taken"
       :name => "the checkpoint is from a search with another name"
+      :max_depth => "the checkpoint was made with another depth limit"
     }
   }
 }
@@ -131,18 +136,22 @@ pub Mismatch is Shown {
 // `options_of` lists the states that can follow one, from most to least trusted. `weights` says
 // what a departure costs at each depth, and its last item also serves for every depth after that.
 // `name` tells this problem's checkpoints from those of others, which `restore` refuses.
+// `max_depth` is the most moves that a path may have, counting forced ones. A state at that depth
+// that still has options is cut off, and is never tested, scored or returned.
 pub fn satisfy<State: Owned + Copy>(
   take start: State,
   take options_of: fn(State) -> List<State>,
   take is_solution: fn(State) -> Bool,
   weights: [Weight] = [],
   name: Str = "",
+  max_depth: Size? = none,
 ) -> Search<State> {
   claim result.begins(Problem {
     tree: Tree { start, options_of },
     goal: :satisfy(is_solution),
     weights,
     name,
+    max_depth,
   })
 
   new_search(Problem {
@@ -150,6 +159,7 @@ pub fn satisfy<State: Owned + Copy>(
     goal: :satisfy(is_solution),
     weights,
     name,
+    max_depth,
   })
 }
 
@@ -161,15 +171,23 @@ pub fn minimize<State: Owned + Copy, Score: Ordered + Owned>(
   take score_of: fn(State) -> Score?,
   weights: [Weight] = [],
   name: Str = "",
+  max_depth: Size? = none,
 ) -> Search<State, Score> {
   claim result.begins(Problem {
     tree: Tree { start, options_of },
     goal: :minimize(score_of),
     weights,
     name,
+    max_depth,
   })
 
-  new_search(Problem { tree: Tree { start, options_of }, goal: :minimize(score_of), weights, name })
+  new_search(Problem {
+    tree: Tree { start, options_of },
+    goal: :minimize(score_of),
+    weights,
+    name,
+    max_depth,
+  })
 }
 
 // Like `minimize`, but each solution scores higher than the last.
@@ -179,15 +197,23 @@ pub fn maximize<State: Owned + Copy, Score: Ordered + Owned>(
   take score_of: fn(State) -> Score?,
   weights: [Weight] = [],
   name: Str = "",
+  max_depth: Size? = none,
 ) -> Search<State, Score> {
   claim result.begins(Problem {
     tree: Tree { start, options_of },
     goal: :maximize(score_of),
     weights,
     name,
+    max_depth,
   })
 
-  new_search(Problem { tree: Tree { start, options_of }, goal: :maximize(score_of), weights, name })
+  new_search(Problem {
+    tree: Tree { start, options_of },
+    goal: :maximize(score_of),
+    weights,
+    name,
+    max_depth,
+  })
 }
 
 fn new_search<State: Owned + Copy, Score: Ordered + Owned>(
@@ -293,7 +319,7 @@ pub fn Search.collect(
   solutions
 }
 
-// Whether every path has been tried.
+// Whether every path within any depth limit has been tried.
 pub fn Search.is_exhausted(self) -> Bool {
   claim if result and @has_missed_nothing() {
     every path: List<Choice> { not @problem.could_follow(@latest, path) }
@@ -330,14 +356,15 @@ pub fn Search.checkpoint(self) -> Checkpoint {
     latest_path: @latest?.path,
     goal: @problem.goal.kind(),
     name: @problem.name,
+    max_depth: @problem.max_depth,
   }
 }
 
 // Puts the search where the checkpoint was made, or fails and changes nothing.
 //
 // The search must be of the same kind as the one that made the checkpoint, with the same name,
-// start, functions and weights. Only the current path and the latest solution's are replayed, so a
-// change elsewhere in the tree isn't noticed.
+// start, functions, weights and depth limit. Only the current path and the latest solution's are
+// replayed, so a change elsewhere in the tree isn't noticed.
 pub fn Search.restore(edit self, take checkpoint: Checkpoint) fails Mismatch {
   claim if succeeds {
     identical(@checkpoint(), Checkpoint { ..old checkpoint, goal: @problem.goal.kind() })
@@ -346,10 +373,14 @@ pub fn Search.restore(edit self, take checkpoint: Checkpoint) fails Mismatch {
   }
 
   claim succeeds == @problem.fits(old checkpoint)
-  claim (fails :name) == (old checkpoint.name != @problem.name)
 
-  Checkpoint { walk, steps, tally, latest_path, goal, name } = take checkpoint
+  spec has_same_name = old checkpoint.name == old @problem.name
+  claim (fails :name) == not has_same_name
+  claim (fails :max_depth) == (has_same_name and old checkpoint.max_depth != @problem.max_depth)
+
+  Checkpoint { walk, steps, tally, latest_path, goal, name, max_depth } = take checkpoint
   if name != @problem.name { fail :name }
+  if max_depth != @problem.max_depth { fail :max_depth }
   if walk.weights != @walk.weights { fail :weights }
   if goal is some(kind) and kind != @problem.goal.kind() { fail :goal }
   if steps > max_restored_steps { fail :steps }
@@ -414,8 +445,10 @@ fn Search.step(edit self) -> Solution<State>? {
     @latest = found
   }
 
-  @walk.advance(options.size)
-  if options.is_empty() { @levels.truncate(@walk.path.size) } else { @levels.push(options) }
+  // To the walk, a state at the depth limit is the end of its path, whatever options it has.
+  option_count = if @problem.max_depth == @walk.path.size { 0 } else { options.size }
+  @walk.advance(option_count)
+  if option_count == 0 { @levels.truncate(@walk.path.size) } else { @levels.push(options) }
   @steps += 1
   proof @problem.step_misses_nothing(old @latest, found, old @walk, @walk)
   found

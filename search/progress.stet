@@ -37,3 +37,7 @@ pub fn parts_agree(
   path = latest_path else return tally.is_empty()
   walk.fits_visit(path) and tallies.fits_latest(tally, path, walk.weights)
 }
+
+pub fn is_within(walk: Walk, latest_path: List<Choice>?, max_depth: Size) -> Bool {
+  walk.path.size <= max_depth and (latest_path?.size else 0) <= max_depth
+}

@@ -8,10 +8,15 @@ pub spec fn Search.problem(self) -> Problem<State, Score> { @problem }
 
 pub spec fn Problem.total_of(self, path: [Choice]) -> Int { paths.total_of(path, @weights) }
 
-// The path is a finished one that comes after `latest`, and passes the test or scores better than
-// `latest` does.
+pub spec fn Problem.is_within_limit(self, path: [Choice]) -> Bool {
+  if @max_depth is some(limit) { path.size <= limit }
+}
+
+// The path is a finished one within the depth limit that comes after `latest`, and passes the test
+// or scores better than `latest` does.
 pub spec fn Problem.could_follow(self, latest: Solution<State>?, path: [Choice]) -> Bool {
   @tree.is_finished(path)
+    and @is_within_limit(path)
     and @goal.accepts(@tree.state_at(path), @score_to_beat(latest))
     and if latest is some(solution) {
       order.comes_before(solution.total, solution.path, @total_of(path), path)
@@ -73,6 +78,7 @@ pub spec fn Problem.has_same_start_and_functions(self, other: Problem<State, Sco
 // What `restore` asks of a checkpoint.
 spec fn Problem.fits(self, checkpoint: Checkpoint) -> Bool {
   checkpoint.name == @name
+    and checkpoint.max_depth == @max_depth
     and checkpoint.walk.weights == @weights
     and (if checkpoint.goal is some(kind) { kind == @goal.kind() })
     and checkpoint.steps <= max_restored_steps
@@ -89,9 +95,11 @@ pub spec fn Search.is_new(self) -> Bool {
   @has_missed_nothing() and @latest is none and @tally.is_empty() and @steps == 0
 }
 
-// A solution is true to its path, and comes strictly after the last one that was returned.
+// A solution is true to its path, is within the depth limit, and comes strictly after the last one
+// that was returned.
 pub spec fn Search.may_return(self, solution: Solution<State>) -> Bool {
   is_true_to(solution, @problem.tree, @problem.weights)
+    and @problem.is_within_limit(solution.path)
     and if @latest is some(latest) { latest.comes_before(solution) }
 }
 

@@ -9,8 +9,8 @@ import ./searches { stamps }
 // The search in the README.
 fn paying_postage() -> Search<Int> { stamps(11) }
 
-fn saved_after(steps: Size) -> Text {
-  var search = paying_postage()
+fn saved_after(steps: Size, max_depth: Size? = none) -> Text {
+  var search = stamps(11, max_depth: max_depth)
   _ = search.collect(max_steps: steps)
   json.encode(search.checkpoint())
 }
@@ -69,6 +69,11 @@ test "a tally can't count a departure before the greedy solution" {
 test "a count of steps that disagrees with the position can't be read" {
   (steps, claimed) = each<(Size, Size)>((7, 1), (3, 0), (2, 3))
   expect edit_is_refused(saved_after(steps), `"steps":` + "{steps}", `"steps":` + "{claimed}")
+}
+
+test "a path or a latest solution that's deeper than the limit can't be read" {
+  expect edit_is_refused(saved_after(2, max_depth: 3), `"max_depth":3`, `"max_depth":1`)
+  expect edit_is_refused(saved_after(7, max_depth: 3), `"max_depth":3`, `"max_depth":2`)
 }
 
 fn claiming_steps(steps: Size) -> Checkpoint {
@@ -162,17 +167,18 @@ test "what the second version saved is still read and resumed" {
   expect search.collect().map(solution => solution.total) == [1, 2]
 }
 
-test "what the first two versions saved has no name" {
+test "what the first two versions saved has no name and no depth limit" {
   (text, hex) = each<(Str, Str)>((first_json, first_hex), (second_json, second_hex))
   checkpoint =
     each(json.decode<Checkpoint>(text), try bytes.try_decode<Checkpoint>(try codec.from_hex(hex)))
 
-  var named = stamps(11, name: "pay 11")
+  var named = stamps(11, name: "pay 11"), limited = stamps(11, max_depth: 3)
   expect named.restore(checkpoint) fails :name
+  expect limited.restore(checkpoint) fails :max_depth
 }
 
 // The same checkpoint again. Bytes have every field, where JSON leaves out those that are unused.
-const third_hex = "861214df30997d197e3682019da302bc32456001020002000140a30336379f603dd3000001010100000200c07b9f85810827412d7ae3afb1c900400102a102bc324560000207"
+const third_hex = "8712149730df30997d197e3682019da302bc324560010200020001e040a30336379f603dd3000001010100000200c07b9f85810827412d7ae3afb1c900400102a102bc324560000207"
 
 test "what the third version saved is still written, read and resumed" {
   expect saved_after(7) == second_json

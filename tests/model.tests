@@ -9,7 +9,10 @@ pub type Ranks = List<Size>
 // Small weights make different paths tie.
 pub type SmallWeight = Int where 1 <= it <= 4
 
-pub data Tree { seed: u32, small_weights: List<SmallWeight> }
+// The greatest of these is deeper than any tree.
+pub type DepthLimit = Int where 0 <= it <= 6
+
+pub data Tree { seed: u32, small_weights: List<SmallWeight>, max_depth: DepthLimit? }
 
 pub fn Tree.weights(self) -> List<Weight> { @small_weights.map(weight => Weight(weight)) }
 
@@ -29,8 +32,10 @@ pub fn options_of(state: Ranks, seed: u32) -> List<Ranks> {
 
 pub fn passes(state: Ranks, seed: u32) -> Bool { noise(state, seed) % 3 > 0 }
 
+fn Tree.is_finished(self, state: Ranks) -> Bool { options_of(state, @seed).is_empty() }
+
 pub fn Tree.solutions(self) -> List<Solution<Ranks>> {
-  @every_path().filter(path => passes(path.state, @seed))
+  @every_path().filter(path => @is_finished(path.state) and passes(path.state, @seed))
 }
 
 // There are few scores, so that they often tie.
@@ -60,6 +65,7 @@ pub fn Tree.solutions_for(self, kind: Kind) -> List<Solution<Ranks>> {
   }
 }
 
+// Each of these ends at a state that's finished or cut off.
 pub fn Tree.every_path(self) -> List<Solution<Ranks>> {
   var paths = @paths_from(Solution { state: [], total: 0, departures: [], path: [] })
   paths.sort_by(path => (path.total, path.departures.map(place => (place.depth, place.rank))))
@@ -68,9 +74,9 @@ pub fn Tree.every_path(self) -> List<Solution<Ranks>> {
 
 fn Tree.paths_from(self, so_far: Solution<Ranks>) -> List<Solution<Ranks>> {
   options = options_of(so_far.state, @seed)
-  if options.is_empty() { return [so_far] }
-
   depth = so_far.path.size
+  if options.is_empty() or (@max_depth is some(limit) and depth >= limit) { return [so_far] }
+
   var paths = List<Solution<Ranks>>()
   for rank, chosen in options {
     var longer = Solution { ..so_far, state: chosen }

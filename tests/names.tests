@@ -10,7 +10,7 @@ test "the checkpoint of a problem that had no solution doesn't end the search of
   expect today.restore(checkpoint) fails :name
   expect today.collect().map(solution => solution.total) == [1, 1, 2]
 
-  var unlike = stamps(11, weights: [2], name: "pay 11")
+  var unlike = stamps(11, weights: [2], name: "pay 11", max_depth: 3)
   expect unlike.restore(checkpoint) fails :name
 }
 

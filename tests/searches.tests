@@ -5,7 +5,14 @@ import json
 import ./model { Kind, Ranks, Tree, options_of, passes, score_of }
 
 pub fn for_passing(tree: Tree, name: Str = "") -> Search<Ranks> {
-  departures.satisfy(Ranks(), options_of(_, tree.seed), passes(_, tree.seed), tree.weights(), name)
+  departures.satisfy(
+    Ranks(),
+    options_of(_, tree.seed),
+    passes(_, tree.seed),
+    tree.weights(),
+    name,
+    tree.max_depth,
+  )
 }
 
 pub fn for_lowest(tree: Tree, name: Str = "") -> Search<Ranks> {
@@ -15,6 +22,7 @@ pub fn for_lowest(tree: Tree, name: Str = "") -> Search<Ranks> {
     score_of(_, tree.seed),
     tree.weights(),
     name,
+    tree.max_depth,
   )
 }
 
@@ -25,6 +33,7 @@ pub fn for_highest(tree: Tree, name: Str = "") -> Search<Ranks> {
     score_of(_, tree.seed),
     tree.weights(),
     name,
+    tree.max_depth,
   )
 }
 
@@ -40,8 +49,13 @@ pub fn after_a_stamp(owed: Int) -> List<Int> { [owed - 5, owed - 3].filter(rest 
 
 pub fn is_paid(owed: Int) -> Bool { owed == 0 }
 
-pub fn stamps(owed: Int, weights: [Weight] = [], name: Str = "") -> Search<Int> {
-  departures.satisfy(owed, after_a_stamp, is_paid, weights, name)
+pub fn stamps(
+  owed: Int,
+  weights: [Weight] = [],
+  name: Str = "",
+  max_depth: Size? = none,
+) -> Search<Int> {
+  departures.satisfy(owed, after_a_stamp, is_paid, weights, name, max_depth)
 }
 
 pub type Storage = memory | as_json | as_bytes

@@ -1,0 +1,111 @@
+import departures { Search }
+import sim
+import tasks
+import ./model { DepthLimit, Kind, Tree }
+import ./searches { Storage, stamps, stored }
+
+// The advice goes back and forth between rooms 0 and 1, and room 2 is the way out.
+fn doors(room: Int) -> List<Int> {
+  match room {
+    0 => [1, 2]
+    1 => [0]
+    else => []
+  }
+}
+
+fn is_out(room: Int) -> Bool { room == 2 }
+
+fn maze(max_depth: Size?, start: Int = 0) -> Search<Int> {
+  departures.satisfy(start, doors, is_out, max_depth: max_depth)
+}
+
+test "a depth limit frees a search from advice that goes in circles" {
+  (limit, depths) = each<(Size, List<Size>)>((5, [0, 2, 4]), (4, [0, 2]), (0, []))
+  var search = maze(limit)
+  for depth in depths {
+    way = try search.next()
+    expect way.total == 1 and way.departures.map(place => place.depth) == [depth]
+  }
+
+  expect search.advance() == :exhausted
+}
+
+test "a start that's finished is within a limit of 0" {
+  var search = maze(0, start: 2)
+  expect search.collect() is [only] and only.total == 0 and only.path.is_empty()
+}
+
+test "a path may have as many moves as the limit, counting forced ones" {
+  var enough = stamps(11, max_depth: 3), unlimited = stamps(11)
+  expect enough.collect() == unlimited.collect()
+
+  var short = stamps(11, max_depth: 2)
+  expect short.advance() == :exhausted
+}
+
+type Letter = a | b | c | d
+
+fn after_letter(letter: Letter) -> List<Letter> {
+  match letter {
+    :a => [:b, :c]
+    :b => [:d]
+    :c | :d => []
+  }
+}
+
+fn score_letter(letter: Letter) -> Int? { [0, 1, 5, 3][Int(letter)] }
+
+fn score_only_c(letter: Letter) -> Int? {
+  if letter != :c { panic("only C should be scored") }
+  score_letter(letter)
+}
+
+test "neither a state that's cut off nor one beyond it is scored" {
+  var unlimited = departures.minimize(Letter.a, after_letter, score_letter)
+  expect unlimited.collect().map(solution => (solution.state, solution.total)) == [(:d, 0)]
+
+  var limited = departures.minimize(Letter.a, after_letter, score_only_c, max_depth: 1)
+  expect limited.collect().map(solution => (solution.state, solution.total)) == [(:c, 1)]
+}
+
+test "a negative limit is a panic, as a negative max_steps is" {
+  sim.allow_panics(1)
+  limit = each(-1, Int.min_value())
+  expect tasks.isolated(() => maze(limit).steps) fails tasks.StopReport { reason: :panic, .. }
+}
+
+test "the maze resumes from every step, but only with its own limit" {
+  storage = each(Storage.all)
+  var search = maze(5), steady = copy search
+  var remaining = steady.collect()
+  loop {
+    checkpoint = stored(search.checkpoint(), storage)
+    var resumed = maze(5)
+    resumed.restore(checkpoint)
+    expect resumed.collect() == remaining
+
+    for limit in [some(Size(4)), some(6), none] {
+      var other = maze(limit)
+      expect other.restore(checkpoint) fails :max_depth
+    }
+
+    if search.is_exhausted() { break }
+    if search.advance(max_steps: 1) is :found(_) { remaining.remove(0) }
+  }
+}
+
+test "any kind of search refuses another limit, and carries on as it was" (
+  tree: Tree,
+  kind: Kind,
+  max_depth: DepthLimit?,
+  steps: u8,
+  storage: Storage,
+) {
+  if max_depth == tree.max_depth { return }
+  other_tree = Tree { ..tree, max_depth }
+  var search = searches.new(tree, kind), other = searches.new(other_tree, kind)
+  _ = search.collect(max_steps: steps)
+  early = other.collect(max_steps: steps / 2)
+  expect other.restore(stored(search.checkpoint(), storage)) fails :max_depth
+  expect early + other.collect() == other_tree.solutions_for(kind)
+}
