@@ -71,6 +71,9 @@ pub type Search<State: Owned + Copy, Score: Ordered + Owned = Int> {
   pub readonly tally: List<DepthTally> = [],
   // The last solution that was returned. With a score, it's the best so far.
   pub readonly latest: Solution<State>? = none,
+  // Whether the depth limit has stopped the search at any state that had options. If it ends
+  // without that, no deeper limit would give it another solution.
+  pub readonly has_cut_off: Bool = false,
 }
   claim @walk.weights == @problem.weights
   claim @problem.tree.has_levels(@levels, @walk.path)
@@ -83,6 +86,7 @@ pub type Search<State: Owned + Copy, Score: Ordered + Owned = Int> {
   }
   claim progress.is_consistent(@walk, @steps, @tally, @latest?.path)
   claim if @problem.max_depth is some(limit) { progress.is_within(@walk, @latest?.path, limit) }
+  claim if @problem.max_depth is none { not @has_cut_off }
   claim every method { identical(@problem, old @problem) }
   claim every method except [restore] {
     if (old self).has_missed_nothing() { @has_missed_nothing() }
@@ -99,10 +103,12 @@ pub type Checkpoint {
   goal: GoalKind?,
   name: Text = "",
   max_depth: Size?,
+  has_cut_off: Bool = false,
 }
   // These are tested as a checkpoint is read, and proved of each one that a search makes.
   claim progress.parts_agree(@walk, @steps, @tally, @latest_path)
   claim if @max_depth is some(limit) { progress.is_within(@walk, @latest_path, limit) }
+  claim if @max_depth is none { not @has_cut_off }
 
 pub Checkpoint is Json {
   is_saved = true
@@ -357,6 +363,7 @@ pub fn Search.checkpoint(self) -> Checkpoint {
     goal: @problem.goal.kind(),
     name: @problem.name,
     max_depth: @problem.max_depth,
+    has_cut_off: @has_cut_off,
   }
 }
 
@@ -378,7 +385,8 @@ pub fn Search.restore(edit self, take checkpoint: Checkpoint) fails Mismatch {
   claim (fails :name) == not has_same_name
   claim (fails :max_depth) == (has_same_name and old checkpoint.max_depth != @problem.max_depth)
 
-  Checkpoint { walk, steps, tally, latest_path, goal, name, max_depth } = take checkpoint
+  Checkpoint { walk, steps, tally, latest_path, goal, name, max_depth, has_cut_off } =
+    take checkpoint
   if name != @problem.name { fail :name }
   if max_depth != @problem.max_depth { fail :max_depth }
   if walk.weights != @walk.weights { fail :weights }
@@ -404,6 +412,7 @@ pub fn Search.restore(edit self, take checkpoint: Checkpoint) fails Mismatch {
   @steps = steps
   @tally = tally
   @latest = latest
+  @has_cut_off = has_cut_off
 }
 
 fn Search.must_pause(self, steps_taken: Int, max_steps: Size?, max_total: Int?) -> Bool {
@@ -445,8 +454,11 @@ fn Search.step(edit self) -> Solution<State>? {
     @latest = found
   }
 
-  // To the walk, a state at the depth limit is the end of its path, whatever options it has.
-  option_count = if @problem.max_depth == @walk.path.size { 0 } else { options.size }
+  is_cut_off = @problem.max_depth == @walk.path.size and not options.is_empty()
+  if is_cut_off { @has_cut_off = true }
+
+  // To the walk, a state that's cut off is just a dead end.
+  option_count = if is_cut_off { 0 } else { options.size }
   @walk.advance(option_count)
   if option_count == 0 { @levels.truncate(@walk.path.size) } else { @levels.push(options) }
   @steps += 1

@@ -17,6 +17,7 @@ test "a search that's saved and restored again and again keeps up with one that 
     resumed.restore(json.decode<Checkpoint>(saved))
     expect resumed.latest == steady.latest and resumed.tally == steady.tally
     expect resumed.steps == steady.steps and resumed.is_exhausted() == steady.is_exhausted()
+    expect resumed.has_cut_off == steady.has_cut_off
     if steady.is_exhausted() { break }
 
     expect resumed.collect(max_steps: stride) == steady.collect(max_steps: stride)

@@ -76,6 +76,10 @@ test "a path or a latest solution that's deeper than the limit can't be read" {
   expect edit_is_refused(saved_after(7, max_depth: 3), `"max_depth":3`, `"max_depth":2`)
 }
 
+test "a state can't have been cut off with no limit" {
+  expect edit_is_refused(saved_after(2, max_depth: 1), `"max_depth":1,`, "")
+}
+
 fn claiming_steps(steps: Size) -> Checkpoint {
   json.decode<Checkpoint>(saved_after(7).replace(`"steps":7`, `"steps":` + "{steps}"))
 }
@@ -178,7 +182,7 @@ test "what the first two versions saved has no name and no depth limit" {
 }
 
 // The same checkpoint again. Bytes have every field, where JSON leaves out those that are unused.
-const third_hex = "8712149730df30997d197e3682019da302bc324560010200020001e040a30336379f603dd3000001010100000200c07b9f85810827412d7ae3afb1c900400102a102bc324560000207"
+const third_hex = "8812149730df30997d197e3682019d7cf4a302bc324560010200020001e040a30336379f603dd3000001010100000200c07b9f85810827412d7ae3afb1c900400102a102bc32456000020700"
 
 test "what the third version saved is still written, read and resumed" {
   expect saved_after(7) == second_json

@@ -27,20 +27,32 @@ test "a depth limit frees a search from advice that goes in circles" {
     expect way.total == 1 and way.departures.map(place => place.depth) == [depth]
   }
 
-  expect search.advance() == :exhausted
+  expect search.advance() == :exhausted and search.has_cut_off
 }
 
 test "a start that's finished is within a limit of 0" {
   var search = maze(0, start: 2)
   expect search.collect() is [only] and only.total == 0 and only.path.is_empty()
+  expect not search.has_cut_off
 }
 
 test "a path may have as many moves as the limit, counting forced ones" {
   var enough = stamps(11, max_depth: 3), unlimited = stamps(11)
-  expect enough.collect() == unlimited.collect()
+  expect enough.collect() == unlimited.collect() and not enough.has_cut_off
 
   var short = stamps(11, max_depth: 2)
-  expect short.advance() == :exhausted
+  expect short.collect(max_total: 0).is_empty() and not short.has_cut_off
+  expect short.advance() == :exhausted and short.has_cut_off
+}
+
+test "rewinding forgets a state that was cut off later" {
+  var search = maze(5)
+  _ = search.collect(max_steps: 5)
+  checkpoint = search.checkpoint()
+  expect search.advance(max_steps: 1) == :paused and search.has_cut_off
+
+  search.restore(checkpoint)
+  expect not search.has_cut_off
 }
 
 type Letter = a | b | c | d
@@ -82,7 +94,8 @@ test "the maze resumes from every step, but only with its own limit" {
     checkpoint = stored(search.checkpoint(), storage)
     var resumed = maze(5)
     resumed.restore(checkpoint)
-    expect resumed.collect() == remaining
+    expect resumed.has_cut_off == search.has_cut_off
+    expect resumed.collect() == remaining and resumed.has_cut_off
 
     for limit in [some(Size(4)), some(6), none] {
       var other = maze(limit)

@@ -38,6 +38,8 @@ pub fn Tree.solutions(self) -> List<Solution<Ranks>> {
   @every_path().filter(path => @is_finished(path.state) and passes(path.state, @seed))
 }
 
+pub fn Tree.is_cut_short(self) -> Bool { @every_path().any(path => not @is_finished(path.state)) }
+
 // There are few scores, so that they often tie.
 pub fn score_of(state: Ranks, seed: u32) -> Int? {
   if passes(state, seed) { noise(state, seed) % 20 - 10 } else { none }

@@ -40,6 +40,7 @@ test "any mix of calls, pauses and checkpoints gives the same sequence" (
   }
 
   expect found + search.collect() == expected
+  expect search.has_cut_off == tree.is_cut_short()
 
   // The pauses have cost no steps.
   var steady = searches.new(tree, kind)
