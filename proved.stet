@@ -173,42 +173,50 @@ pub fn first_solution(edit search: Search<Int>) -> Solution<Int>? {
 
 // The next three speak of the caller's own test or score, and not of which solution comes next.
 
-// Every finished path that passes the test is returned, if it's within the limit, and no other is.
+spec fn is_finished_within(tree: Tree<Int>, path: [Choice], max_depth: Size?) -> Bool {
+  tree.is_finished(path) and if max_depth is some(limit) { path.size <= limit }
+}
+
+// Every finished path that passes the test is returned, if it's within the limits, and no other is.
 pub fn all_that_pass(
   start: Int,
   take options_of: fn(Int) -> List<Int>,
   take is_solution: fn(Int) -> Bool,
   weights: [Weight],
+  max_depth: Size?,
   max_total: Int?,
 ) -> List<Solution<Int>> {
   spec tree = Tree { start, options_of: old options_of }
   claim every path: List<Choice> {
     is_within = if max_total is some(limit) { total_of(path, weights) <= limit }
-    is_wanted = tree.is_finished(path) and is_solution(tree.state_at(path)) and is_within
+    is_wanted =
+      is_finished_within(tree, path, max_depth) and is_solution(tree.state_at(path)) and is_within
     is_wanted == any solution in result { solution.path == path }
   }
 
-  var search = departures.satisfy(start, options_of, is_solution, weights)
+  var search = departures.satisfy(start, options_of, is_solution, weights, max_depth: max_depth)
   found = search.collect(max_total: max_total)
   proof search.problem().leaves_out_none(found)
   found
 }
 
-// When a search for the lowest score has ended, no finished path scores lower than its latest.
+// When a search for the lowest score has ended, no finished path within its depth limit scores
+// lower than its latest.
 pub fn lowest(
   start: Int,
   take options_of: fn(Int) -> List<Int>,
   take score_of: fn(Int) -> Int?,
   weights: [Weight],
+  max_depth: Size?,
 ) -> Solution<Int>? {
   spec tree = Tree { start, options_of: old options_of }
   claim every path: List<Choice> {
-    if tree.is_finished(path) and score_of(tree.state_at(path)) is some(score) {
+    if is_finished_within(tree, path, max_depth) and score_of(tree.state_at(path)) is some(score) {
       result is some(best) and score_of(best.state) is some(low) and low <= score
     }
   }
 
-  var search = departures.minimize(start, options_of, score_of, weights)
+  var search = departures.minimize(start, options_of, score_of, weights, max_depth: max_depth)
   found = search.collect()
   proof search.problem().leaves_out_no_better(found)
   search.latest
@@ -220,15 +228,16 @@ pub fn highest(
   take options_of: fn(Int) -> List<Int>,
   take score_of: fn(Int) -> Int?,
   weights: [Weight],
+  max_depth: Size?,
 ) -> Solution<Int>? {
   spec tree = Tree { start, options_of: old options_of }
   claim every path: List<Choice> {
-    if tree.is_finished(path) and score_of(tree.state_at(path)) is some(score) {
+    if is_finished_within(tree, path, max_depth) and score_of(tree.state_at(path)) is some(score) {
       result is some(best) and score_of(best.state) is some(high) and high >= score
     }
   }
 
-  var search = departures.maximize(start, options_of, score_of, weights)
+  var search = departures.maximize(start, options_of, score_of, weights, max_depth: max_depth)
   found = search.collect()
   proof search.problem().leaves_out_no_better(found)
   search.latest

@@ -2,10 +2,17 @@
 
 part of departures
 
-// A walk that's told how many options a state has is told the truth about every finished path.
+// How many options the depth limit leaves at the end of a path.
+spec fn Problem.open_option_count(self, path: [Choice]) -> Int {
+  if @max_depth is some(limit) and path.size == limit { 0 } else { @tree.options_at(path).size }
+}
+
+// A walk that's told that count is told the truth about every finished path within the limit.
 proof fn Problem.paths_share_tree(self, path: [Choice]) {
   claim every target: List<Choice> {
-    if @tree.is_finished(target) { can_share_tree(target, path, @tree.options_at(path).size) }
+    if @tree.is_finished(target) and @is_within_limit(target) {
+      can_share_tree(target, path, @open_option_count(path))
+    }
   }
 }
 
@@ -17,15 +24,14 @@ proof fn Problem.step_misses_nothing(
   before: Walk,
   after: Walk,
 ) {
-  spec option_count = @tree.options_at(before.path).size
-
-  require before.weights == @weights, after.skips_nothing_from(before, option_count)
+  require before.weights == @weights, @is_within_limit(before.path)
+  require after.skips_nothing_from(before, @open_option_count(before.path))
   require if latest is some(last) {
     order.comes_before(last.total, last.path, before.allowance, before.path)
   }
 
   require (found is not none)
-    == (option_count == 0
+    == (@tree.options_at(before.path).is_empty()
       and before.spent == before.allowance
       and @goal.accepts(@tree.state_at(before.path), @score_to_beat(latest)))
   require if found is some(solution) {
@@ -97,7 +103,9 @@ pub proof fn Problem.leaves_out_no_better(self, solutions: [Solution<State>]) {
   decreases solutions.size
   claim every path: List<Choice> {
     best = @score_to_beat(last_of(none, solutions))
-    if @tree.is_finished(path) and @goal.accepts(@tree.state_at(path), best) {
+    if @tree.is_finished(path)
+        and @is_within_limit(path)
+        and @goal.accepts(@tree.state_at(path), best) {
       @could_follow(last_of(none, solutions), path)
     }
   }
