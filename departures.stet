@@ -91,6 +91,9 @@ pub type Search<State: Owned + Copy, Score: Ordered + Owned = Int> {
   claim every method except [restore] {
     if (old self).has_missed_nothing() { @has_missed_nothing() }
   }
+  claim every method except [restore] {
+    if (old self).is_right_about_cuts() { @is_right_about_cuts() }
+  }
 
 // How far a search has got. It holds paths and no states, so it can be saved as JSON or as bytes
 // whatever the states are, and its size depends only on the tree's depth, the weights and the name.
@@ -331,6 +334,8 @@ pub fn Search.is_exhausted(self) -> Bool {
     every path: List<Choice> { not @problem.could_follow(@latest, path) }
   }
 
+  claim if result and @is_right_about_cuts() { @has_cut_off == @problem.is_cut_short() }
+
   @walk.is_exhausted
 }
 
@@ -463,6 +468,7 @@ fn Search.step(edit self) -> Solution<State>? {
   if option_count == 0 { @levels.truncate(@walk.path.size) } else { @levels.push(options) }
   @steps += 1
   proof @problem.step_misses_nothing(old @latest, found, old @walk, @walk)
+  proof @problem.step_notes_cut(old @has_cut_off, old @walk, @walk)
   found
 }
 

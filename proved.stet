@@ -60,6 +60,10 @@ pub fn gather<State: Owned + Copy, Score: Ordered + Owned + Copy>(
     (old search).has_missed_nothing() and identical(spare.problem(), (old search).problem())
   claim if succeeds and is_resumable { has_given(search, old search, result) }
 
+  // Nor does a pause or a checkpoint make it wrong about having cut off a state.
+  spec tracks_cuts = is_resumable and (old search).is_right_about_cuts()
+  claim if succeeds and tracks_cuts { search.is_right_about_cuts() }
+
   // Resuming is only refused after more steps than a search can take.
   claim if fails and is_resumable { fails :steps }
 
@@ -67,6 +71,7 @@ pub fn gather<State: Owned + Copy, Score: Ordered + Owned + Copy>(
   for call in calls {
     invariant in_order(found)
     invariant if is_resumable { has_given(search, old search, found) }
+    invariant if tracks_cuts { search.is_right_about_cuts() }
     invariant counts(search.tally, old search.tally, found)
     invariant every solution in found {
       solution.total == total_of(solution.path, search.weights())
@@ -147,6 +152,37 @@ pub fn gather_twice(
   proof_only(
     (every at in 0..min(ours.size, theirs.size) { identical(ours[at], theirs[at]) })
       and if one.is_exhausted() { ours.size >= theirs.size }
+  )
+}
+
+// Runs a new search, and one that only differs in having no depth limit, through different calls,
+// pauses and resumptions.
+pub fn gather_with_and_without_limit(
+  limited: Search<Int>,
+  unlimited: Search<Int>,
+  calls: [Call],
+  other_calls: [Call],
+) -> ProofOnly<Bool> {
+  proved require limited.is_new() and limited.is_right_about_cuts()
+  proved require unlimited.is_new()
+    and identical(unlimited.problem(), limited.problem().without_limit())
+  claim if succeeds { result }
+
+  var one = copy limited, other = copy unlimited
+  ours = gather(edit one, limited, calls)
+  theirs = gather(edit other, unlimited, other_calls)
+  if not one.is_exhausted() or one.has_cut_off { return proof_only(true) }
+
+  proof limited.problem().uncut_is_unlimited()
+  proof limited.problem().has_one_sequence(none, ours, theirs)
+  prove if ours.size < theirs.size { one.problem().is_next(one.latest, theirs[ours.size]) }
+  prove if theirs.size < ours.size { other.problem().is_next(other.latest, ours[theirs.size]) }
+
+  // The first has ended and cut nothing off, so it has given just what the other gives by its end.
+  proof_only(
+    theirs.size <= ours.size
+      and (every at in 0..theirs.size { identical(ours[at], theirs[at]) })
+      and if other.is_exhausted() { theirs.size == ours.size }
   )
 }
 

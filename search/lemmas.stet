@@ -7,10 +7,11 @@ spec fn Problem.open_option_count(self, path: [Choice]) -> Int {
   if @max_depth is some(limit) and path.size == limit { 0 } else { @tree.options_at(path).size }
 }
 
-// A walk that's told that count is told the truth about every finished path within the limit.
+// A walk that's told that count is told the truth about every path that's finished within the
+// limit, or cut off at it.
 proof fn Problem.paths_share_tree(self, path: [Choice]) {
   claim every target: List<Choice> {
-    if @tree.is_finished(target) and @is_within_limit(target) {
+    if (@tree.is_finished(target) and @is_within_limit(target)) or @cuts_off(target) {
       can_share_tree(target, path, @open_option_count(path))
     }
   }
@@ -48,6 +49,37 @@ proof fn Problem.step_misses_nothing(
 
   if not @is_all_ahead(latest, before) { return }
   @paths_share_tree(before.path)
+}
+
+// A step notes the state that it visits if that's cut off, and keeps every other such state ahead.
+proof fn Problem.step_notes_cut(self, had_cut_off: Bool, before: Walk, after: Walk) {
+  require after.skips_nothing_from(before, @open_option_count(before.path))
+  claim if @cuts_agree(had_cut_off, before) {
+    @cuts_agree(had_cut_off or @cuts_off(before.path), after)
+  }
+
+  @paths_share_tree(before.path)
+}
+
+// A path could only go beyond the limit by way of a state that's cut off.
+pub proof fn Problem.uncut_is_unlimited(self) {
+  require not @is_cut_short()
+  claim every latest: Solution<State>? {
+    every solution: Solution<State> {
+      @is_next(latest, solution) == @without_limit().is_next(latest, solution)
+    }
+  }
+
+  prove every path: List<Choice> {
+    if @tree.has_path(path) { @is_within_limit(path) }
+  } by {
+    if @max_depth is some(limit) and limit < path.size {
+      prove @tree.options_at(path[..limit]).size == path[limit].option_count
+      prove every depth in 0..limit { path[..limit][..depth] == path[..depth] }
+      prove @tree.has_path(path[..limit])
+      prove @cuts_off(path[..limit])
+    }
+  }
 }
 
 // A problem has only one sequence of solutions.

@@ -12,6 +12,22 @@ pub spec fn Problem.is_within_limit(self, path: [Choice]) -> Bool {
   if @max_depth is some(limit) { path.size <= limit }
 }
 
+// The path leads to a state at the depth limit that has options.
+pub spec fn Problem.cuts_off(self, path: [Choice]) -> Bool {
+  @max_depth is some(limit)
+    and path.size == limit
+    and @tree.has_path(path)
+    and not @tree.options_at(path).is_empty()
+}
+
+pub spec fn Problem.is_cut_short(self) -> Bool {
+  any path: List<Choice> { @cuts_off(path) }
+}
+
+pub spec fn Problem.without_limit(self) -> Problem<State, Score> {
+  Problem { ..self, max_depth: none }
+}
+
 // The path is a finished one within the depth limit that comes after `latest`, and passes the test
 // or scores better than `latest` does.
 pub spec fn Problem.could_follow(self, latest: Solution<State>?, path: [Choice]) -> Bool {
@@ -65,6 +81,18 @@ spec fn Problem.is_all_ahead(self, latest: Solution<State>?, walk: Walk) -> Bool
   }
 }
 
+// The search only says that it has cut off a state if there's one to cut off, and until then it has
+// gone by none. Like `has_missed_nothing`, that starts true, and only a bad checkpoint undoes it.
+pub spec fn Search.is_right_about_cuts(self) -> Bool { @problem.cuts_agree(@has_cut_off, @walk) }
+
+spec fn Problem.cuts_agree(self, has_cut_off: Bool, walk: Walk) -> Bool {
+  opaque
+  if has_cut_off { return @is_cut_short() }
+  every path: List<Choice> {
+    if @cuts_off(path) { walk.has_ahead(path) }
+  }
+}
+
 // The problems agree on all that a checkpoint can't hold.
 pub spec fn Problem.has_same_start_and_functions(self, other: Problem<State, Score>) -> Bool {
   identical(@tree, other.tree) and match (@goal, other.goal) {
@@ -88,7 +116,7 @@ spec fn Problem.fits(self, checkpoint: Checkpoint) -> Bool {
 
 // The search is at the start of this problem.
 spec fn Search.begins(self, problem: Problem<State, Score>) -> Bool {
-  identical(@problem, problem) and @is_new()
+  identical(@problem, problem) and @is_new() and @is_right_about_cuts() and not @has_cut_off
 }
 
 pub spec fn Search.is_new(self) -> Bool {
