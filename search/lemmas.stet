@@ -57,8 +57,6 @@ proof fn Problem.step_notes_cut(self, had_cut_off: Bool, before: Walk, after: Wa
   claim if @cuts_agree(had_cut_off, before) {
     @cuts_agree(had_cut_off or @cuts_off(before.path), after)
   }
-
-  @paths_share_tree(before.path)
 }
 
 // A path could only go beyond the limit by way of a state that's cut off.
@@ -75,9 +73,6 @@ pub proof fn Problem.uncut_is_unlimited(self) {
   } by {
     if @max_depth is some(limit) and limit < path.size {
       prove @tree.options_at(path[..limit]).size == path[limit].option_count
-      prove every depth in 0..limit { path[..limit][..depth] == path[..depth] }
-      prove @tree.has_path(path[..limit])
-      prove @cuts_off(path[..limit])
     }
   }
 }
