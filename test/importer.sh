@@ -20,7 +20,8 @@ fn is_paid(owed: Int) -> Bool { owed == 0 }
 fn ways_after_a_pause() -> List<departures.Solution<Int>> {
   claim if succeeds { departures.in_order(result) }
 
-  var search = departures.satisfy(11, after_a_stamp, is_paid), resumed = copy search
+  var search = departures.satisfy(11, after_a_stamp, is_paid, name: "pay 11", max_depth: 3)
+  var resumed = copy search
   _ = search.collect(max_steps: 7)
   resumed.restore(search.checkpoint())
   resumed.collect()

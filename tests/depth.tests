@@ -13,7 +13,13 @@ fn doors(room: Int) -> List<Int> {
   }
 }
 
-fn is_out(room: Int) -> Bool { room == 2 }
+fn is_out(room: Int) -> Bool {
+  if room != 2 {
+    panic("a room that has doors shouldn't be tested, even at the limit")
+  }
+
+  true
+}
 
 fn maze(max_depth: Size?, start: Int = 0) -> Search<Int> {
   departures.satisfy(start, doors, is_out, max_depth: max_depth)
