@@ -18,6 +18,7 @@
 
 ## Other rules
 - Depth counts every move from the start, including forced ones, so each uses up a weight.
+- Visiting a state that's cut off takes a step, and one call for its options.
 - The tally counts a forced move as neither followed nor departed.
 - A weight can't be 0, since a free departure would tie with the greedy path.
 - States are never compared, so two paths to the same state are two solutions.
@@ -33,7 +34,8 @@
   - its next round is one that no departure could lead to, or would be too late for a departure from
     its path, or from the path of a latest solution that's in this round;
   - its latest solution is one that it hasn't reached;
-  - its path or its latest solution is deeper than its limit, or it has cut off a state with no limit;
+  - its path or its latest solution is deeper than its limit;
+  - it has cut off a state, but has no limit;
   - its tally has rows out of order, leaves out the latest solution, counts a departure that costs
     more than that solution, or has rows when there has been no solution;
   - it counts too few steps for its path or its tally, or too many for the first round.

@@ -58,6 +58,7 @@ keeps your functions, so pass them by name, with any data that they need, as in 
 | `tally` | For each depth, how many solutions `followed` the advice and how many `departed` |
 | `trouble_spots()` | The tally's rows that have departures, with the most first |
 | `steps`, `current_total()`, `is_exhausted()` | How far it has got |
+| `has_cut_off` | Whether the depth limit has cut off any state so far |
 | `checkpoint()`, `restore(checkpoint)` | A way to resume later, even in another process |
 
 A solution has its `state`, its `total` departure, its `departures` and its whole `path`. Among
@@ -67,23 +68,34 @@ the more trusted option.
 **Weights.** Taking any option but the first costs 1. Start a search with `weights: [1, 1, 3]` to
 make it cost 1 at depths 0 and 1, and 3 from there on.
 
-**Pausing.** Both limits are optional. `max_steps` counts this call's visits to states, and
+**Depth.** Start a search with `max_depth: 5` to allow a path at most 5 moves, counting forced ones.
+It may be 0. A state at the limit that has no options is finished, as usual. One that has options is
+*cut off*: it's never tested, scored or returned, and the search goes on to the next path. If a
+search ends with no solution, `has_cut_off` tells "there's none this short" from "there's none".
+
+**Pausing.** A call's two limits are optional. `max_steps` counts this call's visits to states, and
 `max_total` is the most total departure to try. To carry on, call again, or save a checkpoint as
 JSON or bytes. It holds no states, so yours needn't be savable. With `import json`:
 ```stet
-var search = departures.satisfy(11, after_a_stamp, is_paid)
+var search = departures.satisfy(11, after_a_stamp, is_paid, name: "pay 11")
 early = search.collect(max_steps: 7)
 saved = json.encode(search.checkpoint())
 
-var resumed = departures.satisfy(11, after_a_stamp, is_paid)
+var resumed = departures.satisfy(11, after_a_stamp, is_paid, name: "pay 11")
 resumed.restore(json.decode<departures.Checkpoint>(saved))
 Console.print("{early.size} before, {resumed.collect().size} after")  // 1 before, 2 after
 ```
-Restore into a search of the same kind (`satisfy`, `minimize` or `maximize`), with the same start,
-functions and weights. `restore` fails if the kind or the weights differ, if the current path or the
-latest solution no longer fits, or if the count of steps is impossibly high. It can't see other
-changes, so keep track of which problem each checkpoint is for. One from a search that ended with no
-solution has no paths to check, and would make a search from any other start end with none too.
+Restore into a search of the same kind (`satisfy`, `minimize` or `maximize`), with the same name,
+start, functions, weights and depth limit. `restore` fails with `:name` if the name differs, ahead
+of any other mismatch, and with `:max_depth` if the limit does. Having no limit differs from every
+limit. It also fails if the kind or the weights differ, if the current path or the latest solution
+no longer fits, or if the count of steps is impossibly high.
+
+**Names.** Give each problem its own name, which is any text, and has to match exactly. No name is
+the same as the empty name. States are never compared or saved, so problems with the same name, or
+none, are told apart only by those other checks. A checkpoint from a search that ended with no
+solution has no paths to check, and would make a search of that name from any other start end with
+none too. One that was saved before there were names and depth limits has neither.
 
 ## What it costs
 A search keeps only the options along one path, however long it runs. In return, it makes a round
@@ -94,24 +106,29 @@ So keep weights small, or use few different ones. Trying all the paths through 1
 takes 0.3 million steps with no weights, 2 million with weights 1 to 14, and 358 million with
 weights that double at each depth, since every path then has a round of its own.
 
-A tree may be infinite, but following the advice has to finish from every state. If it doesn't, the
-search stays on that path, and only `max_steps` stops it from filling memory. If your advice can go
-round in circles, count the moves in the state, and give no options past a limit.
+A tree may be infinite, but with no depth limit, following the advice has to finish from every
+state. If it doesn't, the search stays on that path, and only `max_steps` stops it from filling
+memory. If your advice can go round in circles, give the search a `max_depth`.
 
 ## What's proved
-These hold for any tree, test, score and weights, across any mix of calls, limits and resumptions
-from where the search stopped. (Restoring an older checkpoint rewinds it.)
+These hold for any tree, test, score, weights and depth limit, across any mix of calls, pauses and
+resumptions from where the search stopped. (Restoring an older checkpoint rewinds it.) With a depth
+limit, only the finished paths within it count.
 - Each solution is the very next one: the first finished path after the last solution that passes
   your test or beats the best score. So totals never go down, and no path comes twice.
 - None is dropped. A search only ends, or moves past a total, when no solution is left behind. When
   a search by score has ended, no finished path scores better than `latest`.
-- If following the advice all the way works, that's the first solution.
+- If following the advice all the way works within the limit, that's the first solution.
+- The path that a search is on never goes deeper than its limit, and nor does a solution's.
+- A search that has ended has `has_cut_off` set exactly if a state at its limit has options. If it
+  isn't set, the search has given exactly the solutions that it would with no limit.
 - However two runs of a search are paused and resumed, they give exactly the same solutions as far
   as both have got, and neither ends with fewer than the other has given.
 - Every checkpoint that a search makes reads back unchanged from JSON and from bytes. Restored into
   a search with the same start and functions, it gives exactly the search that made it. It's refused
-  only for another kind of search, other weights or the limit on steps below. A `restore` that fails
-  changes nothing.
+  only for another name, depth limit or kind of search, other weights or the limit on steps below.
+- Another name is always refused with `:name`, and otherwise another depth limit with `:max_depth`.
+  A `restore` that fails changes nothing.
 - A solution's `state`, `total` and `departures`, with each `advised` and `chosen`, are its path's.
 - The tally counts just the solutions that were given, and `trouble_spots` lists its rows that have
   departures, with the most first.
@@ -128,15 +145,17 @@ from where the search stopped. (Restoring an older checkpoint rewinds it.)
   search with the same types, though the program still works.
 - They take a checkpoint to be unedited, and from the same start and functions. After any other
   that's accepted, the solutions from there on are still true to their paths, in order and never
-  repeated, but some may be lost, and the tally may be wrong.
+  repeated, but some may be lost, and the tally and `has_cut_off` may be wrong.
 
 **Only tested,** mostly on generated trees against a model that lists and sorts every path: that a
-search of a finite tree ends, and how many steps it takes; how `trouble_spots` breaks ties; which
-mismatch `restore` reports; that changing a number in a saved checkpoint causes no panic; and that a
-checkpoint saved by an earlier version still resumes.
+search of a finite tree, or with a depth limit, ends, and how many steps it takes; that a state
+that's cut off is never tested or scored; that `has_cut_off` is set at the very step that cuts one
+off; how `trouble_spots` breaks ties; which of its other mismatches `restore` reports; that changing
+a number in a saved checkpoint causes no panic; and that a checkpoint saved by an earlier version
+still resumes.
 
-**Checked at run time:** a weight outside 1 to 2^32 - 1, a `max_steps` outside 0 to 2^56, or a score
-that's NaN, is a panic. A saved checkpoint is refused as it's read if its parts contradict each
-other in one of the ways that [NOTES.md](NOTES.md) lists. It has no checksum, so an edit or damage
-that passes those checks isn't noticed. `restore` refuses a checkpoint that counts more than 2^55
-steps, which would take over ten years.
+**Checked at run time:** a weight outside 1 to 2^32 - 1, a `max_steps` or `max_depth` outside 0 to
+2^56, or a score that's NaN, is a panic. A saved checkpoint is refused as it's read if its parts
+contradict each other in one of the ways that [NOTES.md](NOTES.md) lists. It has no checksum, so an
+edit or damage that passes those checks isn't noticed. `restore` refuses a checkpoint that counts
+more than 2^55 steps, which would take over ten years.
