@@ -2,19 +2,26 @@
 
 ## Rules that must always hold
 1. Solutions come out in order of total departure.
-2. If following my advice all the way works within any depth limit, that's the first solution.
+2. If following my advice all the way works within any depth limit, and beats any starting score,
+   that's the first solution, unless an untrue bound loses it.
 3. I never get the same path twice.
 4. No path is skipped: a search that has moved past a total has tried every finished path with that
-   total, within any depth limit.
-5. Pausing and resuming gives exactly the same sequence, even from a saved checkpoint.
+   total, within any depth limit, apart from those that its bound pruned.
+5. Whatever the bound, pausing and resuming changes no solution, no count of steps and no count of
+   pruned visits, even from a saved checkpoint.
 6. A solution's departures and total are those of its path, and the tally counts just the solutions
    that I was given.
 7. A checkpoint that a search really saved can always be read, even by a later version.
 8. A checkpoint is never restored into a search with another name or depth limit, and a refusal
    changes nothing.
-9. A search never goes deeper than its limit, and misses no solution within it.
+9. A search never goes deeper than its limit, and with a true bound or none, misses no solution
+   within it.
 10. A search that has ended and says that it cut nothing off has given exactly the solutions that it
     would with no limit, however it was paused and resumed.
+11. With a true bound, a search gives exactly the solutions and the tally that it would without it,
+    and none of them takes more steps.
+12. A search that has ended, with a true bound or none, has left no finished path within its depth
+    limit that beats its score to beat.
 
 ## Other rules
 - Depth counts every move from the start, including forced ones, so each uses up a weight.
@@ -22,12 +29,14 @@
 - The tally counts a forced move as neither followed nor departed.
 - A weight can't be 0, since a free departure would tie with the greedy path.
 - States are never compared, so two paths to the same state are two solutions.
-- A score that only ties the best so far isn't a solution.
+- A score that only ties the score to beat isn't a solution, and a bound that only ties it prunes.
+- A starting score that's NaN is a panic as the search is started, before any step.
+- A checkpoint that has no solution yet takes its score to beat from the search that restores it.
 - A checkpoint keeps the tally, the step count and the latest solution, but no call's `max_steps` or
   `max_total`.
 - A checkpoint from before the kind of search was saved is accepted by any kind that it fits.
 - Restoring an earlier checkpoint rewinds the search, which then gives the later solutions again, and
-  forgets a state that it cut off later.
+  forgets what it cut off or pruned later.
 - Keeping a checkpoint undamaged is the job of whatever stores it.
 - A saved checkpoint can't be read if:
   - its path costs more than its round allows, or it has ended in the middle of a round;
@@ -36,6 +45,8 @@
   - its latest solution is one that it hasn't reached;
   - its path or its latest solution is deeper than its limit;
   - it has cut off a state, but has no limit;
+  - it has a starting score or has pruned a visit, but isn't from a search by score;
+  - it has pruned more visits than it has made, or has pruned one with no score to beat;
   - its tally has rows out of order, leaves out the latest solution, counts a departure that costs
     more than that solution, or has rows when there has been no solution;
   - it counts too few steps for its path or its tally, or too many for the first round.
