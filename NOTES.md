@@ -45,7 +45,6 @@
   - its latest solution is one that it hasn't reached;
   - its path or its latest solution is deeper than its limit;
   - it has cut off a state, but has no limit;
-  - it has a starting score or has pruned a visit, but isn't from a search by score;
   - it has pruned more visits than it has made, or has pruned one with no score to beat;
   - its tally has rows out of order, leaves out the latest solution, counts a departure that costs
     more than that solution, or has rows when there has been no solution;

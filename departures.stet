@@ -10,7 +10,7 @@ part search/terms, search/lemmas
 
 import bytes { Bytes }
 import json { Json }
-import ./search/judge { Goal, GoalKind }
+import ./search/judge { Goal, GoalKind, Scoring }
 import ./search/order
 import ./search/path as paths
 import ./search/progress
@@ -62,6 +62,7 @@ pub type Problem<State: Owned + Copy, Score: Ordered + Owned> {
 pub type Search<State: Owned + Copy, Score: Ordered + Owned = Int> {
   problem: Problem<State, Score>,
   walk: Walk,
+  // The latest solution's score.
   best_score: Score? = none,
   // The options at each depth of the walk's path.
   levels: List<List<State>> = [],
@@ -95,8 +96,8 @@ pub type Search<State: Owned + Copy, Score: Ordered + Owned = Int> {
     if (old self).is_right_about_cuts() { @is_right_about_cuts() }
   }
 
-// How far a search has got. It holds paths and no states, so it can be saved as JSON or as bytes
-// whatever the states are, and its size depends only on the tree's depth, the weights and the name.
+// How far a search has got. It holds no states or scores, so it can be saved as JSON or as bytes
+// whatever those are, and its size depends only on the tree's depth, the weights and the name.
 pub type Checkpoint {
   walk: Walk,
   steps: Size,
@@ -107,6 +108,7 @@ pub type Checkpoint {
   name: Text = "",
   max_depth: Size?,
   has_cut_off: Bool = false,
+  has_starting_score: Bool = false,
 }
   // These are tested as a checkpoint is read, and proved of each one that a search makes.
   claim progress.parts_agree(@walk, @steps, @tally, @latest_path)
@@ -173,7 +175,8 @@ pub fn satisfy<State: Owned + Copy>(
 }
 
 // Like `satisfy`, but a solution is a finished state that scores lower than every one before it.
-// `score_of` returns none for a dead end. A score that's NaN is a panic.
+// `score_of` returns none for a dead end. The first solution has to beat any `starting_score`.
+// A score or a starting score that's NaN is a panic.
 pub fn minimize<State: Owned + Copy, Score: Ordered + Owned>(
   take start: State,
   take options_of: fn(State) -> List<State>,
@@ -181,10 +184,11 @@ pub fn minimize<State: Owned + Copy, Score: Ordered + Owned>(
   weights: [Weight] = [],
   name: Str = "",
   max_depth: Size? = none,
+  take starting_score: Score? = none,
 ) -> Search<State, Score> {
   claim result.begins(Problem {
     tree: Tree { start, options_of },
-    goal: :minimize(score_of),
+    goal: :minimize(Scoring { score_of, starting_score }),
     weights,
     name,
     max_depth,
@@ -192,7 +196,7 @@ pub fn minimize<State: Owned + Copy, Score: Ordered + Owned>(
 
   new_search(Problem {
     tree: Tree { start, options_of },
-    goal: :minimize(score_of),
+    goal: :minimize(Scoring { score_of, starting_score }),
     weights,
     name,
     max_depth,
@@ -207,10 +211,11 @@ pub fn maximize<State: Owned + Copy, Score: Ordered + Owned>(
   weights: [Weight] = [],
   name: Str = "",
   max_depth: Size? = none,
+  take starting_score: Score? = none,
 ) -> Search<State, Score> {
   claim result.begins(Problem {
     tree: Tree { start, options_of },
-    goal: :maximize(score_of),
+    goal: :maximize(Scoring { score_of, starting_score }),
     weights,
     name,
     max_depth,
@@ -218,7 +223,7 @@ pub fn maximize<State: Owned + Copy, Score: Ordered + Owned>(
 
   new_search(Problem {
     tree: Tree { start, options_of },
-    goal: :maximize(score_of),
+    goal: :maximize(Scoring { score_of, starting_score }),
     weights,
     name,
     max_depth,
@@ -228,6 +233,10 @@ pub fn maximize<State: Owned + Copy, Score: Ordered + Owned>(
 fn new_search<State: Owned + Copy, Score: Ordered + Owned>(
   take problem: Problem<State, Score>,
 ) -> Search<State, Score> {
+  if problem.goal.starting_score() is some(score) and judge.is_nan(score) {
+    panic("the starting score is NaN: pass none for a search that has none")
+  }
+
   walk = Walk.new(problem.weights)
   Search { problem, walk }
 }
@@ -350,6 +359,9 @@ pub fn Search.current_total(self) -> Int {
   @walk.allowance
 }
 
+// The latest solution's score, or until there is one, the starting score.
+pub fn Search.score_to_beat(self) -> read Score? { @problem.goal.score_to_beat(@best_score) }
+
 // The depths where the advice has failed, with the most departures first. Ties go to the depth that
 // was followed less, and then to the shallower.
 pub fn Search.trouble_spots(self) -> List<DepthTally> {
@@ -369,14 +381,16 @@ pub fn Search.checkpoint(self) -> Checkpoint {
     name: @problem.name,
     max_depth: @problem.max_depth,
     has_cut_off: @has_cut_off,
+    has_starting_score: @problem.goal.starting_score() is not none,
   }
 }
 
 // Puts the search where the checkpoint was made, or fails and changes nothing.
 //
 // The search must be of the same kind as the one that made the checkpoint, with the same name,
-// start, functions, weights and depth limit. Only the current path and the latest solution's are
-// replayed, so a change elsewhere in the tree isn't noticed.
+// start, functions, weights, depth limit and starting score. Only the current path and the latest
+// solution's are replayed, so a change elsewhere in the tree isn't noticed. Nor is another starting
+// score, unless the latest solution doesn't beat it.
 pub fn Search.restore(edit self, take checkpoint: Checkpoint) fails Mismatch {
   claim if succeeds {
     identical(@checkpoint(), Checkpoint { ..old checkpoint, goal: @problem.goal.kind() })
@@ -390,12 +404,23 @@ pub fn Search.restore(edit self, take checkpoint: Checkpoint) fails Mismatch {
   claim (fails :name) == not has_same_name
   claim (fails :max_depth) == (has_same_name and old checkpoint.max_depth != @problem.max_depth)
 
-  Checkpoint { walk, steps, tally, latest_path, goal, name, max_depth, has_cut_off } =
-    take checkpoint
+  Checkpoint {
+    walk,
+    steps,
+    tally,
+    latest_path,
+    goal,
+    name,
+    max_depth,
+    has_cut_off,
+    has_starting_score,
+  } = take checkpoint
+
   if name != @problem.name { fail :name }
   if max_depth != @problem.max_depth { fail :max_depth }
   if walk.weights != @walk.weights { fail :weights }
   if goal is some(kind) and kind != @problem.goal.kind() { fail :goal }
+  if has_starting_score != (@problem.goal.starting_score() is not none) { fail :goal }
   if steps > max_restored_steps { fail :steps }
   levels = @problem.tree.replay(walk.path) else fail :options
 
@@ -406,7 +431,7 @@ pub fn Search.restore(edit self, take checkpoint: Checkpoint) fails Mismatch {
     solution = solution_at(@problem.tree, latest_levels, path, total)
     if not @problem.tree.options(solution.state).is_empty() { fail :options }
 
-    // This also finds the score to beat.
+    // This holds it to any starting score, and also finds the score to beat.
     if not @problem.goal.admit(solution.state, edit best_score) { fail :goal }
     latest = solution
   }

@@ -2,10 +2,12 @@
 
 pub type Goal<State, Score> =
   | satisfy(fn(State) -> Bool)
-  | minimize(fn(State) -> Score?)
-  | maximize(fn(State) -> Score?)
+  | minimize(Scoring<State, Score>)
+  | maximize(Scoring<State, Score>)
 
-// A goal without its function, which is as much of it as can be saved.
+pub data Scoring<State, Score> { score_of: fn(State) -> Score?, starting_score: Score? }
+
+// A goal without its functions or scores, which can't be saved.
 pub type GoalKind = satisfy | minimize | maximize
 
 pub fn Goal.kind<State, Score>(self) -> GoalKind {
@@ -16,6 +18,18 @@ pub fn Goal.kind<State, Score>(self) -> GoalKind {
   }
 }
 
+pub fn Goal.starting_score<State, Score>(self) -> read Score? {
+  match self {
+    :satisfy(_) => none
+    :minimize(scoring) | :maximize(scoring) => try scoring.starting_score
+  }
+}
+
+// Here and below, `best` is the latest solution's score.
+pub fn Goal.score_to_beat<State, Score>(self, best: Score?) -> read Score? {
+  if best is some(score) { score } else { @starting_score() }
+}
+
 // Whether a finished state is a solution. If it's scored, the next one will have to beat it.
 pub fn Goal.admit<State, Score: Ordered + Owned>(self, state: State, edit best: Score?) -> Bool {
   claim result == @accepts(state, old best)
@@ -24,12 +38,23 @@ pub fn Goal.admit<State, Score: Ordered + Owned>(self, state: State, edit best: 
     if result and self is not :satisfy(_) { @score_of(state) } else { old best },
   )
 
-  match self {
-    :satisfy(_) => @passes(state) == true
-    :minimize(_) => keep_if_better(edit best, @score_of(state), (a, b) => a < b)
-    :maximize(_) => keep_if_better(edit best, @score_of(state), (a, b) => a > b)
+  if self is :satisfy(_) { return @passes(state) == true }
+  score = @score_of(state) else return false
+  if is_nan(score) {
+    panic("a score is NaN: return none for a state that has no score")
   }
+
+  if @score_to_beat(best) is some(to_beat) and not @prefers(score, to_beat) { return false }
+  best = score
+  true
 }
+
+fn Goal.prefers<State, Score: Ordered + Owned>(self, score: Score, other: Score) -> Bool {
+  if self is :maximize(_) { score > other } else { score < other }
+}
+
+// A NaN beats nothing and nothing beats it, so it would silently hide solutions.
+pub fn is_nan<Score: Ordered>(score: Score) -> Bool { score != score }
 
 // The claims reach the caller's function only through these two. To a proof, an optional result is
 // none if the call panics, so the claims can be proved again for a function that might.
@@ -40,32 +65,25 @@ fn Goal.passes<State, Score: Ordered + Owned>(self, state: State) -> Bool? {
 pub fn Goal.score_of<State, Score: Ordered + Owned>(self, state: State) -> Score? {
   match self {
     :satisfy(_) => none
-    :minimize(score_of) | :maximize(score_of) => score_of(state)
+    :minimize(scoring) | :maximize(scoring) => scoring.score_of(state)
   }
 }
 
-fn keep_if_better<Score: Ordered + Owned>(
-  edit best: Score?,
-  take candidate: Score?,
-  beats: fn(Score, Score) -> Bool,
-) -> Bool {
-  score = take candidate else return false
-
-  // Nothing beats a NaN, so one that came first would silently hide every later solution.
-  if score != score {
-    panic("a score is NaN: return none for a state that has no score")
-  }
-
-  if best is some(to_beat) and not beats(score, to_beat) { return false }
-  best = score
-  true
-}
-
-// A finished state is a solution if it passes the test, or has a score that beats the best so far.
+// A finished state is a solution if it passes the test, or has a score that's good enough.
 pub spec fn Goal.accepts<State, Score: Ordered + Owned>(self, state: State, best: Score?) -> Bool {
+  if self is :satisfy(_) { return @passes(state) == true }
+  @score_of(state) is some(score) and @is_good_enough(score, best)
+}
+
+// The score beats the best so far, or until there is one, any starting score.
+pub spec fn Goal.is_good_enough<State, Score: Ordered + Owned>(
+  self,
+  score: Score,
+  best: Score?,
+) -> Bool {
   match self {
-    :satisfy(_) => @passes(state) == true
-    :minimize(_) => @score_of(state) is some(score) and if best is some(low) { score < low }
-    :maximize(_) => @score_of(state) is some(score) and if best is some(high) { score > high }
+    :satisfy(_) => true
+    :minimize(scoring) => if (best else scoring.starting_score) is some(low) { score < low }
+    :maximize(scoring) => if (best else scoring.starting_score) is some(high) { score > high }
   }
 }

@@ -34,7 +34,7 @@ proof fn Problem.step_misses_nothing(
   require (found is not none)
     == (@tree.options_at(before.path).is_empty()
       and before.spent == before.allowance
-      and @goal.accepts(@tree.state_at(before.path), @score_to_beat(latest)))
+      and @goal.accepts(@tree.state_at(before.path), @best_score(latest)))
   require if found is some(solution) {
     solution.path == before.path and is_true_to(solution, @tree, @weights)
   }
@@ -129,7 +129,7 @@ pub proof fn Problem.leaves_out_no_better(self, solutions: [Solution<State>]) {
   require @are_next(none, solutions), @goal is not :satisfy(_)
   decreases solutions.size
   claim every path: List<Choice> {
-    best = @score_to_beat(last_of(none, solutions))
+    best = @best_score(last_of(none, solutions))
     if @tree.is_finished(path)
         and @is_within_limit(path)
         and @goal.accepts(@tree.state_at(path), best) {

@@ -29,17 +29,17 @@ pub spec fn Problem.without_limit(self) -> Problem<State, Score> {
 }
 
 // The path is a finished one within the depth limit that comes after `latest`, and passes the test
-// or scores better than `latest` does.
+// or beats the score to beat.
 pub spec fn Problem.could_follow(self, latest: Solution<State>?, path: [Choice]) -> Bool {
   @tree.is_finished(path)
     and @is_within_limit(path)
-    and @goal.accepts(@tree.state_at(path), @score_to_beat(latest))
+    and @goal.accepts(@tree.state_at(path), @best_score(latest))
     and if latest is some(solution) {
       order.comes_before(solution.total, solution.path, @total_of(path), path)
     }
 }
 
-spec fn Problem.score_to_beat(self, latest: Solution<State>?) -> Score? {
+spec fn Problem.best_score(self, latest: Solution<State>?) -> Score? {
   if latest is some(solution) { @goal.score_of(solution.state) } else { none }
 }
 
@@ -109,6 +109,7 @@ spec fn Problem.fits(self, checkpoint: Checkpoint) -> Bool {
     and checkpoint.max_depth == @max_depth
     and checkpoint.walk.weights == @weights
     and (if checkpoint.goal is some(kind) { kind == @goal.kind() })
+    and checkpoint.has_starting_score == (@goal.starting_score() is not none)
     and checkpoint.steps <= max_restored_steps
     and @tree.has_path(checkpoint.walk.path)
     and if checkpoint.latest_path is some(path) { @could_follow(none, path) }

@@ -184,11 +184,15 @@ test "what the first two versions saved has no name and no depth limit" {
 // The same checkpoint again. Bytes have every field, where JSON leaves out those that are unused.
 const third_hex = "8812149730df30997d197e3682019d7cf4a302bc324560010200020001e040a30336379f603dd3000001010100000200c07b9f85810827412d7ae3afb1c900400102a102bc32456000020700"
 
-test "what the third version saved is still written, read and resumed" {
+// The fourth version's bytes have more fields.
+const fourth_hex = "8912149730df30997d197e3682019dafd17cf4a302bc324560010200020001e040a30336379f603dd3000001010100000200c07b9f85810827412d7ae3afb1c900400102a102bc3245600002070000"
+
+test "what the third and fourth versions saved is still resumed, and the fourth is written" {
   expect saved_after(7) == second_json
-  expect codec.hex(bytes.encode(json.decode<Checkpoint>(second_json))) == third_hex
+  expect codec.hex(bytes.encode(json.decode<Checkpoint>(second_json))) == fourth_hex
 
   var search = paying_postage()
-  search.restore(try bytes.try_decode<Checkpoint>(try codec.from_hex(third_hex)))
+  saved = try codec.from_hex(each(third_hex, fourth_hex))
+  search.restore(try bytes.try_decode<Checkpoint>(saved))
   expect search.collect().map(solution => solution.total) == [1, 2]
 }

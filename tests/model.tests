@@ -12,7 +12,16 @@ pub type SmallWeight = Int where 1 <= it <= 4
 // The greatest of these is deeper than any tree.
 pub type DepthLimit = Int where 0 <= it <= 6
 
-pub data Tree { seed: u32, small_weights: List<SmallWeight>, max_depth: DepthLimit? }
+// These go just beyond the scores at each end.
+pub type StartingScore = Int where -11 <= it <= 10
+
+pub data Tree {
+  seed: u32,
+  small_weights: List<SmallWeight>,
+  max_depth: DepthLimit?,
+  // A search by test ignores the rest.
+  starting_score: StartingScore?,
+}
 
 pub fn Tree.weights(self) -> List<Weight> { @small_weights.map(weight => Weight(weight)) }
 
@@ -45,12 +54,13 @@ pub fn score_of(state: Ranks, seed: u32) -> Int? {
   if passes(state, seed) { noise(state, seed) % 20 - 10 } else { none }
 }
 
-// The paths that score better than all those before them.
+// The paths that score better than all those before them, and than any starting score.
 pub fn Tree.record_breakers(self, beats: fn(Int, Int) -> Bool) -> List<Solution<Ranks>> {
   scored = @solutions()
   scores = scored.filter_map(solution => score_of(solution.state, @seed))
   var breakers = List<Solution<Ranks>>()
   for at, score in scores {
+    if @starting_score is some(starting) and not beats(score, starting) { continue }
     if scores[..at].all(earlier => beats(score, earlier)) { breakers.push(scored[at]) }
   }
 
@@ -64,6 +74,15 @@ pub fn Tree.solutions_for(self, kind: Kind) -> List<Solution<Ranks>> {
     :passing => @solutions()
     :lowest => @record_breakers((a, b) => a < b)
     :highest => @record_breakers((a, b) => a > b)
+  }
+}
+
+pub fn Tree.score_to_beat(self, kind: Kind, given: [Solution<Ranks>]) -> Int? {
+  if kind == :passing { return none }
+  if given.last() is some(latest) {
+    score_of(latest.state, @seed)
+  } else {
+    Int(try @starting_score)
   }
 }
 

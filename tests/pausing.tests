@@ -37,6 +37,7 @@ test "any mix of calls, pauses and checkpoints gives the same sequence" (
 
     expect found == expected.first_items(found.size)
     expect search.latest == found.last() and search.tally == model.tally_of(found)
+    expect search.score_to_beat() == tree.score_to_beat(kind, found)
   }
 
   expect found + search.collect() == expected

@@ -23,6 +23,7 @@ pub fn for_lowest(tree: Tree, name: Str = "") -> Search<Ranks> {
     tree.weights(),
     name,
     tree.max_depth,
+    tree.starting_score,
   )
 }
 
@@ -34,6 +35,7 @@ pub fn for_highest(tree: Tree, name: Str = "") -> Search<Ranks> {
     tree.weights(),
     name,
     tree.max_depth,
+    tree.starting_score,
   )
 }
 

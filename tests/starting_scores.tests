@@ -1,0 +1,67 @@
+import departures { DepthTally }
+import sim
+import tasks
+import ./letters { Letter, lowest, with_totals }
+import ./searches { Storage, stored }
+
+test "a starting score is the score to beat, but is no solution" {
+  var search = lowest(starting_score: 7)
+  expect search.score_to_beat() == 7 and search.latest is none and search.tally.is_empty()
+  expect with_totals(search.collect()) == [(:e, 1)] and search.score_to_beat() == 4
+  expect search.tally
+    == [DepthTally { depth: 0, followed: 1 }, DepthTally { depth: 1, departed: 1 }]
+}
+
+test "the greedy path comes first if it beats any starting score" {
+  var search = each(lowest(), lowest(starting_score: 8))
+  expect with_totals(search.collect()) == [(:d, 0), (:e, 1)] and search.steps == 16
+}
+
+test "a tie with the starting score isn't enough" {
+  var search = lowest(starting_score: 4)
+  expect search.collect().is_empty() and search.steps == 16 and search.score_to_beat() == 4
+}
+
+fn as_float(letter: Letter) -> F64? { F64(try letter.score) }
+
+test "a starting score that's NaN is a panic at once" {
+  sim.allow_panics(1)
+  is_for_lowest = each(true, false)
+  expect tasks.isolated(() => {
+    if is_for_lowest {
+      departures.minimize(Letter.a, letters.options_of, as_float, starting_score: 0.0 / 0.0).steps
+    } else {
+      departures.maximize(Letter.a, letters.options_of, as_float, starting_score: 0.0 / 0.0).steps
+    }
+  }) fails tasks.StopReport { reason: :panic, .. }
+}
+
+test "a checkpoint that had a starting score needs one that its latest solution beats" {
+  var search = lowest(starting_score: 7)
+  _ = search.collect()
+  checkpoint = stored(search.checkpoint(), each(Storage.all))
+
+  var resumed = lowest(starting_score: each(7, 5, 100))
+  resumed.restore(checkpoint)
+  expect resumed.score_to_beat() == 4
+
+  var other = each(lowest(), lowest(starting_score: 4))
+  expect other.restore(checkpoint) fails :goal
+}
+
+test "a checkpoint that had no starting score is refused by a search that has one" {
+  starting_score = each(7, 8)
+  for checkpoint in try letters.saved_after_five_steps() {
+    var search = lowest(starting_score: starting_score)
+    expect search.restore(checkpoint) fails :goal
+    expect search.score_to_beat() == starting_score
+  }
+}
+
+test "rewinding to before the first solution brings back the starting score" {
+  var search = lowest(starting_score: 7)
+  checkpoint = stored(search.checkpoint(), each(Storage.all))
+  _ = search.collect()
+  search.restore(checkpoint)
+  expect search.score_to_beat() == 7 and with_totals(search.collect()) == [(:e, 1)]
+}
