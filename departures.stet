@@ -66,8 +66,11 @@ pub type Search<State: Owned + Copy, Score: Ordered + Owned = Int> {
   best_score: Score? = none,
   // The options at each depth of the walk's path.
   levels: List<List<State>> = [],
-  // How many times the search has visited a state, which takes one call for its options.
+  // How many times the search has visited a state. Unless it's pruned, a visit takes one call for
+  // the state's options.
   pub readonly steps: Size = 0,
+  // How many of those visits went no further, as the state's bound didn't beat the score to beat.
+  pub readonly pruned: Size = 0,
   // What the solutions so far did at each depth. A forced move isn't counted.
   pub readonly tally: List<DepthTally> = [],
   // The last solution that was returned. With a score, it's the best so far.
@@ -88,6 +91,11 @@ pub type Search<State: Owned + Copy, Score: Ordered + Owned = Int> {
   claim progress.is_consistent(@walk, @steps, @tally, @latest?.path)
   claim if @problem.max_depth is some(limit) { progress.is_within(@walk, @latest?.path, limit) }
   claim if @problem.max_depth is none { not @has_cut_off }
+  claim @pruned <= @steps
+  claim if @pruned > 0 {
+    @problem.goal.has_bound()
+      and (@problem.goal.starting_score() is not none or @latest is not none)
+  }
   claim every method { identical(@problem, old @problem) }
   claim every method except [restore] {
     if (old self).has_missed_nothing() { @has_missed_nothing() }
@@ -109,11 +117,14 @@ pub type Checkpoint {
   max_depth: Size?,
   has_cut_off: Bool = false,
   has_starting_score: Bool = false,
+  pruned: Size = 0,
 }
   // These are tested as a checkpoint is read, and proved of each one that a search makes.
   claim progress.parts_agree(@walk, @steps, @tally, @latest_path)
   claim if @max_depth is some(limit) { progress.is_within(@walk, @latest_path, limit) }
   claim if @max_depth is none { not @has_cut_off }
+  claim @pruned <= @steps
+  claim if @pruned > 0 { @has_starting_score or @latest_path is not none }
 
 pub Checkpoint is Json {
   is_saved = true
@@ -127,7 +138,7 @@ pub Checkpoint is Bytes
 const max_restored_steps = 1 << 55
 
 // Why a checkpoint can't be from a search like this one.
-pub type Mismatch = weights | options | goal | steps | name | max_depth
+pub type Mismatch = weights | options | goal | steps | name | max_depth | bound
 
 pub Mismatch is Shown {
   fn text(self) -> Text {
@@ -138,6 +149,7 @@ pub Mismatch is Shown {
       :steps => "the checkpoint counts more steps than a search could have taken"
       :name => "the checkpoint is from a search with another name"
       :max_depth => "the checkpoint was made with another depth limit"
+      :bound => "the checkpoint has pruned by a bound, and this search has none"
     }
   }
 }
@@ -176,7 +188,10 @@ pub fn satisfy<State: Owned + Copy>(
 
 // Like `satisfy`, but a solution is a finished state that scores lower than every one before it.
 // `score_of` returns none for a dead end. The first solution has to beat any `starting_score`.
-// A score or a starting score that's NaN is a panic.
+//
+// `bound_of` gives a score that no finished state at or below a state beats. A state whose bound
+// doesn't beat the score to beat is pruned, so a bound that isn't true may lose solutions.
+// A score, a starting score or a bound that's NaN is a panic.
 pub fn minimize<State: Owned + Copy, Score: Ordered + Owned>(
   take start: State,
   take options_of: fn(State) -> List<State>,
@@ -185,10 +200,11 @@ pub fn minimize<State: Owned + Copy, Score: Ordered + Owned>(
   name: Str = "",
   max_depth: Size? = none,
   take starting_score: Score? = none,
+  take bound_of: (fn(State) -> Score)? = none,
 ) -> Search<State, Score> {
   claim result.begins(Problem {
     tree: Tree { start, options_of },
-    goal: :minimize(Scoring { score_of, starting_score }),
+    goal: :minimize(Scoring { score_of, starting_score, bound_of }),
     weights,
     name,
     max_depth,
@@ -196,7 +212,7 @@ pub fn minimize<State: Owned + Copy, Score: Ordered + Owned>(
 
   new_search(Problem {
     tree: Tree { start, options_of },
-    goal: :minimize(Scoring { score_of, starting_score }),
+    goal: :minimize(Scoring { score_of, starting_score, bound_of }),
     weights,
     name,
     max_depth,
@@ -212,10 +228,11 @@ pub fn maximize<State: Owned + Copy, Score: Ordered + Owned>(
   name: Str = "",
   max_depth: Size? = none,
   take starting_score: Score? = none,
+  take bound_of: (fn(State) -> Score)? = none,
 ) -> Search<State, Score> {
   claim result.begins(Problem {
     tree: Tree { start, options_of },
-    goal: :maximize(Scoring { score_of, starting_score }),
+    goal: :maximize(Scoring { score_of, starting_score, bound_of }),
     weights,
     name,
     max_depth,
@@ -223,7 +240,7 @@ pub fn maximize<State: Owned + Copy, Score: Ordered + Owned>(
 
   new_search(Problem {
     tree: Tree { start, options_of },
-    goal: :maximize(Scoring { score_of, starting_score }),
+    goal: :maximize(Scoring { score_of, starting_score, bound_of }),
     weights,
     name,
     max_depth,
@@ -337,7 +354,7 @@ pub fn Search.collect(
   solutions
 }
 
-// Whether every path within any depth limit has been tried.
+// Whether every path within any depth limit has been tried or pruned.
 pub fn Search.is_exhausted(self) -> Bool {
   claim if result and @has_missed_nothing() {
     every path: List<Choice> { not @problem.could_follow(@latest, path) }
@@ -382,6 +399,7 @@ pub fn Search.checkpoint(self) -> Checkpoint {
     max_depth: @problem.max_depth,
     has_cut_off: @has_cut_off,
     has_starting_score: @problem.goal.starting_score() is not none,
+    pruned: @pruned,
   }
 }
 
@@ -390,7 +408,8 @@ pub fn Search.checkpoint(self) -> Checkpoint {
 // The search must be of the same kind as the one that made the checkpoint, with the same name,
 // start, functions, weights, depth limit and starting score. Only the current path and the latest
 // solution's are replayed, so a change elsewhere in the tree isn't noticed. Nor is another starting
-// score, unless the latest solution doesn't beat it.
+// score, unless the latest solution doesn't beat it. A checkpoint that has pruned nothing resumes
+// with or without a bound.
 pub fn Search.restore(edit self, take checkpoint: Checkpoint) fails Mismatch {
   claim if succeeds {
     identical(@checkpoint(), Checkpoint { ..old checkpoint, goal: @problem.goal.kind() })
@@ -414,6 +433,7 @@ pub fn Search.restore(edit self, take checkpoint: Checkpoint) fails Mismatch {
     max_depth,
     has_cut_off,
     has_starting_score,
+    pruned,
   } = take checkpoint
 
   if name != @problem.name { fail :name }
@@ -436,10 +456,13 @@ pub fn Search.restore(edit self, take checkpoint: Checkpoint) fails Mismatch {
     latest = solution
   }
 
+  if pruned > 0 and not @problem.goal.has_bound() { fail :bound }
+
   @best_score = best_score
   @walk = walk
   @levels = levels
   @steps = steps
+  @pruned = pruned
   @tally = tally
   @latest = latest
   @has_cut_off = has_cut_off
@@ -467,16 +490,26 @@ fn Search.step(edit self) -> Solution<State>? {
   }
 
   state = @problem.tree.state_after(@levels, @walk.path)
-  options = @problem.tree.options(state)
-  is_found =
-    options.is_empty() and @walk.is_first_visit() and @problem.goal.admit(state, edit @best_score)
-  found = if is_found {
-    some(solution_at(@problem.tree, @levels, @walk.path, @walk.spent))
+
+  // To the walk, a state that's pruned or cut off is a dead end, which causes no later round.
+  var found: Solution<State>? = none, option_count: Size = 0
+  if @problem.goal.has_bound() and @problem.goal.prunes(state, @best_score) {
+    @pruned += 1
   } else {
-    none
+    options = @problem.tree.options(state)
+    if options.is_empty() {
+      if @walk.is_first_visit() and @problem.goal.admit(state, edit @best_score) {
+        found = solution_at(@problem.tree, @levels, @walk.path, @walk.spent)
+      }
+    } else if @problem.max_depth == @walk.path.size {
+      @has_cut_off = true
+    } else {
+      option_count = options.size
+      @levels.push(options)
+    }
   }
 
-  if is_found {
+  if found is not none {
     tallies.record(edit @tally, @walk.path)
     proof paths.total_covers_each_departure(@walk.path, @walk.weights)
     prove every row in @tally { row.followed + row.departed <= @steps + 1 }
@@ -484,13 +517,8 @@ fn Search.step(edit self) -> Solution<State>? {
     @latest = found
   }
 
-  is_cut_off = @problem.max_depth == @walk.path.size and not options.is_empty()
-  if is_cut_off { @has_cut_off = true }
-
-  // To the walk, a state that's cut off is just a dead end.
-  option_count = if is_cut_off { 0 } else { options.size }
   @walk.advance(option_count)
-  if option_count == 0 { @levels.truncate(@walk.path.size) } else { @levels.push(options) }
+  if option_count == 0 { @levels.truncate(@walk.path.size) }
   @steps += 1
   proof @problem.step_misses_nothing(old @latest, found, old @walk, @walk)
   proof @problem.step_notes_cut(old @has_cut_off, old @walk, @walk)

@@ -1,11 +1,15 @@
-// Decides which finished states are solutions.
+// Decides which finished states are solutions, and which states can't lead to one.
 
 pub type Goal<State, Score> =
   | satisfy(fn(State) -> Bool)
   | minimize(Scoring<State, Score>)
   | maximize(Scoring<State, Score>)
 
-pub data Scoring<State, Score> { score_of: fn(State) -> Score?, starting_score: Score? }
+pub data Scoring<State, Score> {
+  score_of: fn(State) -> Score?,
+  starting_score: Score?,
+  bound_of: (fn(State) -> Score)?,
+}
 
 // A goal without its functions or scores, which can't be saved.
 pub type GoalKind = satisfy | minimize | maximize
@@ -22,6 +26,13 @@ pub fn Goal.starting_score<State, Score>(self) -> read Score? {
   match self {
     :satisfy(_) => none
     :minimize(scoring) | :maximize(scoring) => try scoring.starting_score
+  }
+}
+
+pub fn Goal.has_bound<State, Score>(self) -> Bool {
+  match self {
+    :satisfy(_) => false
+    :minimize(scoring) | :maximize(scoring) => scoring.bound_of is not none
   }
 }
 
@@ -49,6 +60,19 @@ pub fn Goal.admit<State, Score: Ordered + Owned>(self, state: State, edit best: 
   true
 }
 
+// Whether a state's bound fails to beat the score to beat. With no such score, it isn't asked for.
+pub fn Goal.prunes<State, Score: Ordered + Owned>(self, state: State, best: Score?) -> Bool {
+  claim result == @rules_out(state, best)
+
+  to_beat = @score_to_beat(best) else return false
+  bound = @bound_of(state) else return false
+  if is_nan(bound) {
+    panic("a bound is NaN: return an infinity for a state that has no bound")
+  }
+
+  not @prefers(bound, to_beat)
+}
+
 fn Goal.prefers<State, Score: Ordered + Owned>(self, score: Score, other: Score) -> Bool {
   if self is :maximize(_) { score > other } else { score < other }
 }
@@ -56,8 +80,8 @@ fn Goal.prefers<State, Score: Ordered + Owned>(self, score: Score, other: Score)
 // A NaN beats nothing and nothing beats it, so it would silently hide solutions.
 pub fn is_nan<Score: Ordered>(score: Score) -> Bool { score != score }
 
-// The claims reach the caller's function only through these two. To a proof, an optional result is
-// none if the call panics, so the claims can be proved again for a function that might.
+// The claims reach the caller's functions only through these three. To a proof, an optional result
+// is none if the call panics, so the claims can be proved again for a function that might.
 fn Goal.passes<State, Score: Ordered + Owned>(self, state: State) -> Bool? {
   if self is :satisfy(is_solution) { is_solution(state) } else { none }
 }
@@ -69,10 +93,30 @@ pub fn Goal.score_of<State, Score: Ordered + Owned>(self, state: State) -> Score
   }
 }
 
+pub fn Goal.bound_of<State, Score: Ordered + Owned>(self, state: State) -> Score? {
+  match self {
+    :satisfy(_) => none
+    :minimize(scoring) | :maximize(scoring) => if scoring.bound_of is some(bound_of) {
+      bound_of(state)
+    } else {
+      none
+    }
+  }
+}
+
 // A finished state is a solution if it passes the test, or has a score that's good enough.
 pub spec fn Goal.accepts<State, Score: Ordered + Owned>(self, state: State, best: Score?) -> Bool {
   if self is :satisfy(_) { return @passes(state) == true }
   @score_of(state) is some(score) and @is_good_enough(score, best)
+}
+
+// The state has a bound, and it isn't good enough.
+pub spec fn Goal.rules_out<State, Score: Ordered + Owned>(
+  self,
+  state: State,
+  best: Score?,
+) -> Bool {
+  @bound_of(state) is some(bound) and not @is_good_enough(bound, best)
 }
 
 // The score beats the best so far, or until there is one, any starting score.

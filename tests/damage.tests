@@ -3,6 +3,7 @@ import bytes
 import codec
 import departures { Checkpoint, Search }
 import json
+import ./letters
 import ./model { Kind, Tree }
 import ./searches { stamps }
 
@@ -78,6 +79,13 @@ test "a path or a latest solution that's deeper than the limit can't be read" {
 
 test "a state can't have been cut off with no limit" {
   expect edit_is_refused(saved_after(2, max_depth: 1), `"max_depth":1,`, "")
+}
+
+test "a count of pruned visits that disagrees with the rest can't be read" {
+  var search = letters.bounded(starting_score: 3)
+  _ = search.collect()
+  (good, bad) = each((`"pruned":1`, `"pruned":2`), (`"has_starting_score":true,`, ""))
+  expect edit_is_refused(json.encode(search.checkpoint()), good, bad)
 }
 
 fn claiming_steps(steps: Size) -> Checkpoint {
@@ -185,7 +193,7 @@ test "what the first two versions saved has no name and no depth limit" {
 const third_hex = "8812149730df30997d197e3682019d7cf4a302bc324560010200020001e040a30336379f603dd3000001010100000200c07b9f85810827412d7ae3afb1c900400102a102bc32456000020700"
 
 // The fourth version's bytes have more fields.
-const fourth_hex = "8912149730df30997d197e3682019dafd17cf4a302bc324560010200020001e040a30336379f603dd3000001010100000200c07b9f85810827412d7ae3afb1c900400102a102bc3245600002070000"
+const fourth_hex = "8a12149730df30997d197e36820998019dafd17cf4a302bc324560010200020001e040a30336379f603dd3000001010100000200c07b9f85810827412d7ae3afb1c900400102a102bc324560000200070000"
 
 test "what the third and fourth versions saved is still resumed, and the fourth is written" {
   expect saved_after(7) == second_json

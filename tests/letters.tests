@@ -4,14 +4,14 @@ import codec
 import departures { Checkpoint, Search, Solution }
 import json
 
-pub table Letter | score: Int? {
-  a              | none
-  b              | none
-  c              | none
-  d              | 7
-  e              | 4
-  f              | 9
-  g              | 8
+pub table Letter | score: Int? | bound: Int {
+  a              | none        | 3
+  b              | none        | 4
+  c              | none        | 7
+  d              | 7           | 7
+  e              | 4           | 4
+  f              | 9           | 9
+  g              | 8           | 8
 }
 
 pub fn options_of(letter: Letter) -> List<Letter> {
@@ -25,8 +25,20 @@ pub fn options_of(letter: Letter) -> List<Letter> {
 
 pub fn score_of(letter: Letter) -> Int? { letter.score }
 
+pub fn as_float(letter: Letter) -> F64? { F64(try letter.score) }
+
 pub fn lowest(starting_score: Int? = none) -> Search<Letter> {
   departures.minimize(Letter.a, options_of, score_of, starting_score: starting_score)
+}
+
+pub fn bound_of(letter: Letter) -> Int { letter.bound }
+
+pub fn bounded(
+  starting_score: Int? = none,
+  max_depth: Size? = none,
+  take bound: fn(Letter) -> Int = bound_of,
+) -> Search<Letter> {
+  departures.minimize(Letter.a, options_of, score_of, [], "", max_depth, starting_score, bound)
 }
 
 pub fn with_totals(solutions: [Solution<Letter>]) -> List<(Letter, Int)> {

@@ -1,6 +1,6 @@
 // Real searches of the model's trees and of the README's, and the ways to keep their checkpoints.
 import bytes
-import departures { Checkpoint, Search, Weight }
+import departures { Checkpoint, Choice, Search, Weight }
 import json
 import ./model { Kind, Ranks, Tree, options_of, passes, score_of }
 
@@ -68,4 +68,14 @@ pub fn stored(take checkpoint: Checkpoint, storage: Storage) -> Checkpoint {
     :as_json => json.decode<Checkpoint>(json.encode(checkpoint))
     :as_bytes => bytes.try_decode<Checkpoint>(bytes.encode(checkpoint)) else panic("unreadable")
   }
+}
+
+data SavedPlace { walk: SavedPath }
+data SavedPath { path: List<Choice> }
+
+SavedPlace is json.Json
+
+// The ranks that lead to the state that's visited next, which only a saved checkpoint shows.
+pub fn next_visit(checkpoint: Checkpoint) -> Ranks {
+  json.decode<SavedPlace>(json.encode(checkpoint)).walk.path.map(choice => choice.rank)
 }

@@ -1,7 +1,7 @@
 import departures { DepthTally }
 import sim
 import tasks
-import ./letters { Letter, lowest, with_totals }
+import ./letters { Letter, as_float, lowest, with_totals }
 import ./searches { Storage, stored }
 
 test "a starting score is the score to beat, but is no solution" {
@@ -21,8 +21,6 @@ test "a tie with the starting score isn't enough" {
   var search = lowest(starting_score: 4)
   expect search.collect().is_empty() and search.steps == 16 and search.score_to_beat() == 4
 }
-
-fn as_float(letter: Letter) -> F64? { F64(try letter.score) }
 
 test "a starting score that's NaN is a panic at once" {
   sim.allow_panics(1)

@@ -1,0 +1,158 @@
+import departures { Checkpoint, Mismatch, Search }
+import json
+import sim
+import tasks
+import ./letters { Letter, bound_of, bounded, lowest, options_of, score_of, with_totals }
+import ./searches { Storage, stored }
+
+// Runs a search to its end, and lists its visits, with those that are pruned in parentheses.
+fn visits(edit search: Search<Letter>) -> Text {
+  var visited = List<Text>()
+  while not search.is_exhausted() {
+    var letter = Letter.a
+    for rank in searches.next_visit(search.checkpoint()) { letter = options_of(letter)[rank] }
+    pruned = search.pruned
+    _ = search.advance(max_steps: 1)
+    visited.push(if search.pruned > pruned { "({letter.name})" } else { "{letter.name}" })
+  }
+
+  visited.join(" ")
+}
+
+fn negated_score(letter: Letter) -> Int? { -(try letter.score) }
+fn negated_bound(letter: Letter) -> Int { -letter.bound }
+
+test "a true bound gives the same solutions in fewer steps" {
+  (start, to_beat) = each<(Search<Letter>, Int)>(
+    (bounded(), 4),
+    (departures.maximize(Letter.a, options_of, negated_score, bound_of: negated_bound), -4),
+  )
+
+  var search = copy start, watched = copy start
+  expect with_totals(search.collect()) == [(:d, 0), (:e, 1)]
+  expect search.steps == 8 and search.pruned == 2 and search.score_to_beat() == to_beat
+  expect visits(edit watched) == "a b d a (c) b e (d)"
+}
+
+fn options_except_of_c(letter: Letter) -> List<Letter> {
+  if letter == :c { panic("C's options shouldn't be asked for") }
+  options_of(letter)
+}
+
+fn score_only_e(letter: Letter) -> Int? {
+  if letter != :e { panic("only E should be scored") }
+  letter.score
+}
+
+test "a pruned state isn't asked for its options, or scored" {
+  var search = each(
+    departures.minimize(Letter.a, options_except_of_c, score_of, bound_of: bound_of),
+    departures.minimize(Letter.a, options_of, score_only_e, starting_score: 7, bound_of: bound_of),
+  )
+
+  expect search.collect().last()?.state == :e
+}
+
+fn panicking_bound(_letter: Letter) -> Int { panic("the bound was asked for") }
+
+// A stored function can't count its calls, so this finds the steps that make one by their panics.
+test "the bound is asked at each visit once there's a score to beat, and not by restore" {
+  sim.allow_panics(5)
+  var search = bounded(), asking_steps = List<Int>()
+  for step in 1..=9 {
+    var probe = bounded(bound: panicking_bound)
+    probe.restore(search.checkpoint())
+    _ = tasks.isolated(() => {
+      var stepped = copy probe
+      stepped.advance(max_steps: 1)
+    }) catch _ {
+      asking_steps.push(step)
+    }
+
+    _ = search.advance(max_steps: 1)
+  }
+
+  expect asking_steps == [4, 5, 6, 7, 8]
+}
+
+test "even the start can be pruned" {
+  var search = bounded(starting_score: 3)
+  expect visits(edit search) == "(a)" and search.steps == 1
+  expect search.latest is none and search.score_to_beat() == 3
+}
+
+test "a pruned state isn't cut off, even at the depth limit" {
+  (starting_score, pruned, has_cut_off) = each((4, 3, false), (5, 1, true))
+  var search = bounded(starting_score, max_depth: 1)
+  expect search.collect().is_empty() and search.steps == 5
+  expect search.pruned == pruned and search.has_cut_off == has_cut_off
+}
+
+fn untrue_of_b(letter: Letter) -> Int {
+  if letter == :b { 7 } else { letter.bound }
+}
+
+test "an untrue bound loses a solution" {
+  var search = bounded(bound: untrue_of_b)
+  expect with_totals(search.collect()) == [(:d, 0)] and search.steps == 6 and search.pruned == 2
+}
+
+fn nan(_letter: Letter) -> F64 { 0.0 / 0.0 }
+
+test "a bound that's NaN is a panic when it's asked for" {
+  sim.allow_panics(1)
+  var search = departures.minimize(Letter.a, options_of, letters.as_float, bound_of: nan)
+  expect search.next()?.state == :d
+  expect tasks.isolated(() => {
+    var stepped = copy search
+    stepped.advance(max_steps: 1)
+  }) fails tasks.StopReport { reason: :panic, .. }
+}
+
+test "a checkpoint resumes from every step, and needs a bound once it has pruned" {
+  steps = each(0..=8)
+  var search = bounded(), resumed = bounded(), plain = lowest()
+  _ = search.collect(max_steps: steps)
+  checkpoint = stored(search.checkpoint(), each(Storage.all))
+
+  resumed.restore(checkpoint)
+  expect resumed.score_to_beat() == search.score_to_beat() and resumed.pruned == search.pruned
+  remaining = search.collect()
+  expect resumed.collect() == remaining and resumed.steps == 8 and resumed.pruned == 2
+
+  if steps <= 4 {
+    plain.restore(checkpoint)
+    expect plain.collect() == remaining
+  } else {
+    expect plain.restore(checkpoint) fails :bound
+    expect json.encode(plain.checkpoint()) == json.encode(lowest().checkpoint())
+    expect with_totals(plain.collect()) == [(:d, 0), (:e, 1)] and plain.steps == 16
+  }
+}
+
+test "a bound speeds up a search that's under way, even if an earlier version saved it" {
+  for checkpoint in try letters.saved_after_five_steps() {
+    var search = bounded()
+    search.restore(checkpoint)
+    var watched = copy search
+    expect with_totals(search.collect()) == [(:e, 1)] and search.steps == 12 and search.pruned == 4
+    expect visits(edit watched) == "(f) b e (d) a (c) (b)"
+  }
+}
+
+test "a missing bound is the last mismatch" {
+  var search = bounded(starting_score: 8)
+  _ = search.collect()
+  (other, mismatch) = each<(Search<Letter>, Mismatch)>(
+    (departures.minimize(Letter.a, options_of, score_of, name: "x", starting_score: 8), :name),
+    (departures.minimize(Letter.a, options_of, score_of, [], "", 2, 8), :max_depth),
+    (departures.minimize(Letter.a, options_of, score_of, [2], starting_score: 8), :weights),
+    (departures.minimize(Letter.b, options_of, score_of, starting_score: 8), :options),
+    (lowest(), :goal),
+    (lowest(starting_score: 4), :goal),
+    (lowest(starting_score: 8), :bound),
+  )
+
+  var plain = copy other
+  expect plain.restore(search.checkpoint()) fails reason and reason == mismatch
+}
