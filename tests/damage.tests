@@ -4,7 +4,7 @@ import codec
 import departures { Checkpoint, Search }
 import json
 import ./letters
-import ./model { Kind, Tree }
+import ./model { Bound, Kind, Tree }
 import ./searches { stamps }
 
 // The search in the README.
@@ -126,16 +126,17 @@ fn with_one_number_changed(text: Str, number: Int) -> List<Text> {
 test "no edit to a number makes a search panic, or give a false or repeated solution" (
   tree: Tree,
   kind: Kind,
+  bound: Bound?,
   steps: u8,
 ) {
-  var original = searches.new(tree, kind)
+  var original = searches.new(tree, kind, bound: bound)
   _ = original.collect(max_steps: steps)
   solutions = tree.solutions()
 
   for number in [0, 1, 3, 1 << 55, 1 << 56, Int.max_value()] {
     for damaged in with_one_number_changed(json.encode(original.checkpoint()), number) {
       checkpoint = json.try_decode<Checkpoint>(damaged) else continue
-      var search = searches.new(tree, kind)
+      var search = searches.new(tree, kind, bound: bound)
       search.restore(checkpoint) catch _ { continue }
 
       var last_place = if search.latest is some(latest) { try solutions.find(latest) } else { -1 }

@@ -15,6 +15,9 @@ pub type DepthLimit = Int where 0 <= it <= 6
 // These go just beyond the scores at each end.
 pub type StartingScore = Int where -11 <= it <= 10
 
+// A loose bound is true, but may be tighter at a state than below it. A wild one is anything.
+pub type Bound = exact | loose | wild
+
 pub data Tree {
   seed: u32,
   small_weights: List<SmallWeight>,
@@ -75,6 +78,67 @@ pub fn Tree.solutions_for(self, kind: Kind) -> List<Solution<Ranks>> {
     :lowest => @record_breakers((a, b) => a < b)
     :highest => @record_breakers((a, b) => a > b)
   }
+}
+
+fn Kind.beats(self, score: Int, other: Int) -> Bool {
+  if self == :highest { score > other } else { score < other }
+}
+
+fn scores_below(state: Ranks, seed: u32) -> List<Int> {
+  options = options_of(state, seed)
+  if options.is_empty() and score_of(state, seed) is some(score) { return [score] }
+  options.flat_map(option => scores_below(option, seed))
+}
+
+pub fn bound_of(state: Ranks, seed: u32, kind: Kind, bound: Bound) -> Int {
+  if bound == :wild { return noise(state, seed) / 7 % 24 - 12 }
+  slack = if bound == :loose { noise(state, seed) / 7 % 6 } else { 0 }
+  scores = scores_below(state, seed)
+  if kind == :highest { (scores.max() else -11) + slack } else { (scores.min() else 10) - slack }
+}
+
+pub type Outcome = pruned | cut_off | solution | other
+pub data Visit { state: Ranks, outcome: Outcome }
+
+// Every visit that a search by score makes. A round goes through the states that it can afford, and
+// the next is for the least total that it saw and couldn't.
+pub fn Tree.visits(self, kind: Kind, bound: Bound) -> List<Visit> {
+  var visits = List<Visit>(), to_beat = @score_to_beat(kind, []), round: Int? = 0
+  while round is some(allowance) {
+    var waiting: List<(Ranks, Int)> = [([], 0)], too_dear = List<Int>()
+    while waiting.pop() is some((state, total)) {
+      var visit = Visit { state, outcome: :other }
+      options = options_of(state, @seed)
+      if to_beat is some(score) and not kind.beats(bound_of(state, @seed, kind, bound), score) {
+        visit.outcome = :pruned
+      } else if options.is_empty() {
+        if total == allowance and score_of(state, @seed) is some(score) {
+          if to_beat.map(other => kind.beats(score, other)) else true {
+            visit.outcome = :solution
+            to_beat = score
+          }
+        }
+      } else if @max_depth == state.size {
+        visit.outcome = :cut_off
+      } else {
+        waiting.push((options[0], total))
+        departed = total + (@small_weights.get(state.size) else @small_weights.last() else 1)
+        for option in reverse options[1..] {
+          if departed <= allowance {
+            waiting.push((option, departed))
+          } else {
+            too_dear.push(departed)
+          }
+        }
+      }
+
+      visits.push(visit)
+    }
+
+    round = too_dear.min()
+  }
+
+  visits
 }
 
 pub fn Tree.score_to_beat(self, kind: Kind, given: [Solution<Ranks>]) -> Int? {

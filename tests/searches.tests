@@ -2,7 +2,7 @@
 import bytes
 import departures { Checkpoint, Choice, Search, Weight }
 import json
-import ./model { Kind, Ranks, Tree, options_of, passes, score_of }
+import ./model { Bound, Kind, Ranks, Tree, bound_of, options_of, passes, score_of }
 
 pub fn for_passing(tree: Tree, name: Str = "") -> Search<Ranks> {
   departures.satisfy(
@@ -15,7 +15,11 @@ pub fn for_passing(tree: Tree, name: Str = "") -> Search<Ranks> {
   )
 }
 
-pub fn for_lowest(tree: Tree, name: Str = "") -> Search<Ranks> {
+fn bound_for(tree: Tree, kind: Kind, bound: Bound?) -> (fn(Ranks) -> Int)? {
+  bound_of(_, tree.seed, kind, try bound)
+}
+
+pub fn for_lowest(tree: Tree, name: Str = "", bound: Bound? = none) -> Search<Ranks> {
   departures.minimize(
     Ranks(),
     options_of(_, tree.seed),
@@ -24,10 +28,11 @@ pub fn for_lowest(tree: Tree, name: Str = "") -> Search<Ranks> {
     name,
     tree.max_depth,
     tree.starting_score,
+    bound_for(tree, :lowest, bound),
   )
 }
 
-pub fn for_highest(tree: Tree, name: Str = "") -> Search<Ranks> {
+pub fn for_highest(tree: Tree, name: Str = "", bound: Bound? = none) -> Search<Ranks> {
   departures.maximize(
     Ranks(),
     options_of(_, tree.seed),
@@ -36,14 +41,15 @@ pub fn for_highest(tree: Tree, name: Str = "") -> Search<Ranks> {
     name,
     tree.max_depth,
     tree.starting_score,
+    bound_for(tree, :highest, bound),
   )
 }
 
-pub fn new(tree: Tree, kind: Kind, name: Str = "") -> Search<Ranks> {
+pub fn new(tree: Tree, kind: Kind, name: Str = "", bound: Bound? = none) -> Search<Ranks> {
   match kind {
     :passing => for_passing(tree, name)
-    :lowest => for_lowest(tree, name)
-    :highest => for_highest(tree, name)
+    :lowest => for_lowest(tree, name, bound)
+    :highest => for_highest(tree, name, bound)
   }
 }
 
