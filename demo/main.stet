@@ -1,6 +1,6 @@
 // Plans a delivery round. The rule of thumb is to drive to the nearest stop that's left, which is
 // usually right, but tends to leave a stop or two stranded.
-import departures { Solution }
+import departures { Search, Solution }
 
 data Stop { name: Text, x: Int, y: Int }
 
@@ -39,6 +39,17 @@ fn round_trip_blocks(trip: Trip) -> Int { trip.blocks + blocks_between(trip.at, 
 // Every finished trip has a score. None would mark a dead end.
 fn score(trip: Trip) -> Int? { round_trip_blocks(trip) }
 
+// The van has yet to get home by way of each stop that's left, so no round can be shorter.
+fn fewest_blocks(trip: Trip) -> Int {
+  ways_home = trip.left.map(stop => blocks_between(trip.at, stop) + blocks_between(stop, depot))
+  trip.blocks + (ways_home.max() else blocks_between(trip.at, depot))
+}
+
+fn search_for_shortest() -> Search<Trip> {
+  start = Trip { at: depot, left: deliveries }
+  departures.minimize(start, nearest_first, score, bound_of: fewest_blocks)
+}
+
 fn print_solution(solution: Solution<Trip>) {
   count = solution.departures.size.with_noun("departure", "departures")
   Console.print("{round_trip_blocks(solution.state)} blocks, with {count}")
@@ -48,8 +59,11 @@ fn print_solution(solution: Solution<Trip>) {
 }
 
 fn main() {
-  var search = departures.minimize(Trip { at: depot, left: deliveries }, nearest_first, score)
-  while search.advance(max_total: 3) is :found(solution) { print_solution(solution) }
+  var search = search_for_shortest()
+  while search.next() is some(solution) { print_solution(solution) }
+
+  (steps, pruned) = (search.steps.with_commas(), search.pruned.with_commas())
+  Console.print("\nThat round is the shortest. The search took {steps} steps, and pruned {pruned}.")
 
   Console.print("\nWhere the nearest stop was most often passed over:")
   for spot in search.trouble_spots().first_items(3) {

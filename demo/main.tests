@@ -6,5 +6,13 @@ test "the demo starts with the greedy round, and improves on it" {
   printed = stdout.out.utf8_lossy()
   expect printed.starts_with("120 blocks, with 0 departures\n108 blocks, with 1 departure\n")
   expect printed.contains("86 blocks, with 3 departures\n  stop 2: Harbor, not Chapel\n")
+  expect printed.contains("is the shortest. The search took 442,702 steps, and pruned 350,586.\n")
   expect printed.contains("passed over:\n  stop 1, in 5 of 11 rounds\n")
+}
+
+test "the bound loses no round, and lets the search end" {
+  var search = search_for_shortest()
+  expect search.collect().map(solution => round_trip_blocks(solution.state))
+    == [120, 108, 106, 102, 100, 98, 94, 92, 90, 88, 86]
+  expect search.steps == 442_702 and search.pruned == 350_586
 }
