@@ -325,7 +325,7 @@ pub fn Search.collect(
   max_total: Int? = none,
 ) -> List<Solution<State>> {
   claim every solution in result { (old self).may_return(solution) }
-  claim in_order(result)
+  claim in_order(result) and @problem.accepts_in_turn(old @latest, result)
   claim identical(@latest, last_of(old @latest, result))
   claim counts(@tally, old @tally, result)
   claim if (old self).has_missed_nothing() { @problem.are_next(old @latest, result) }
@@ -360,7 +360,10 @@ pub fn Search.is_exhausted(self) -> Bool {
     every path: List<Choice> { not @problem.could_follow(@latest, path) }
   }
 
-  claim if result and @is_right_about_cuts() { @has_cut_off == @problem.is_cut_short() }
+  // Pruning may hide every state that the limit would have cut off.
+  claim if result and @is_right_about_cuts() and (@has_cut_off or @pruned == 0) {
+    @has_cut_off == @problem.is_cut_short()
+  }
 
   @walk.is_exhausted
 }
@@ -377,7 +380,18 @@ pub fn Search.current_total(self) -> Int {
 }
 
 // The latest solution's score, or until there is one, the starting score.
-pub fn Search.score_to_beat(self) -> read Score? { @problem.goal.score_to_beat(@best_score) }
+pub fn Search.score_to_beat(self) -> read Score? {
+  claim identical(
+    result,
+    if @latest is some(solution) {
+      @problem.goal.score_of(solution.state)
+    } else {
+      @problem.goal.starting_score()
+    },
+  )
+
+  @problem.goal.score_to_beat(@best_score)
+}
 
 // The depths where the advice has failed, with the most departures first. Ties go to the depth that
 // was followed less, and then to the shallower.
@@ -417,7 +431,9 @@ pub fn Search.restore(edit self, take checkpoint: Checkpoint) fails Mismatch {
     identical(self, old self)
   }
 
-  claim succeeds == @problem.fits(old checkpoint)
+  spec lacks_bound = old checkpoint.pruned > 0 and not (old @problem).goal.has_bound()
+  claim succeeds == (@problem.fits(old checkpoint) and not lacks_bound)
+  claim (fails :bound) == (@problem.fits(old checkpoint) and lacks_bound)
 
   spec has_same_name = old checkpoint.name == old @problem.name
   claim (fails :name) == not has_same_name
@@ -484,6 +500,7 @@ fn Search.step(edit self) -> Solution<State>? {
 
   claim if result is some(solution) { solution.total == old @walk.allowance }
   claim @steps == old @steps + 1
+  claim @pruned == old @pruned + Int((old self).prunes_next())
   claim counts(@tally, old @tally, if result is some(solution) { [solution] } else { [] })
   claim if (old self).has_missed_nothing() and result is some(solution) {
     @problem.is_next(old @latest, solution)
@@ -520,8 +537,15 @@ fn Search.step(edit self) -> Solution<State>? {
   @walk.advance(option_count)
   if option_count == 0 { @levels.truncate(@walk.path.size) }
   @steps += 1
-  proof @problem.step_misses_nothing(old @latest, found, old @walk, @walk)
-  proof @problem.step_notes_cut(old @has_cut_off, old @walk, @walk)
+  proof {
+    if @pruned > old @pruned {
+      @problem.pruning_misses_nothing(@latest, old @walk, @walk)
+    } else {
+      @problem.step_misses_nothing(old @latest, found, old @walk, @walk)
+      @problem.step_notes_cut(old @has_cut_off, @pruned, old @walk, @walk)
+    }
+  }
+
   found
 }
 

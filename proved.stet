@@ -24,8 +24,8 @@ pub fn resumed<State: Owned + Copy, Score: Ordered + Owned + Copy>(
     if search.steps <= 1 << 55 { succeeds and identical(result, search) } else { fails :steps }
   }
 
-  // The caller only has to get the start and the functions right, since those can't be saved. Any
-  // other difference is refused.
+  // The caller only has to get the start, the functions and any starting score right, since those
+  // can't be saved. Any other difference is refused.
   claim if succeeds and spare.problem().has_same_start_and_functions(search.problem()) {
     identical(result, search)
   }
@@ -186,9 +186,10 @@ pub fn gather_with_and_without_limit(
   )
 }
 
-// If following the advice all the way works, that's the first solution.
+// If following the advice all the way works and beats any starting score, that's the first
+// solution.
 pub fn first_solution(edit search: Search<Int>) -> Solution<Int>? {
-  proved require search.is_new()
+  proved require search.is_new() and search.problem().is_bound_true()
   claim every greedy: List<Choice> {
     if greedy.all(choice => choice.rank == 0) and search.problem().could_follow(none, greedy) {
       result is some(first) and first.path == greedy
@@ -236,26 +237,52 @@ pub fn all_that_pass(
   found
 }
 
-// When a search for the lowest score has ended, no finished path within its depth limit scores
-// lower than its latest.
+// When a search for the lowest score has ended, with a true bound or none, no finished path within
+// its depth limit scores lower than its score to beat.
 pub fn lowest(
   start: Int,
   take options_of: fn(Int) -> List<Int>,
   take score_of: fn(Int) -> Int?,
   weights: [Weight],
   max_depth: Size?,
-) -> Solution<Int>? {
+  starting_score: Int?,
+  take bound_of: (fn(Int) -> Int)?,
+) -> Search<Int> {
   spec tree = Tree { start, options_of: old options_of }
-  claim every path: List<Choice> {
-    if is_finished_within(tree, path, max_depth) and score_of(tree.state_at(path)) is some(score) {
-      result is some(best) and score_of(best.state) is some(low) and low <= score
+  claim result.score_to_beat()
+    == if result.latest is some(best) { score_of(best.state) } else { starting_score }
+
+  spec is_true = if old bound_of is some(bound) {
+    every path: List<Choice> {
+      if tree.is_finished(path) and (old score_of)(tree.state_at(path)) is some(score) {
+        every depth in 0..=path.size { bound(tree.state_at(path[..depth])) <= score }
+      }
     }
   }
 
-  var search = departures.minimize(start, options_of, score_of, weights, max_depth: max_depth)
+  claim if is_true {
+    every path: List<Choice> {
+      if is_finished_within(tree, path, max_depth)
+          and score_of(tree.state_at(path)) is some(score) {
+        result.score_to_beat() is some(low) and low <= score
+      }
+    }
+  }
+
+  var search = departures.minimize(
+    start,
+    options_of,
+    score_of,
+    weights,
+    "",
+    max_depth,
+    starting_score,
+    bound_of,
+  )
+  prove if is_true { search.problem().is_bound_true() }
   found = search.collect()
-  proof search.problem().leaves_out_no_better(found)
-  search.latest
+  proof if is_true { search.problem().leaves_out_no_better(found) }
+  search
 }
 
 // The same, for the highest.
@@ -265,18 +292,44 @@ pub fn highest(
   take score_of: fn(Int) -> Int?,
   weights: [Weight],
   max_depth: Size?,
-) -> Solution<Int>? {
+  starting_score: Int?,
+  take bound_of: (fn(Int) -> Int)?,
+) -> Search<Int> {
   spec tree = Tree { start, options_of: old options_of }
-  claim every path: List<Choice> {
-    if is_finished_within(tree, path, max_depth) and score_of(tree.state_at(path)) is some(score) {
-      result is some(best) and score_of(best.state) is some(high) and high >= score
+  claim result.score_to_beat()
+    == if result.latest is some(best) { score_of(best.state) } else { starting_score }
+
+  spec is_true = if old bound_of is some(bound) {
+    every path: List<Choice> {
+      if tree.is_finished(path) and (old score_of)(tree.state_at(path)) is some(score) {
+        every depth in 0..=path.size { bound(tree.state_at(path[..depth])) >= score }
+      }
     }
   }
 
-  var search = departures.maximize(start, options_of, score_of, weights, max_depth: max_depth)
+  claim if is_true {
+    every path: List<Choice> {
+      if is_finished_within(tree, path, max_depth)
+          and score_of(tree.state_at(path)) is some(score) {
+        result.score_to_beat() is some(high) and high >= score
+      }
+    }
+  }
+
+  var search = departures.maximize(
+    start,
+    options_of,
+    score_of,
+    weights,
+    "",
+    max_depth,
+    starting_score,
+    bound_of,
+  )
+  prove if is_true { search.problem().is_bound_true() }
   found = search.collect()
-  proof search.problem().leaves_out_no_better(found)
-  search.latest
+  proof if is_true { search.problem().leaves_out_no_better(found) }
+  search
 }
 
 // The claims and the code both get a state's options this way, and they're just the caller's.

@@ -131,3 +131,14 @@ pub spec fn Goal.is_good_enough<State, Score: Ordered + Owned>(
     :maximize(scoring) => if (best else scoring.starting_score) is some(high) { score > high }
   }
 }
+
+// The finished state scores no better than the bound of the one above it, if there's a bound.
+pub spec fn Goal.bounds<State, Score: Ordered + Owned>(
+  self,
+  above: State,
+  finished: State,
+) -> Bool {
+  if @bound_of(above) is some(bound) and @score_of(finished) is some(score) {
+    if self is :minimize(_) { bound <= score } else { bound >= score }
+  }
+}

@@ -51,11 +51,28 @@ proof fn Problem.step_misses_nothing(
   @paths_share_tree(before.path)
 }
 
+// A true bound prunes no path that could follow.
+proof fn Problem.pruning_misses_nothing(self, latest: Solution<State>?, before: Walk, after: Walk) {
+  require after.skips_nothing_from(before, 0)
+  require @goal.rules_out(@tree.state_at(before.path), @best_score(latest))
+  claim if @is_bound_true() and @is_all_ahead(latest, before) { @is_all_ahead(latest, after) }
+
+  if not @is_bound_true() { return }
+  prove every path: List<Choice> {
+    if @could_follow(latest, path) { not order.agree_to(before.path, path, before.path.size) }
+  } by {
+    if order.agree_to(before.path, path, before.path.size) {
+      prove path[..before.path.size] == before.path
+      prove @goal.bounds(@tree.state_at(path[..before.path.size]), @tree.state_at(path))
+    }
+  }
+}
+
 // A step notes the state that it visits if that's cut off, and keeps every other such state ahead.
-proof fn Problem.step_notes_cut(self, had_cut_off: Bool, before: Walk, after: Walk) {
+proof fn Problem.step_notes_cut(self, had_cut_off: Bool, pruned: Int, before: Walk, after: Walk) {
   require after.skips_nothing_from(before, @open_option_count(before.path))
-  claim if @cuts_agree(had_cut_off, before) {
-    @cuts_agree(had_cut_off or @cuts_off(before.path), after)
+  claim if @cuts_agree(had_cut_off, pruned, before) {
+    @cuts_agree(had_cut_off or @cuts_off(before.path), pruned, after)
   }
 }
 

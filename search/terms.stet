@@ -28,6 +28,18 @@ pub spec fn Problem.without_limit(self) -> Problem<State, Score> {
   Problem { ..self, max_depth: none }
 }
 
+// There's no bound, or no finished state scores better than the bound of any state on its path.
+pub spec fn Problem.is_bound_true(self) -> Bool {
+  opaque
+  every path: List<Choice> {
+    every depth in 0..=path.size {
+      if @tree.is_finished(path) {
+        @goal.bounds(@tree.state_at(path[..depth]), @tree.state_at(path))
+      }
+    }
+  }
+}
+
 // The path is a finished one within the depth limit that comes after `latest`, and passes the test
 // or beats the score to beat.
 pub spec fn Problem.could_follow(self, latest: Solution<State>?, path: [Choice]) -> Bool {
@@ -63,6 +75,20 @@ pub spec fn Problem.are_next(self, latest: Solution<State>?, solutions: [Solutio
   }
 }
 
+// Each of these passes the test, or beats the one before it.
+pub spec fn Problem.accepts_in_turn(
+  self,
+  latest: Solution<State>?,
+  solutions: [Solution<State>],
+) -> Bool {
+  every at, solution in solutions {
+    @goal.accepts(
+      solution.state,
+      @best_score(if at == 0 { latest } else { some(solutions[at - 1]) }),
+    )
+  }
+}
+
 pub spec fn last_of<State>(
   latest: Solution<State>?,
   solutions: [Solution<State>],
@@ -70,9 +96,12 @@ pub spec fn last_of<State>(
   if solutions.is_empty() { latest } else { some(solutions[solutions.size - 1]) }
 }
 
-// The search has gone by no solution without returning it. That's true of a new search, and every
-// call keeps it so, unless it restores a checkpoint that was edited or is from another problem.
-pub spec fn Search.has_missed_nothing(self) -> Bool { @problem.is_all_ahead(@latest, @walk) }
+// The search has gone by no solution without returning it, and has no bound that could lose one.
+// That's true of a new search with a true bound or none, and every call keeps it so, unless it
+// restores a checkpoint that was edited or is from another problem.
+pub spec fn Search.has_missed_nothing(self) -> Bool {
+  @problem.is_bound_true() and @problem.is_all_ahead(@latest, @walk)
+}
 
 spec fn Problem.is_all_ahead(self, latest: Solution<State>?, walk: Walk) -> Bool {
   opaque
@@ -81,19 +110,26 @@ spec fn Problem.is_all_ahead(self, latest: Solution<State>?, walk: Walk) -> Bool
   }
 }
 
-// The search only says that it has cut off a state if there's one to cut off, and until then it has
-// gone by none. Like `has_missed_nothing`, that starts true, and only a bad checkpoint undoes it.
-pub spec fn Search.is_right_about_cuts(self) -> Bool { @problem.cuts_agree(@has_cut_off, @walk) }
+// The search only says that it has cut off a state if there's one to cut off, and until it cuts off
+// or prunes one, it has gone by none. That starts true, and only a bad checkpoint undoes it.
+pub spec fn Search.is_right_about_cuts(self) -> Bool {
+  @problem.cuts_agree(@has_cut_off, @pruned, @walk)
+}
 
-spec fn Problem.cuts_agree(self, has_cut_off: Bool, walk: Walk) -> Bool {
+spec fn Problem.cuts_agree(self, has_cut_off: Bool, pruned: Int, walk: Walk) -> Bool {
   opaque
   if has_cut_off { return @is_cut_short() }
+  if pruned > 0 { return true }
   every path: List<Choice> {
     if @cuts_off(path) { walk.has_ahead(path) }
   }
 }
 
-// The problems agree on all that a checkpoint can't hold.
+spec fn Search.prunes_next(self) -> Bool {
+  @problem.goal.rules_out(@problem.tree.state_at(@walk.path), @best_score)
+}
+
+// The problems agree on all that a checkpoint can't hold, which includes a starting score.
 pub spec fn Problem.has_same_start_and_functions(self, other: Problem<State, Score>) -> Bool {
   identical(@tree, other.tree) and match (@goal, other.goal) {
     (:satisfy(ours), :satisfy(theirs)) => identical(ours, theirs)
@@ -103,7 +139,7 @@ pub spec fn Problem.has_same_start_and_functions(self, other: Problem<State, Sco
   }
 }
 
-// What `restore` asks of a checkpoint.
+// What `restore` asks of a checkpoint, apart from a bound if it has pruned.
 spec fn Problem.fits(self, checkpoint: Checkpoint) -> Bool {
   checkpoint.name == @name
     and checkpoint.max_depth == @max_depth
@@ -121,14 +157,18 @@ spec fn Search.begins(self, problem: Problem<State, Score>) -> Bool {
 }
 
 pub spec fn Search.is_new(self) -> Bool {
-  @has_missed_nothing() and @latest is none and @tally.is_empty() and @steps == 0
+  (if @problem.is_bound_true() or not @problem.goal.has_bound() { @has_missed_nothing() })
+    and @latest is none
+    and @tally.is_empty()
+    and @steps == 0
 }
 
-// A solution is true to its path, is within the depth limit, and comes strictly after the last one
-// that was returned.
+// A solution is true to its path, is within the depth limit, passes the test or beats the score to
+// beat, and comes strictly after the last one that was returned. That holds whatever the bound.
 pub spec fn Search.may_return(self, solution: Solution<State>) -> Bool {
   is_true_to(solution, @problem.tree, @problem.weights)
     and @problem.is_within_limit(solution.path)
+    and @problem.goal.accepts(solution.state, @problem.best_score(@latest))
     and if @latest is some(latest) { latest.comes_before(solution) }
 }
 
