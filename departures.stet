@@ -6,7 +6,7 @@
 
 pub module
 
-part search/terms, search/lemmas
+part search/terms, search/lemmas, search/runs
 
 import bytes { Bytes }
 import json { Json }
@@ -271,7 +271,11 @@ pub fn Search.next(edit self) -> Solution<State>? {
     @problem.is_next(old @latest, solution)
   }
 
+  claim (old self).leads_to(self, if result is some(solution) { [solution] } else { [] })
+
   while not @walk.is_exhausted {
+    invariant (old self).leads_to(self, [])
+
     if @step() is some(solution) { return solution }
   }
 
@@ -292,6 +296,7 @@ pub fn Search.advance(
   }
 
   claim counts(@tally, old @tally, if result is :found(solution) { [solution] } else { [] })
+  claim (old self).leads_to(self, if result is :found(solution) { [solution] } else { [] })
   claim if (old self).has_missed_nothing() and result is :found(solution) {
     @problem.is_next(old @latest, solution)
   }
@@ -311,6 +316,8 @@ pub fn Search.advance(
 
   first_step = @steps
   while not @walk.is_exhausted {
+    invariant (old self).leads_to(self, [])
+
     if @must_pause(@steps - first_step, max_steps, max_total) { return :paused }
     if @step() is some(solution) { return :found(solution) }
   }
@@ -328,6 +335,7 @@ pub fn Search.collect(
   claim in_order(result) and @problem.accepts_in_turn(old @latest, result)
   claim identical(@latest, last_of(old @latest, result))
   claim counts(@tally, old @tally, result)
+  claim (old self).leads_to(self, result)
   claim if (old self).has_missed_nothing() { @problem.are_next(old @latest, result) }
 
   // It keeps to its limits, and doesn't stop short of them.
@@ -347,6 +355,8 @@ pub fn Search.collect(
   first_step = @steps
   var solutions = List<Solution<State>>()
   while not @walk.is_exhausted {
+    invariant (old self).leads_to(self, solutions)
+
     if @must_pause(@steps - first_step, max_steps, max_total) { break }
     if @step() is some(solution) { solutions.push(solution) }
   }
@@ -500,7 +510,11 @@ fn Search.step(edit self) -> Solution<State>? {
 
   claim if result is some(solution) { solution.total == old @walk.allowance }
   claim @steps == old @steps + 1
-  claim @pruned == old @pruned + Int((old self).prunes_next())
+  claim identical(
+    @problem.after_step((old self).as_run([])),
+    some(@as_run(if result is some(solution) { [solution.path] } else { [] })),
+  )
+
   claim counts(@tally, old @tally, if result is some(solution) { [solution] } else { [] })
   claim if (old self).has_missed_nothing() and result is some(solution) {
     @problem.is_next(old @latest, solution)

@@ -55,10 +55,13 @@ pub fn gather<State: Owned + Copy, Score: Ordered + Owned + Copy>(
   // The tally counts each of them, and nothing else.
   claim if succeeds { counts(search.tally, old search.tally, result) }
 
+  // Whatever the bound, they and the search are just what as many steps give with no pause.
+  spec is_resumable = identical(spare.problem(), (old search).problem())
+  claim if succeeds and is_resumable { (old search).leads_to(search, result) }
+
   // They're the problem's next solutions, with none left out, wherever the search paused.
-  spec is_resumable =
-    (old search).has_missed_nothing() and identical(spare.problem(), (old search).problem())
-  claim if succeeds and is_resumable { has_given(search, old search, result) }
+  spec misses_nothing = is_resumable and (old search).has_missed_nothing()
+  claim if succeeds and misses_nothing { has_given(search, old search, result) }
 
   // Nor does a pause or a checkpoint make it wrong about having cut off a state.
   spec tracks_cuts = is_resumable and (old search).is_right_about_cuts()
@@ -70,7 +73,11 @@ pub fn gather<State: Owned + Copy, Score: Ordered + Owned + Copy>(
   var found = List<Solution<State>>()
   for call in calls {
     invariant in_order(found)
-    invariant if is_resumable { has_given(search, old search, found) }
+    invariant if is_resumable {
+      identical(search.problem(), spare.problem()) and (old search).leads_to(search, found)
+    }
+
+    invariant if misses_nothing { has_given(search, old search, found) }
     invariant if tracks_cuts { search.is_right_about_cuts() }
     invariant counts(search.tally, old search.tally, found)
     invariant every solution in found {
@@ -81,6 +88,7 @@ pub fn gather<State: Owned + Copy, Score: Ordered + Owned + Copy>(
       search.latest is some(latest) and latest.path == last.path and latest.total == last.total
     }
 
+    spec (before, early) = (search, found)
     match call {
       :next => if search.next() is some(solution) { found.push(solution) }
       :advance(Limits { max_steps, max_total }) => {
@@ -92,6 +100,10 @@ pub fn gather<State: Owned + Copy, Score: Ordered + Owned + Copy>(
         carried_on = resumed(search, spare)
         search = carried_on
       }
+    }
+
+    proof if is_resumable {
+      (old search).runs_join(before, early, search, found[early.size..])
     }
   }
 
@@ -130,28 +142,28 @@ pub fn gather_by_float(
   gather(edit search, spare, calls)
 }
 
-// Runs two copies of a search through different calls, pauses and resumptions.
+// Runs two copies of a search, with any bound, through different calls, pauses and resumptions.
 pub fn gather_twice(
   search: Search<Int>,
   spare: Search<Int>,
   calls: [Call],
   other_calls: [Call],
 ) -> ProofOnly<Bool> {
-  proved require search.has_missed_nothing() and identical(spare.problem(), search.problem())
+  proved require identical(spare.problem(), search.problem())
   claim if succeeds { result }
 
   var one = copy search, other = copy search
   ours = gather(edit one, spare, calls)
   theirs = gather(edit other, spare, other_calls)
-  proof search.problem().has_one_sequence(search.latest, ours, theirs)
-
-  prove if ours.size < theirs.size { one.problem().is_next(one.latest, theirs[ours.size]) }
+  proof search.runs_agree(one, ours, other, theirs)
+  proof search.runs_agree(other, theirs, one, ours)
 
   // They give exactly the same solutions as far as both have got, and neither ends before the
-  // other.
+  // other. After as many steps they've given as many solutions, and pruned as many visits.
   proof_only(
     (every at in 0..min(ours.size, theirs.size) { identical(ours[at], theirs[at]) })
-      and if one.is_exhausted() { ours.size >= theirs.size }
+      and (if one.is_exhausted() { ours.size >= theirs.size and one.steps >= other.steps })
+      and if one.steps == other.steps { one.pruned == other.pruned and ours.size == theirs.size }
   )
 }
 

@@ -125,10 +125,6 @@ spec fn Problem.cuts_agree(self, has_cut_off: Bool, pruned: Int, walk: Walk) -> 
   }
 }
 
-spec fn Search.prunes_next(self) -> Bool {
-  @problem.goal.rules_out(@problem.tree.state_at(@walk.path), @best_score)
-}
-
 // The problems agree on all that a checkpoint can't hold, which includes a starting score.
 pub spec fn Problem.has_same_start_and_functions(self, other: Problem<State, Score>) -> Bool {
   identical(@tree, other.tree) and match (@goal, other.goal) {

@@ -152,6 +152,14 @@ pub fn Walk.advance(edit self, option_count: Size) {
   }
 }
 
+// This is for claims, which can't edit a walk. It's none once the walk has ended.
+pub fn Walk.advanced(self, option_count: Size) -> Walk? {
+  if @is_exhausted { return none }
+  var walk = copy self
+  walk.advance(option_count)
+  walk
+}
+
 fn Walk.descend(edit self, option_count: Size) {
   proved require not @is_exhausted
 
