@@ -175,7 +175,7 @@ pub fn gather_with_and_without_limit(
   calls: [Call],
   other_calls: [Call],
 ) -> ProofOnly<Bool> {
-  proved require limited.is_new() and limited.is_right_about_cuts()
+  proved require limited.is_new()
   proved require unlimited.is_new()
     and identical(unlimited.problem(), limited.problem().without_limit())
   claim if succeeds { result }
@@ -185,10 +185,9 @@ pub fn gather_with_and_without_limit(
   theirs = gather(edit other, unlimited, other_calls)
   if not one.is_exhausted() or one.has_cut_off { return proof_only(true) }
 
-  proof limited.problem().uncut_is_unlimited()
-  proof limited.problem().has_one_sequence(none, ours, theirs)
-  prove if ours.size < theirs.size { one.problem().is_next(one.latest, theirs[ours.size]) }
-  prove if theirs.size < ours.size { other.problem().is_next(other.latest, ours[theirs.size]) }
+  proof limited.uncut_is_unlimited(unlimited, one.steps)
+  proof unlimited.runs_agree(one, ours, other, theirs)
+  proof unlimited.runs_agree(other, theirs, one, ours)
 
   // The first has ended and cut nothing off, so it has given just what the other gives by its end.
   proof_only(

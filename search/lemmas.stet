@@ -76,24 +76,6 @@ proof fn Problem.step_notes_cut(self, had_cut_off: Bool, pruned: Int, before: Wa
   }
 }
 
-// A path could only go beyond the limit by way of a state that's cut off.
-pub proof fn Problem.uncut_is_unlimited(self) {
-  require not @is_cut_short()
-  claim every latest: Solution<State>? {
-    every solution: Solution<State> {
-      @is_next(latest, solution) == @without_limit().is_next(latest, solution)
-    }
-  }
-
-  prove every path: List<Choice> {
-    if @tree.has_path(path) { @is_within_limit(path) }
-  } by {
-    if @max_depth is some(limit) and limit < path.size {
-      prove @tree.options_at(path[..limit]).size == path[limit].option_count
-    }
-  }
-}
-
 // A problem has only one sequence of solutions.
 pub proof fn Problem.has_one_sequence(
   self,

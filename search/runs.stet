@@ -119,3 +119,14 @@ pub proof fn Search.runs_agree(
     ours.size <= theirs.size and every at, solution in ours { theirs[at].path == solution.path }
   }
 }
+
+// Until it cuts off a state, a search takes the steps that it would with no limit.
+pub proof fn Search.uncut_is_unlimited(self, unlimited: Search<State, Score>, steps: Int) {
+  require @is_new(), unlimited.is_new(), identical(unlimited.problem, @problem.without_limit())
+  decreases steps
+  claim if @run_to(steps) is some(run) and not run.has_cut_off {
+    identical(unlimited.run_to(steps), some(run))
+  }
+
+  if steps > 0 { @uncut_is_unlimited(unlimited, steps - 1) }
+}
