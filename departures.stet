@@ -6,7 +6,7 @@
 
 pub module
 
-part search/terms, search/lemmas, search/runs
+part search/terms, search/lemmas, search/runs, search/pace
 
 import bytes { Bytes }
 import json { Json }

@@ -52,6 +52,8 @@ pub fn gather<State: Owned + Copy, Score: Ordered + Owned + Copy>(
     }
   }
 
+  claim if succeeds { in_order(result) }
+
   // The tally counts each of them, and nothing else.
   claim if succeeds { counts(search.tally, old search.tally, result) }
 
@@ -194,6 +196,47 @@ pub fn gather_with_and_without_limit(
     theirs.size <= ours.size
       and (every at in 0..theirs.size { identical(ours[at], theirs[at]) })
       and if other.is_exhausted() { theirs.size == ours.size }
+  )
+}
+
+// Runs a new search with a true bound, and one that only differs in having none, through different
+// calls, pauses and resumptions.
+pub fn gather_with_and_without_bound(
+  bounded: Search<Int>,
+  plain: Search<Int>,
+  calls: [Call],
+  other_calls: [Call],
+) -> ProofOnly<Bool> {
+  proved require bounded.is_new() and bounded.problem().is_bound_true()
+  proved require plain.is_new() and identical(plain.problem(), bounded.problem().without_bound())
+  claim if succeeds { result }
+
+  var one = copy bounded, other = copy plain
+  ours = gather(edit one, bounded, calls)
+  theirs = gather(edit other, plain, other_calls)
+  proof bounded.problem().bound_changes_no_next()
+  proof plain.problem().has_one_sequence(none, ours, theirs)
+  proof bounded.keeps_up(one, ours, plain, other, theirs)
+  prove if ours.size < theirs.size { one.problem().is_next(one.latest, theirs[ours.size]) }
+  prove if theirs.size < ours.size { other.problem().is_next(other.latest, ours[theirs.size]) }
+  prove if other.is_exhausted() { theirs.size >= ours.size }
+  prove if one.is_exhausted() { theirs.size <= ours.size }
+  prove if ours.size < theirs.size {
+    one.problem().could_follow(one.latest, theirs[ours.size].path)
+  }
+
+  prove if ours.size < theirs.size - 1 { theirs[ours.size].comes_before(theirs[theirs.size - 1]) }
+  prove if one.steps >= other.steps { ours.size >= theirs.size }
+  prove if ours.size == theirs.size { identical(ours, theirs) }
+
+  // They give the same solutions and tally, and the bounded one has given as many in as many steps.
+  proof_only(
+    (every at in 0..min(ours.size, theirs.size) { identical(ours[at], theirs[at]) })
+      and (if other.is_exhausted() { theirs.size >= ours.size })
+      and (if one.is_exhausted() or one.steps >= other.steps { ours.size >= theirs.size })
+      and if ours.size == theirs.size {
+        counts(one.tally, [], theirs) and counts(other.tally, [], theirs)
+      }
   )
 }
 

@@ -104,6 +104,14 @@ pub fn Goal.bound_of<State, Score: Ordered + Owned>(self, state: State) -> Score
   }
 }
 
+pub spec fn Goal.without_bound<State, Score>(self) -> Goal<State, Score> {
+  match self {
+    :satisfy(_) => self
+    :minimize(scoring) => :minimize(Scoring { ..scoring, bound_of: none })
+    :maximize(scoring) => :maximize(Scoring { ..scoring, bound_of: none })
+  }
+}
+
 // A finished state is a solution if it passes the test, or has a score that's good enough.
 pub spec fn Goal.accepts<State, Score: Ordered + Owned>(self, state: State, best: Score?) -> Bool {
   if self is :satisfy(_) { return @passes(state) == true }

@@ -76,6 +76,15 @@ proof fn Problem.step_notes_cut(self, had_cut_off: Bool, pruned: Int, before: Wa
   }
 }
 
+// Which solution is next doesn't depend on the bound.
+pub proof fn Problem.bound_changes_no_next(self) {
+  claim every latest: Solution<State>? {
+    every solution: Solution<State> {
+      @is_next(latest, solution) == @without_bound().is_next(latest, solution)
+    }
+  }
+}
+
 // A problem has only one sequence of solutions.
 pub proof fn Problem.has_one_sequence(
   self,

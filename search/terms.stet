@@ -28,6 +28,10 @@ pub spec fn Problem.without_limit(self) -> Problem<State, Score> {
   Problem { ..self, max_depth: none }
 }
 
+pub spec fn Problem.without_bound(self) -> Problem<State, Score> {
+  Problem { ..self, goal: @goal.without_bound() }
+}
+
 // There's no bound, or no finished state scores better than the bound of any state on its path.
 pub spec fn Problem.is_bound_true(self) -> Bool {
   opaque

@@ -100,6 +100,16 @@ pub spec fn Walk.has_passed(self, total: Int, path: [Choice]) -> Bool {
   @is_exhausted or comes_before(total, path, @allowance, @path)
 }
 
+pub spec fn Walk.has_yet_to_visit(self, round: Int, path: [Choice]) -> Bool {
+  not @is_exhausted
+    and ((@allowance == round and @path == path) or comes_before(@allowance, @path, round, path))
+}
+
+// The total is this round's, or the next one's so far.
+pub spec fn Walk.has_round(self, total: Int) -> Bool {
+  total == @allowance or (@next_allowance is some(next) and total == next)
+}
+
 // The walk hasn't moved past the target's total. Either this round has yet to go by the target, or
 // it has noted a later round that won't be too late for it.
 pub spec fn Walk.has_ahead(self, target: [Choice]) -> Bool {
@@ -142,6 +152,23 @@ pub fn Walk.advance(edit self, option_count: Size) {
   }
 
   claim @skips_nothing_from(old self, option_count)
+
+  // A round starts at the root, and goes by no path that it can afford, even one that isn't new.
+  claim @allowance == old @allowance or (@path.is_empty() and not @is_exhausted)
+  claim every target: List<Choice> {
+    if precedes(old @path, target)
+        and can_share_tree(target, old @path, option_count)
+        and total_of(target, @weights) <= old @allowance {
+      @has_yet_to_visit(old @allowance, target)
+    }
+  }
+
+  // Only a departure from this state can add a round.
+  claim every total: Int {
+    if @has_round(total) and not (old self).has_round(total) {
+      option_count > 1 and total == old @spent + weight_of(@weights, old @path.size)
+    }
+  }
 
   if option_count > 0 {
     @descend(option_count)
