@@ -520,6 +520,11 @@ fn Search.step(edit self) -> Solution<State>? {
     @problem.is_next(old @latest, solution)
   }
 
+  // The bound is asked once if there's a score to beat, and a pruned state is asked nothing else.
+  claim Goal.bound_of.calls.size
+    == Int(@problem.goal.has_bound() and (old self).score_to_beat() is not none)
+  claim if @pruned > old @pruned { Tree.options never called and Goal.admit never called }
+
   state = @problem.tree.state_after(@levels, @walk.path)
 
   // To the walk, a state that's pruned or cut off is a dead end, which causes no later round.

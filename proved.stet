@@ -30,6 +30,17 @@ pub fn resumed<State: Owned + Copy, Score: Ordered + Owned + Copy>(
     identical(result, search)
   }
 
+  // A bound can always be added, and can be dropped until it has pruned. A true one loses nothing.
+  spec only_bound_differs =
+    identical(spare.problem().without_bound(), search.problem().without_bound())
+  claim if only_bound_differs and search.steps <= 1 << 55 {
+    if search.pruned == 0 or spare.problem().has_bound() { succeeds } else { fails :bound }
+  }
+
+  claim if succeeds and only_bound_differs and spare.problem().is_bound_true() {
+    if search.has_missed_nothing() { result.has_missed_nothing() }
+  }
+
   var restored = copy spare
   restored.restore(search.checkpoint())
   restored

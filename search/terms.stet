@@ -28,6 +28,8 @@ pub spec fn Problem.without_limit(self) -> Problem<State, Score> {
   Problem { ..self, max_depth: none }
 }
 
+pub spec fn Problem.has_bound(self) -> Bool { @goal.has_bound() }
+
 pub spec fn Problem.without_bound(self) -> Problem<State, Score> {
   Problem { ..self, goal: @goal.without_bound() }
 }

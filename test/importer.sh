@@ -40,10 +40,23 @@ fn ever_lower() -> List<departures.Solution<Text>> {
   search.collect()
 }
 
+// No letter is lower than 1.
+fn lowest_below(word: Text) -> F64 { word.pad_end(2, '1').to_float() else panic("not a number") }
+
+fn ever_lower_than(starting_score: F64) -> List<departures.Solution<Text>> {
+  claim departures.in_order(result)
+
+  var search =
+    departures.minimize(Text(), spell(_, "91"), as_float, [], "", none, starting_score, lowest_below)
+  search.collect()
+}
+
 fn main() {
+  Console.print("{ever_lower_than(50.0).map(it => it.total)}")
   Console.print("{ways_after_a_pause().map(way => way.total)} {ever_lower().map(it => it.total)}")
 }
 END
 
 stet prove --thorough
-test "$(stet run src/main.stet)" = "[1, 2] [0, 1, 2]"
+test "$(stet run src/main.stet)" = "[1, 2]
+[1, 2] [0, 1, 2]"
