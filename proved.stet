@@ -230,15 +230,9 @@ pub fn gather_with_and_without_bound(
   proof bounded.keeps_up(one, ours, plain, other, theirs)
   prove if ours.size < theirs.size { one.problem().is_next(one.latest, theirs[ours.size]) }
   prove if theirs.size < ours.size { other.problem().is_next(other.latest, ours[theirs.size]) }
-  prove if other.is_exhausted() { theirs.size >= ours.size }
-  prove if one.is_exhausted() { theirs.size <= ours.size }
-  prove if ours.size < theirs.size {
-    one.problem().could_follow(one.latest, theirs[ours.size].path)
-  }
 
+  // The bounded one's next solution can't be one that the other has given in no more steps.
   prove if ours.size < theirs.size - 1 { theirs[ours.size].comes_before(theirs[theirs.size - 1]) }
-  prove if one.steps >= other.steps { ours.size >= theirs.size }
-  prove if ours.size == theirs.size { identical(ours, theirs) }
 
   // They give the same solutions and tally, and the bounded one has given as many in as many steps.
   proof_only(

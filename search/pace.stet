@@ -78,7 +78,6 @@ proof fn Problem.plain_step_stays_behind(
   claim after.has_yet_to_visit(ahead.allowance, ahead.path)
 
   @plain_step_skips_no_round(before, option_count, after)
-  prove can_share_tree(ahead.path, before.path, option_count) or ahead.path == before.path
   prove @has_total(ahead.allowance)
 }
 
@@ -90,10 +89,7 @@ proof fn Search.run_is_called_for(self, steps: Int) {
       and (@problem.goal.has_bound() or @problem.skips_no_round(run.walk))
   }
 
-  if steps <= 0 {
-    @problem.has_total_of([])
-    return
-  }
+  if steps <= 0 { return }
 
   @run_is_called_for(steps - 1)
   if @run_to(steps - 1) is some(before) and @run_to(steps) is some(after) {

@@ -115,9 +115,6 @@ pub proof fn Search.runs_agree(
   }
 
   @run_extends(one.steps, other.steps)
-  prove if one.steps <= other.steps {
-    ours.size <= theirs.size and every at, solution in ours { theirs[at].path == solution.path }
-  }
 }
 
 // Until it cuts off a state, a search takes the steps that it would with no limit.
