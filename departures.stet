@@ -444,6 +444,7 @@ pub fn Search.restore(edit self, take checkpoint: Checkpoint) fails Mismatch {
   spec lacks_bound = old checkpoint.pruned > 0 and not (old @problem).goal.has_bound()
   claim succeeds == (@problem.fits(old checkpoint) and not lacks_bound)
   claim (fails :bound) == (@problem.fits(old checkpoint) and lacks_bound)
+  claim Goal.bound_of never called
 
   spec has_same_name = old checkpoint.name == old @problem.name
   claim (fails :name) == not has_same_name
@@ -529,6 +530,8 @@ fn Search.step(edit self) -> Solution<State>? {
 
   // To the walk, a state that's pruned or cut off is a dead end, which causes no later round.
   var found: Solution<State>? = none, option_count: Size = 0
+
+  // Testing for a bound here, and not just in `prunes`, keeps a search that has none fast.
   if @problem.goal.has_bound() and @problem.goal.prunes(state, @best_score) {
     @pruned += 1
   } else {

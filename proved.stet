@@ -4,6 +4,7 @@
 import bytes
 import json
 import ./departures { Checkpoint, Search, Solution, counts, in_order, last_of }
+import ./search/judge { Goal }
 import ./search/order { earlier_path_differs, take_same_options }
 import ./search/path { Choice, Weight, total_of }
 import ./search/tree { Tree }
@@ -396,6 +397,18 @@ pub fn options_in(tree: Tree<Int>, state: Int) -> List<Int> {
   claim result == tree.options_of(state)
 
   tree.options(state)
+}
+
+// The same goes for a state's bound.
+pub fn bound_in(goal: Goal<Int, Int>, state: Int) -> Int? {
+  claim goal.has_bound() == (result is not none)
+  claim if goal is :minimize(scoring) | :maximize(scoring) and scoring.bound_of is some(bound_of) {
+    result == bound_of(state)
+  } else {
+    result is none
+  }
+
+  goal.bound_of(state)
 }
 
 // Whatever the weights, no path that departs can tie with the greedy one, or come before it.
