@@ -36,7 +36,7 @@ departures: 2
   at depth 0, leave 8 and not 6
   at depth 1, leave 5 and not 3
 ```
-[demo/main.stet](demo/main.stet) is a fuller program, which shortens a delivery round by a score.
+[demo/main.stet](demo/main.stet) is a fuller program, which finds the shortest delivery round.
 Build it with `stet build demo/main.stet -o tmp/demo`, and run `tmp/demo`.
 
 ## The calls
@@ -55,10 +55,12 @@ keeps your functions, so pass them by name, with any data that they need, as in 
 | `advance(max_steps:, max_total:)` | `:found(solution)`, `:paused` or `:exhausted` |
 | `collect(max_steps:, max_total:)` | All the solutions up to a limit or the end |
 | `latest` | The last solution, which with a score is the best so far |
+| `score_to_beat()` | The latest solution's score, or until there is one, any starting score |
 | `tally` | For each depth, how many solutions `followed` the advice and how many `departed` |
 | `trouble_spots()` | The tally's rows that have departures, with the most first |
 | `steps`, `current_total()`, `is_exhausted()` | How far it has got |
 | `has_cut_off` | Whether the depth limit has cut off any state so far |
+| `pruned` | How many visits a bound has pruned so far |
 | `checkpoint()`, `restore(checkpoint)` | A way to resume later, even in another process |
 
 A solution has its `state`, its `total` departure, its `departures` and its whole `path`. Among
@@ -73,9 +75,41 @@ It may be 0. A state at the limit that has no options is finished, as usual. One
 *cut off*: it's never tested, scored or returned, and the search goes on to the next path. If a
 search ends with no solution, `has_cut_off` tells "there's none this short" from "there's none".
 
+**A starting score.** Start a search by score with `starting_score: 100` to get only solutions that
+beat 100. A tie isn't enough, even for the greedy path. The starting score is no solution itself,
+and adds nothing to the tally.
+
+**A bound.** A search by score goes to the end of every path, unless you give it `bound_of`, a
+function that gives a score for any state. It's *true* if no finished state at or below that state
+scores better. This finds the fewest stamps that pay 49 in 127 steps, and not 88,114:
+```stet
+data Envelope { owed: Int, stamps: Int = 0 }
+
+fn add_a_stamp(envelope: Envelope) -> List<Envelope> {
+  after_a_stamp(envelope.owed).map(owed => Envelope { owed, stamps: envelope.stamps + 1 })
+}
+
+fn stamps_used(envelope: Envelope) -> Int? {
+  if envelope.owed == 0 { envelope.stamps } else { none }
+}
+
+// No stamp is worth more than 5.
+fn at_least(envelope: Envelope) -> Int { envelope.stamps + envelope.owed.ceil_div(5) }
+
+fn fewest_stamps(owed: Int) -> Int? {
+  var search = departures.minimize(Envelope { owed }, add_a_stamp, stamps_used, bound_of: at_least)
+  search.collect().last()?.state.stamps
+}
+```
+While there's a score to beat, each visit to a state first asks for its bound. If that doesn't beat
+the score, the state is *pruned*. That takes one step: its options aren't asked for, it isn't scored
+or cut off, and the choices below it cause no later round. A true bound changes no solution. **An
+untrue bound may lose solutions,** even the best, and the search can't tell. Those that you do get
+are still true to their paths, in order and each better than the last.
+
 **Pausing.** A call's two limits are optional. `max_steps` counts this call's visits to states, and
 `max_total` is the most total departure to try. To carry on, call again, or save a checkpoint as
-JSON or bytes. It holds no states, so yours needn't be savable. With `import json`:
+JSON or bytes. It holds no states or scores, so yours needn't be savable. With `import json`:
 ```stet
 var search = departures.satisfy(11, after_a_stamp, is_paid, name: "pay 11")
 early = search.collect(max_steps: 7)
@@ -91,11 +125,18 @@ of any other mismatch, and with `:max_depth` if the limit does. Having no limit 
 limit. It also fails if the kind or the weights differ, if the current path or the latest solution
 no longer fits, or if the count of steps is impossibly high.
 
+It fails with `:goal` if only one of the two searches has a starting score, or if the checkpoint's
+latest solution doesn't beat this search's. **Starting scores are otherwise not compared, so they
+belong in the name.** A checkpoint that has pruned nothing resumes with or without a bound, so you
+can speed up a search that's under way. If it has pruned, a search with no bound fails with
+`:bound`, after every other mismatch.
+
 **Names.** Give each problem its own name, which is any text, and has to match exactly. No name is
 the same as the empty name. States are never compared or saved, so problems with the same name, or
 none, are told apart only by those other checks. A checkpoint from a search that ended with no
 solution has no paths to check, and would make a search of that name from any other start end with
-none too. One that was saved before there were names and depth limits has neither.
+none too. One that was saved before there were names and depth limits has neither. Likewise, one
+from before starting scores and bounds has no starting score, and has pruned nothing.
 
 ## What it costs
 A search keeps only the options along one path, however long it runs. In return, it makes a round
@@ -114,48 +155,65 @@ memory. If your advice can go round in circles, give the search a `max_depth`.
 These hold for any tree, test, score, weights and depth limit, across any mix of calls, pauses and
 resumptions from where the search stopped. (Restoring an older checkpoint rewinds it.) With a depth
 limit, only the finished paths within it count.
+
+With a true bound or none:
 - Each solution is the very next one: the first finished path after the last solution that passes
-  your test or beats the best score. So totals never go down, and no path comes twice.
+  your test or beats the score to beat.
 - None is dropped. A search only ends, or moves past a total, when no solution is left behind. When
-  a search by score has ended, no finished path scores better than `latest`.
-- If following the advice all the way works within the limit, that's the first solution.
+  a search by score has ended, no finished path beats its score to beat.
+- If following the advice all the way works within the limit, and beats any starting score, that's
+  the first solution.
+- A search gives exactly the solutions and the tally's counts that it would without its bound, and
+  no solution takes more steps. A bound that's added part way loses no solution either.
+
+Whatever the bound:
+- Totals never go down, no path comes twice, and each solution passes your test or beats the score
+  to beat.
+- A step asks for the bound once if there's a score to beat, and otherwise not at all. It counts as
+  pruned exactly if the bound doesn't beat that score, and then asks for no options or score.
 - The path that a search is on never goes deeper than its limit, and nor does a solution's.
-- A search that has ended has `has_cut_off` set exactly if a state at its limit has options. If it
-  isn't set, the search has given exactly the solutions that it would with no limit.
+- A search that has ended has `has_cut_off` set only if a state at its limit has options, and always
+  then, unless it has pruned. If it isn't set, the search has given exactly the solutions that it
+  would with no limit.
 - However two runs of a search are paused and resumed, they give exactly the same solutions as far
-  as both have got, and neither ends with fewer than the other has given.
+  as both have got, and neither ends with fewer than the other has given. They end after the same
+  number of steps, and after any number they've given as many solutions and pruned as many visits.
 - Every checkpoint that a search makes reads back unchanged from JSON and from bytes. Restored into
-  a search with the same start and functions, it gives exactly the search that made it. It's refused
-  only for another name, depth limit or kind of search, other weights or the limit on steps below.
+  a search with the same start, starting score and functions, it gives exactly the search that made
+  it. It's refused there only for another name, depth limit or kind of search, other weights or the
+  limit on steps below.
 - Another name is always refused with `:name`, and otherwise another depth limit with `:max_depth`.
-  A `restore` that fails changes nothing.
+  A checkpoint that has pruned is always refused by a search with no bound, and with `:bound`
+  exactly if nothing else is wrong. A `restore` that fails changes nothing.
 - A solution's `state`, `total` and `departures`, with each `advised` and `chosen`, are its path's.
 - The tally counts just the solutions that were given, and `trouble_spots` lists its rows that have
   departures, with the most first.
 - `advance` and `collect` keep to their limits, and pause only at one.
 
 [proved.stet](proved.stet) states the rules that span several calls, and
-[search/terms.stet](search/terms.stet) defines the words that the claims use.
+[search/terms.stet](search/terms.stet) and [search/runs.stet](search/runs.stet) define the words
+that the claims use.
 
 **Where the proofs stop.**
 - They're about calls that return, so they don't say that a search ends or that it can't panic.
 - They're checked for states and scores of type Int. That each solution is the next one, across
   calls and resumptions, is also checked for Text states with F64 scores. A program whose own claims
   rely on them proves them again for its types and functions. That fails if its score runs another
-  search with the same types, though the program still works.
-- They take a checkpoint to be unedited, and from the same start and functions. After any other
-  that's accepted, the solutions from there on are still true to their paths, in order and never
-  repeated, but some may be lost, and the tally and `has_cut_off` may be wrong.
+  search with the same types, and can if its function for options may overflow, though the program
+  still works.
+- They take a checkpoint to be unedited, and from the same start, starting score and functions.
+  After any other that's accepted, the solutions from there on are still true to their paths, in
+  order and never repeated, but some may be lost, and the counts and `has_cut_off` may be wrong.
 
 **Only tested,** mostly on generated trees against a model that lists and sorts every path: that a
 search of a finite tree, or with a depth limit, ends, and how many steps it takes; that a state
 that's cut off is never tested or scored; that `has_cut_off` is set at the very step that cuts one
-off; how `trouble_spots` breaks ties; which of its other mismatches `restore` reports; that changing
-a number in a saved checkpoint causes no panic; and that a checkpoint saved by an earlier version
-still resumes.
+off; that a true bound that's added part way costs no steps; how `trouble_spots` breaks ties; which
+of its other mismatches `restore` reports; that changing a number in a saved checkpoint causes no
+panic; and that a checkpoint saved by an earlier version still resumes.
 
 **Checked at run time:** a weight outside 1 to 2^32 - 1, a `max_steps` or `max_depth` outside 0 to
-2^56, or a score that's NaN, is a panic. A saved checkpoint is refused as it's read if its parts
-contradict each other in one of the ways that [NOTES.md](NOTES.md) lists. It has no checksum, so an
-edit or damage that passes those checks isn't noticed. `restore` refuses a checkpoint that counts
-more than 2^55 steps, which would take over ten years.
+2^56, or a score, starting score or bound that's NaN, is a panic. A saved checkpoint is refused as
+it's read if its parts contradict each other in one of the ways that [NOTES.md](NOTES.md) lists. It
+has no checksum, so an edit or damage that passes those checks isn't noticed. `restore` refuses a
+checkpoint that counts more than 2^55 steps, which would take over ten years.
