@@ -1,8 +1,17 @@
 # Notes
 
+## Open questions
+- **Should a worse score be taken once a search is under way?** The ticket says that whatever score
+  I set is the score to beat. But the search may already have gone by or pruned paths that beat a
+  worse one, and can't go back, which would break rules 11 and 12. So after the first step, a worse
+  score leaves the score to beat as it is. Before it, any score is taken.
+- **How should a set score get through a checkpoint?** The ticket doesn't say, a checkpoint holds no
+  scores, and dropping one would break rule 5. So I set it again before `restore`, which refuses the
+  checkpoint if I forget. Saving it would need scores that can be saved.
+
 ## Rules that must always hold
 1. Solutions come out in order of total departure.
-2. If following my advice all the way works within any depth limit, and beats any starting score,
+2. If following my advice all the way works within any depth limit, and beats any score to beat,
    that's the first solution, unless an untrue bound loses it.
 3. I never get the same path twice.
 4. No path is skipped: a search that has moved past a total has tried every finished path with that
@@ -22,6 +31,15 @@
     and none of them takes more steps.
 12. A search that has ended, with a true bound or none, has left no finished path within its depth
     limit that beats its score to beat.
+13. Once I've set a score, every solution that the search goes on to find beats it, unless I replace
+    it before the first step.
+14. Setting a score takes no step, calls none of my functions, and leaves the latest solution, the
+    tally and the pruned count as they were.
+15. A search whose score I never set gives the same solutions in the same steps as it did before
+    scores could be set.
+
+Rules 5, 10 and 11 compare searches that are set the same scores at the same places in the tree's
+order. A bound gets a search to a place in fewer steps.
 
 ## Other rules
 - Depth counts every move from the start, including forced ones, so each uses up a weight.
@@ -32,11 +50,13 @@
 - A score that only ties the score to beat isn't a solution, and a bound that only ties it prunes.
 - A starting score that's NaN is a panic as the search is started, before any step.
 - A checkpoint that has no solution yet takes its score to beat from the search that restores it.
+- Setting a score that's NaN is a panic even if the search has ended.
 - A checkpoint keeps the tally, the step count and the latest solution, but no call's `max_steps` or
   `max_total`.
 - A checkpoint from before the kind of search was saved is accepted by any kind that it fits.
 - Restoring an earlier checkpoint rewinds the search, which then gives the later solutions again, and
-  forgets what it cut off or pruned later.
+  forgets what it cut off or pruned later. It keeps the best score that I've set, even one that was
+  no better than the latest solution's, and gives only the solutions that beat it.
 - Keeping a checkpoint undamaged is the job of whatever stores it.
 - A saved checkpoint can't be read if:
   - its path costs more than its round allows, or it has ended in the middle of a round;
