@@ -83,7 +83,7 @@ pub type Search<State: Owned + Copy, Score: Ordered + Owned = Int> {
   claim @problem.tree.has_levels(@levels, @walk.path)
   claim if @latest is some(solution) { is_true_to(solution, @problem.tree, @problem.weights) }
   claim if @latest is some(solution) {
-    @problem.goal.accepts(solution.state, none)
+    @problem.goal.could_have_accepted(solution.state)
       and identical(@best_score, @problem.goal.score_of(solution.state))
   } else {
     @best_score is none
@@ -93,10 +93,9 @@ pub type Search<State: Owned + Copy, Score: Ordered + Owned = Int> {
   claim if @problem.max_depth is none { not @has_cut_off }
   claim @pruned <= @steps
   claim if @pruned > 0 {
-    @problem.goal.has_bound()
-      and (@problem.goal.starting_score() is not none or @latest is not none)
+    @problem.goal.has_bound() and @problem.goal.score_to_beat(@best_score) is not none
   }
-  claim every method { identical(@problem, old @problem) }
+  claim every method except [set_score_to_beat] { identical(@problem, old @problem) }
   claim every method except [restore] {
     if (old self).has_missed_nothing() { @has_missed_nothing() }
   }
@@ -389,18 +388,31 @@ pub fn Search.current_total(self) -> Int {
   @walk.allowance
 }
 
-// The latest solution's score, or until there is one, the starting score.
+// The better of the latest solution's score and any that was set, or with neither, the starting
+// score.
 pub fn Search.score_to_beat(self) -> read Score? {
+  spec goal = @problem.goal
+  spec best = @problem.best_score(@latest)
   claim identical(
     result,
-    if @latest is some(solution) {
-      @problem.goal.score_of(solution.state)
+    if goal.set_score() is some(score) and goal.is_better(score, best) {
+      some(score)
+    } else if @latest is some(solution) {
+      goal.score_of(solution.state)
     } else {
-      @problem.goal.starting_score()
+      goal.starting_score()
     },
   )
 
   @problem.goal.score_to_beat(@best_score)
+}
+
+// Has the search carry on from where it is, and give only solutions that beat this score.
+//
+// After the first step, a score that's worse than the score to beat leaves that as it is, since the
+// search may have gone by paths that beat it. A NaN is a panic, and so is a search by test.
+pub fn Search.set_score_to_beat(edit self, take score: Score) {
+  @problem.goal.set(score, is_under_way: @steps > 0)
 }
 
 // The depths where the advice has failed, with the most departures first. Ties go to the depth that

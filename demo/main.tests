@@ -16,3 +16,13 @@ test "the bound loses no round, and lets the search end" {
     == [120, 108, 106, 102, 100, 98, 94, 92, 90, 88, 86]
   expect search.steps == 442_702 and search.pruned == 350_586
 }
+
+test "a round from elsewhere spares the search those that are no better" {
+  (known, rounds, steps, pruned) =
+    each<(Int, List<Int>, Int, Int)>((88, [86], 438_801, 349_987), (86, [], 436_755, 349_370))
+  var search = search_for_shortest()
+  expect round_trip_blocks((try search.next()).state) == 120
+  search.set_score_to_beat(known)
+  expect search.collect().map(solution => round_trip_blocks(solution.state)) == rounds
+  expect search.steps == steps and search.pruned == pruned
+}

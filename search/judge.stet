@@ -9,6 +9,9 @@ pub data Scoring<State, Score> {
   score_of: fn(State) -> Score?,
   starting_score: Score?,
   bound_of: (fn(State) -> Score)?,
+  // What the caller has set, in place of the starting score. It's kept after a solution beats it,
+  // in case the search is rewound.
+  set_score: Score? = none,
 }
 
 // A goal without its functions or scores, which can't be saved.
@@ -29,6 +32,24 @@ pub fn Goal.starting_score<State, Score>(self) -> read Score? {
   }
 }
 
+pub fn Goal.set_score<State, Score>(self) -> read Score? {
+  match self {
+    :satisfy(_) => none
+    :minimize(scoring) | :maximize(scoring) => try scoring.set_score
+  }
+}
+
+// A search that's under way can't go back for the paths that beat a worse score, so it keeps the
+// better one.
+pub fn Goal.set<State, Score: Ordered + Owned>(edit self, take score: Score, is_under_way: Bool) {
+  if is_nan(score) { panic("the score to beat can't be set to NaN") }
+  if is_under_way and not @beats(score, @score_to_beat(none)) { return }
+  match edit self {
+    :satisfy(_) => panic("a search by test has no score to beat")
+    :minimize(scoring) | :maximize(scoring) => scoring.set_score = score
+  }
+}
+
 pub fn Goal.has_bound<State, Score>(self) -> Bool {
   match self {
     :satisfy(_) => false
@@ -37,7 +58,8 @@ pub fn Goal.has_bound<State, Score>(self) -> Bool {
 }
 
 // Here and below, `best` is the latest solution's score.
-pub fn Goal.score_to_beat<State, Score>(self, best: Score?) -> read Score? {
+pub fn Goal.score_to_beat<State, Score: Ordered + Owned>(self, best: Score?) -> read Score? {
+  if @set_score() is some(score) and @beats(score, best) { return score }
   if best is some(score) { score } else { @starting_score() }
 }
 
@@ -75,6 +97,11 @@ pub fn Goal.prunes<State, Score: Ordered + Owned>(self, state: State, best: Scor
 
 fn Goal.prefers<State, Score: Ordered + Owned>(self, score: Score, other: Score) -> Bool {
   if self is :maximize(_) { score > other } else { score < other }
+}
+
+// Any score beats none.
+fn Goal.beats<State, Score: Ordered + Owned>(self, score: Score, other: read Score?) -> Bool {
+  if other is some(to_beat) { @prefers(score, to_beat) } else { true }
 }
 
 // A NaN beats nothing and nothing beats it, so it would silently hide solutions.
@@ -118,6 +145,22 @@ pub spec fn Goal.accepts<State, Score: Ordered + Owned>(self, state: State, best
   @score_of(state) is some(score) and @is_good_enough(score, best)
 }
 
+// A score that's set doesn't hold the solutions before it to anything.
+pub spec fn Goal.could_have_accepted<State, Score: Ordered + Owned>(self, state: State) -> Bool {
+  if @set_score() is none { @accepts(state, none) } else { @score_of(state) is not none }
+}
+
+// The score is strictly better than the other, if there is one.
+pub spec fn Goal.is_better<State, Score: Ordered + Owned>(
+  self,
+  score: Score,
+  other: Score?,
+) -> Bool {
+  if other is some(rival) {
+    if self is :minimize(_) { score < rival } else { score > rival }
+  }
+}
+
 // The state has a bound, and it isn't good enough.
 pub spec fn Goal.rules_out<State, Score: Ordered + Owned>(
   self,
@@ -127,7 +170,7 @@ pub spec fn Goal.rules_out<State, Score: Ordered + Owned>(
   @bound_of(state) is some(bound) and not @is_good_enough(bound, best)
 }
 
-// The score beats the best so far, or until there is one, any starting score.
+// The score beats the best so far and any that was set, or with neither, any starting score.
 pub spec fn Goal.is_good_enough<State, Score: Ordered + Owned>(
   self,
   score: Score,
@@ -135,8 +178,12 @@ pub spec fn Goal.is_good_enough<State, Score: Ordered + Owned>(
 ) -> Bool {
   match self {
     :satisfy(_) => true
-    :minimize(scoring) => if (best else scoring.starting_score) is some(low) { score < low }
-    :maximize(scoring) => if (best else scoring.starting_score) is some(high) { score > high }
+    :minimize(scoring) => (if scoring.set_score is some(low) { score < low })
+      and if (best else scoring.set_score else scoring.starting_score) is some(low) { score < low }
+    :maximize(scoring) => (if scoring.set_score is some(high) { score > high })
+      and if (best else scoring.set_score else scoring.starting_score) is some(high) {
+        score > high
+      }
   }
 }
 

@@ -2,31 +2,11 @@ import departures { Checkpoint, Mismatch, Search }
 import json
 import sim
 import tasks
-import ./letters { Letter, bound_of, bounded, lowest, options_of, score_of, with_totals }
+import ./letters { Letter, bound_of, bounded, lowest, options_of, score_of, visits, with_totals }
 import ./searches { Storage, stored }
 
-// Runs a search to its end, and lists its visits, with those that are pruned in parentheses.
-fn visits(edit search: Search<Letter>) -> Text {
-  var visited = List<Text>()
-  while not search.is_exhausted() {
-    var letter = Letter.a
-    for rank in searches.next_visit(search.checkpoint()) { letter = options_of(letter)[rank] }
-    pruned = search.pruned
-    _ = search.advance(max_steps: 1)
-    visited.push(if search.pruned > pruned { "({letter.name})" } else { "{letter.name}" })
-  }
-
-  visited.join(" ")
-}
-
-fn negated_score(letter: Letter) -> Int? { -(try letter.score) }
-fn negated_bound(letter: Letter) -> Int { -letter.bound }
-
 test "a true bound gives the same solutions in fewer steps" {
-  (start, to_beat) = each<(Search<Letter>, Int)>(
-    (bounded(), 4),
-    (departures.maximize(Letter.a, options_of, negated_score, bound_of: negated_bound), -4),
-  )
+  (start, to_beat) = each<(Search<Letter>, Int)>((bounded(), 4), (letters.negated(), -4))
 
   var search = copy start, watched = copy start
   expect with_totals(search.collect()) == [(:d, 0), (:e, 1)]

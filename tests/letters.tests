@@ -3,6 +3,7 @@ import bytes
 import codec
 import departures { Checkpoint, Search, Solution }
 import json
+import ./searches
 
 pub table Letter | score: Int? | bound: Int {
   a              | none        | 3
@@ -39,6 +40,28 @@ pub fn bounded(
   take bound: fn(Letter) -> Int = bound_of,
 ) -> Search<Letter> {
   departures.minimize(Letter.a, options_of, score_of, [], "", max_depth, starting_score, bound)
+}
+
+fn negated_score(letter: Letter) -> Int? { -(try letter.score) }
+fn negated_bound(letter: Letter) -> Int { -letter.bound }
+
+// Like `bounded`, but for the highest score, with every score and bound negated.
+pub fn negated() -> Search<Letter> {
+  departures.maximize(Letter.a, options_of, negated_score, bound_of: negated_bound)
+}
+
+// Runs a search to its end, and lists its visits, with those that are pruned in parentheses.
+pub fn visits(edit search: Search<Letter>) -> Text {
+  var visited = List<Text>()
+  while not search.is_exhausted() {
+    var letter = Letter.a
+    for rank in searches.next_visit(search.checkpoint()) { letter = options_of(letter)[rank] }
+    pruned = search.pruned
+    _ = search.advance(max_steps: 1)
+    visited.push(if search.pruned > pruned { "({letter.name})" } else { "{letter.name}" })
+  }
+
+  visited.join(" ")
 }
 
 pub fn with_totals(solutions: [Solution<Letter>]) -> List<(Letter, Int)> {
