@@ -117,13 +117,17 @@ pub type Checkpoint {
   has_cut_off: Bool = false,
   has_starting_score: Bool = false,
   pruned: Size = 0,
+  // A score that was set can't be saved, so the search that restores this has to have it too.
+  needs_set_score: Bool = false,
 }
   // These are tested as a checkpoint is read, and proved of each one that a search makes.
   claim progress.parts_agree(@walk, @steps, @tally, @latest_path)
   claim if @max_depth is some(limit) { progress.is_within(@walk, @latest_path, limit) }
   claim if @max_depth is none { not @has_cut_off }
   claim @pruned <= @steps
-  claim if @pruned > 0 { @has_starting_score or @latest_path is not none }
+  claim if @pruned > 0 {
+    @has_starting_score or @needs_set_score or @latest_path is not none
+  }
 
 pub Checkpoint is Json {
   is_saved = true
@@ -436,6 +440,7 @@ pub fn Search.checkpoint(self) -> Checkpoint {
     has_cut_off: @has_cut_off,
     has_starting_score: @problem.goal.starting_score() is not none,
     pruned: @pruned,
+    needs_set_score: @problem.goal.needs_set_score(@best_score),
   }
 }
 
@@ -446,9 +451,19 @@ pub fn Search.checkpoint(self) -> Checkpoint {
 // solution's are replayed, so a change elsewhere in the tree isn't noticed. Nor is another starting
 // score, unless the latest solution doesn't beat it. A checkpoint that has pruned nothing resumes
 // with or without a bound.
+//
+// If a score was set on that search, set its `score_to_beat()` on this one first, or this may fail
+// with `:goal`. A score that's set on this one stays set.
 pub fn Search.restore(edit self, take checkpoint: Checkpoint) fails Mismatch {
   claim if succeeds {
-    identical(@checkpoint(), Checkpoint { ..old checkpoint, goal: @problem.goal.kind() })
+    // It only comes to need a set score if this search has one.
+    needs_set_score = old checkpoint.needs_set_score
+      or (@problem.goal.set_score() is not none and @checkpoint().needs_set_score)
+    identical(@checkpoint(), Checkpoint {
+      ..old checkpoint,
+      goal: @problem.goal.kind(),
+      needs_set_score,
+    })
   } else {
     identical(self, old self)
   }
@@ -473,6 +488,7 @@ pub fn Search.restore(edit self, take checkpoint: Checkpoint) fails Mismatch {
     has_cut_off,
     has_starting_score,
     pruned,
+    needs_set_score,
   } = take checkpoint
 
   if name != @problem.name { fail :name }
@@ -489,10 +505,12 @@ pub fn Search.restore(edit self, take checkpoint: Checkpoint) fails Mismatch {
     latest_levels = @problem.tree.replay(path) else fail :options
     solution = solution_at(@problem.tree, latest_levels, path, total)
     if not @problem.tree.options(solution.state).is_empty() { fail :options }
-
-    // This holds it to any starting score, and also finds the score to beat.
-    if not @problem.goal.admit(solution.state, edit best_score) { fail :goal }
+    if not @problem.goal.readmit(solution.state, edit best_score) { fail :goal }
     latest = solution
+  }
+
+  if not @problem.goal.can_resume(best_score, needs_set_score, is_under_way: steps > 0) {
+    fail :goal
   }
 
   if pruned > 0 and not @problem.goal.has_bound() { fail :bound }

@@ -72,14 +72,50 @@ pub fn Goal.admit<State, Score: Ordered + Owned>(self, state: State, edit best: 
   )
 
   if self is :satisfy(_) { return @passes(state) == true }
-  score = @score_of(state) else return false
+  score = @checked_score(state) else return false
+  if not @beats(score, @score_to_beat(best)) { return false }
+  best = score
+  true
+}
+
+// Like `admit`, for a checkpoint's latest solution, which needn't beat a score that was set later.
+pub fn Goal.readmit<State, Score: Ordered + Owned>(self, state: State, edit best: Score?) -> Bool {
+  if self is :satisfy(_) { return @passes(state) == true }
+  best = @checked_score(state)
+  best is not none
+}
+
+fn Goal.checked_score<State, Score: Ordered + Owned>(self, state: State) -> Score? {
+  score = try @score_of(state)
   if is_nan(score) {
     panic("a score is NaN: return none for a state that has no score")
   }
 
-  if @score_to_beat(best) is some(to_beat) and not @prefers(score, to_beat) { return false }
-  best = score
-  true
+  score
+}
+
+// Whether the search can't be resumed without the score that was set: no solution has reached that
+// score, or the latest solution was only one because it replaced the starting score.
+pub fn Goal.needs_set_score<State, Score: Ordered + Owned>(self, best: Score?) -> Bool {
+  set_score = @set_score() else return false
+  score = best else return true
+  @prefers(set_score, score) or not @beats(score, @starting_score())
+}
+
+// Whether these scores could be those of a checkpoint's search, or better ones.
+pub fn Goal.can_resume<State, Score: Ordered + Owned>(
+  self,
+  best: Score?,
+  needs_set_score: Bool,
+  is_under_way: Bool,
+) -> Bool {
+  if needs_set_score { return @needs_set_score(best) }
+  if best is some(score) { return @beats(score, @starting_score()) }
+
+  // The steps so far were taken with the starting score, so it's too late for a worse one.
+  starting_score = @starting_score() else return true
+  set_score = @set_score() else return true
+  not (is_under_way and @prefers(starting_score, set_score))
 }
 
 // Whether a state's bound fails to beat the score to beat. With no such score, it isn't asked for.

@@ -88,6 +88,13 @@ test "a count of pruned visits that disagrees with the rest can't be read" {
   expect edit_is_refused(json.encode(search.checkpoint()), good, bad)
 }
 
+test "nor can one that was pruned against a set score, and doesn't say so" {
+  var search = letters.bounded()
+  search.set_score_to_beat(3)
+  _ = search.collect()
+  expect edit_is_refused(json.encode(search.checkpoint()), `,"needs_set_score":true`, "")
+}
+
 fn claiming_steps(steps: Size) -> Checkpoint {
   json.decode<Checkpoint>(saved_after(7).replace(`"steps":7`, `"steps":` + "{steps}"))
 }
@@ -196,12 +203,29 @@ const third_hex = "8812149730df30997d197e3682019d7cf4a302bc324560010200020001e04
 // The fourth version's bytes have more fields.
 const fourth_hex = "8a12149730df30997d197e36820998019dafd17cf4a302bc324560010200020001e040a30336379f603dd3000001010100000200c07b9f85810827412d7ae3afb1c900400102a102bc324560000200070000"
 
-test "what the third and fourth versions saved is still resumed, and the fourth is written" {
+// And so do the fifth's.
+const fifth_hex = "8b381112149730df30997d197e36820998019dafd17cf400a302bc324560010200020001e040a30336379f603dd3000001010100000200c07b9f85810827412d7ae3afb1c900400102a102bc324560000200070000"
+
+test "what the third to fifth versions saved is still resumed, and the fifth is written" {
   expect saved_after(7) == second_json
-  expect codec.hex(bytes.encode(json.decode<Checkpoint>(second_json))) == fourth_hex
+  expect codec.hex(bytes.encode(json.decode<Checkpoint>(second_json))) == fifth_hex
 
   var search = paying_postage()
-  saved = try codec.from_hex(each(third_hex, fourth_hex))
+  saved = try codec.from_hex(each(third_hex, fourth_hex, fifth_hex))
   search.restore(try bytes.try_decode<Checkpoint>(saved))
   expect search.collect().map(solution => solution.total) == [1, 2]
+}
+
+// What the fourth version saved after six steps with a starting score and a bound.
+const pruned_json = `{"walk":{"weights":[],"path":[{"rank":0,"option_count":2},{"rank":1,"option_count":2}],"allowance":1,"is_exhausted":false},"steps":6,"tally":[{"depth":0,"followed":1,"departed":0},{"depth":1,"followed":1,"departed":0}],"latest_path":[{"rank":0,"option_count":2},{"rank":0,"option_count":2}],"goal":"minimize","has_starting_score":true,"pruned":1}`
+const pruned_hex = "8a12149730df30997d197e36820998019dafd17cf4a202bc32456000020002e040a20336379f603dd3010000010100c06aaf85810827412d7ae3afb1c9004001e0a202bc3245600002010201060100"
+
+test "what the fourth version saved after pruning is still read and resumed" {
+  saved = try codec.from_hex(pruned_hex)
+  checkpoint = each(json.decode<Checkpoint>(pruned_json), try bytes.try_decode<Checkpoint>(saved))
+  expect json.encode(checkpoint) == pruned_json
+
+  var search = letters.bounded(starting_score: 8)
+  search.restore(checkpoint)
+  expect letters.visits(edit search) == "e (d)" and search.pruned == 2
 }
