@@ -17,6 +17,7 @@ pub type StartingScore = Int where -11 <= it <= 10
 
 // A loose bound is true, but may be tighter at a state than below it. A wild one is anything.
 pub type Bound = exact | loose | wild
+pub type TrueBound = Bound where it != :wild
 
 pub data Tree {
   seed: u32,
@@ -71,6 +72,7 @@ pub fn Tree.record_breakers(self, beats: fn(Int, Int) -> Bool) -> List<Solution<
 }
 
 pub type Kind = passing | lowest | highest
+pub type ScoredKind = Kind where it != :passing
 
 pub fn Tree.solutions_for(self, kind: Kind) -> List<Solution<Ranks>> {
   match kind {
@@ -80,7 +82,7 @@ pub fn Tree.solutions_for(self, kind: Kind) -> List<Solution<Ranks>> {
   }
 }
 
-fn Kind.beats(self, score: Int, other: Int) -> Bool {
+pub fn Kind.beats(self, score: Int, other: Int) -> Bool {
   if self == :highest { score > other } else { score < other }
 }
 
@@ -98,18 +100,29 @@ pub fn bound_of(state: Ranks, seed: u32, kind: Kind, bound: Bound) -> Int {
 }
 
 pub type Outcome = pruned | cut_off | solution | other
-pub data Visit { state: Ranks, outcome: Outcome }
+pub data Visit { state: Ranks, outcome: Outcome, to_beat: Int? }
+
+// A score that's set after this many steps, or in some tests, solutions.
+pub data Setting { after: Count, score: StartingScore }
+pub type Count = Int where 0 <= it <= 20
 
 // Every visit that a search by score makes. A round goes through the states that it can afford, and
 // the next is for the least total that it saw and couldn't.
-pub fn Tree.visits(self, kind: Kind, bound: Bound) -> List<Visit> {
+pub fn Tree.visits(self, kind: Kind, bound: Bound?, settings: [Setting] = []) -> List<Visit> {
   var visits = List<Visit>(), to_beat = @score_to_beat(kind, []), round: Int? = 0
   while round is some(allowance) {
     var waiting: List<(Ranks, Int)> = [([], 0)], too_dear = List<Int>()
     while waiting.pop() is some((state, total)) {
-      var visit = Visit { state, outcome: :other }
+      for Setting { after, score } in settings {
+        is_worse = to_beat is some(other) and kind.beats(other, score)
+        if after == visits.size and (after == 0 or not is_worse) { to_beat = score }
+      }
+
+      var visit = Visit { state, outcome: :other, to_beat }
       options = options_of(state, @seed)
-      if to_beat is some(score) and not kind.beats(bound_of(state, @seed, kind, bound), score) {
+      if to_beat is some(score)
+          and bound is some(given)
+          and not kind.beats(bound_of(state, @seed, kind, given), score) {
         visit.outcome = :pruned
       } else if options.is_empty() {
         if total == allowance and score_of(state, @seed) is some(score) {

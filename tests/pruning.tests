@@ -1,9 +1,6 @@
 // Searches with a bound, on the model's trees.
-import ./model { Bound, Kind, Tree }
+import ./model { Bound, ScoredKind, Tree, TrueBound }
 import ./searches { Storage, stored }
-
-type ScoredKind = Kind where it != :passing
-type TrueBound = Bound where it != :wild
 
 test "whatever the bound, a search that's resumed at every step makes the model's visits" (
   tree: Tree,
