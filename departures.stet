@@ -62,7 +62,7 @@ pub type Problem<State: Owned + Copy, Score: Ordered + Owned> {
 pub type Search<State: Owned + Copy, Score: Ordered + Owned = Int> {
   problem: Problem<State, Score>,
   walk: Walk,
-  // The latest solution's score.
+  // The latest solution's score, unless a score that was set beats it.
   best_score: Score? = none,
   // The options at each depth of the walk's path.
   levels: List<List<State>> = [],
@@ -82,12 +82,8 @@ pub type Search<State: Owned + Copy, Score: Ordered + Owned = Int> {
   claim @walk.weights == @problem.weights
   claim @problem.tree.has_levels(@levels, @walk.path)
   claim if @latest is some(solution) { is_true_to(solution, @problem.tree, @problem.weights) }
-  claim if @latest is some(solution) {
-    @problem.goal.could_have_accepted(solution.state)
-      and identical(@best_score, @problem.goal.score_of(solution.state))
-  } else {
-    @best_score is none
-  }
+  claim if @latest is some(solution) { @problem.goal.could_have_accepted(solution.state) }
+  claim identical(@best_score, @problem.best_score(@latest))
   claim progress.is_consistent(@walk, @steps, @tally, @latest?.path)
   claim if @problem.max_depth is some(limit) { progress.is_within(@walk, @latest?.path, limit) }
   claim if @problem.max_depth is none { not @has_cut_off }
@@ -396,13 +392,13 @@ pub fn Search.current_total(self) -> Int {
 // score.
 pub fn Search.score_to_beat(self) -> read Score? {
   spec goal = @problem.goal
-  spec best = @problem.best_score(@latest)
+  spec best = if @latest is some(solution) { goal.score_of(solution.state) } else { none }
   claim identical(
     result,
     if goal.set_score() is some(score) and goal.is_better(score, best) {
       some(score)
-    } else if @latest is some(solution) {
-      goal.score_of(solution.state)
+    } else if @latest is not none {
+      best
     } else {
       goal.starting_score()
     },
@@ -417,6 +413,7 @@ pub fn Search.score_to_beat(self) -> read Score? {
 // search may have gone by paths that beat it. A NaN is a panic, and so is a search by test.
 pub fn Search.set_score_to_beat(edit self, take score: Score) {
   @problem.goal.set(score, is_under_way: @steps > 0)
+  @problem.goal.drop_if_beaten(edit @best_score)
 }
 
 // The depths where the advice has failed, with the most departures first. Ties go to the depth that
@@ -515,6 +512,7 @@ pub fn Search.restore(edit self, take checkpoint: Checkpoint) fails Mismatch {
 
   if pruned > 0 and not @problem.goal.has_bound() { fail :bound }
 
+  @problem.goal.drop_if_beaten(edit best_score)
   @best_score = best_score
   @walk = walk
   @levels = levels

@@ -57,10 +57,14 @@ pub fn Goal.has_bound<State, Score>(self) -> Bool {
   }
 }
 
-// Here and below, `best` is the latest solution's score.
-pub fn Goal.score_to_beat<State, Score: Ordered + Owned>(self, best: Score?) -> read Score? {
-  if @set_score() is some(score) and @beats(score, best) { return score }
-  if best is some(score) { score } else { @starting_score() }
+// Here and below, `best` is the latest solution's score, unless a score that was set beats it.
+pub fn Goal.score_to_beat<State, Score>(self, best: Score?) -> read Score? {
+  if best is some(score) { score } else { @set_score() else @starting_score() }
+}
+
+// Comparing the two scores once, here, saves doing it at every step.
+pub fn Goal.drop_if_beaten<State, Score: Ordered + Owned>(self, edit best: Score?) {
+  if @set_score() is some(score) and @beats(score, best) { best = none }
 }
 
 // Whether a finished state is a solution. If it's scored, the next one will have to beat it.
@@ -97,20 +101,24 @@ fn Goal.checked_score<State, Score: Ordered + Owned>(self, state: State) -> Scor
 // Whether the search can't be resumed without the score that was set: no solution has reached that
 // score, or the latest solution was only one because it replaced the starting score.
 pub fn Goal.needs_set_score<State, Score: Ordered + Owned>(self, best: Score?) -> Bool {
-  set_score = @set_score() else return false
+  if @set_score() is none { return false }
   score = best else return true
-  @prefers(set_score, score) or not @beats(score, @starting_score())
+  not @beats(score, @starting_score())
 }
 
-// Whether these scores could be those of a checkpoint's search, or better ones.
+// Whether a checkpoint's search could have had these scores, or worse ones.
 pub fn Goal.can_resume<State, Score: Ordered + Owned>(
   self,
-  best: Score?,
+  latest_score: Score?,
   needs_set_score: Bool,
   is_under_way: Bool,
 ) -> Bool {
-  if needs_set_score { return @needs_set_score(best) }
-  if best is some(score) { return @beats(score, @starting_score()) }
+  if needs_set_score {
+    set_score = @set_score() else return false
+    return @beats(set_score, latest_score) or @needs_set_score(latest_score)
+  }
+
+  if latest_score is some(score) { return @beats(score, @starting_score()) }
 
   // The steps so far were taken with the starting score, so it's too late for a worse one.
   starting_score = @starting_score() else return true
@@ -206,7 +214,7 @@ pub spec fn Goal.rules_out<State, Score: Ordered + Owned>(
   @bound_of(state) is some(bound) and not @is_good_enough(bound, best)
 }
 
-// The score beats the best so far and any that was set, or with neither, any starting score.
+// The score beats the best so far, or without one, any that was set, or else any starting score.
 pub spec fn Goal.is_good_enough<State, Score: Ordered + Owned>(
   self,
   score: Score,
@@ -214,12 +222,14 @@ pub spec fn Goal.is_good_enough<State, Score: Ordered + Owned>(
 ) -> Bool {
   match self {
     :satisfy(_) => true
-    :minimize(scoring) => (if scoring.set_score is some(low) { score < low })
-      and if (best else scoring.set_score else scoring.starting_score) is some(low) { score < low }
-    :maximize(scoring) => (if scoring.set_score is some(high) { score > high })
-      and if (best else scoring.set_score else scoring.starting_score) is some(high) {
-        score > high
-      }
+    :minimize(scoring) => if (best else scoring.set_score else scoring.starting_score)
+        is some(low) {
+      score < low
+    }
+    :maximize(scoring) => if (best else scoring.set_score else scoring.starting_score)
+        is some(high) {
+      score > high
+    }
   }
 }
 

@@ -57,8 +57,14 @@ pub spec fn Problem.could_follow(self, latest: Solution<State>?, path: [Choice])
     }
 }
 
+// The latest solution's score, unless a score that was set beats it.
 spec fn Problem.best_score(self, latest: Solution<State>?) -> Score? {
-  if latest is some(solution) { @goal.score_of(solution.state) } else { none }
+  score = @goal.score_of((try latest).state)
+  if @goal.set_score() is some(set_score) and @goal.is_better(set_score, score) {
+    none
+  } else {
+    score
+  }
 }
 
 // Of all the paths that could follow `latest`, this solution's is the first.
