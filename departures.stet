@@ -412,6 +412,18 @@ pub fn Search.score_to_beat(self) -> read Score? {
 // After the first step, a score that's worse than the score to beat leaves that as it is, since the
 // search may have gone by paths that beat it. A NaN is a panic, and so is a search by test.
 pub fn Search.set_score_to_beat(edit self, take score: Score) {
+  claim if old @steps == 0 or @problem.goal.is_better(old score, (old self).score_to_beat()) {
+    identical(@score_to_beat(), some(old score))
+  } else {
+    identical(@score_to_beat(), (old self).score_to_beat())
+  }
+
+  // Nothing else changes, and none of the caller's functions is called.
+  claim identical(self, Search { ..old self, problem: @problem, best_score: @best_score })
+  claim identical(@problem.without_set_score(), (old @problem).without_set_score())
+  claim Tree.options never called and Goal.passes never called
+  claim Goal.score_of never called and Goal.bound_of never called
+
   @problem.goal.set(score, is_under_way: @steps > 0)
   @problem.goal.drop_if_beaten(edit @best_score)
 }

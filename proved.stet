@@ -17,7 +17,10 @@ pub fn resumed<State: Owned + Copy, Score: Ordered + Owned + Copy>(
   search: Search<State, Score>,
   spare: Search<State, Score>,
 ) -> Search<State, Score> {
-  claim if succeeds { identical(result.checkpoint(), search.checkpoint()) }
+  // A score that's set on `spare` stays set, so its next checkpoint may come to need it.
+  claim if succeeds and not spare.problem().has_set_score() {
+    identical(result.checkpoint(), search.checkpoint())
+  }
 
   // If they have the same problem, that gives exactly the same search. It's only refused after more
   // steps than one can take.
@@ -25,8 +28,8 @@ pub fn resumed<State: Owned + Copy, Score: Ordered + Owned + Copy>(
     if search.steps <= 1 << 55 { succeeds and identical(result, search) } else { fails :steps }
   }
 
-  // The caller only has to get the start, the functions and any starting score right, since those
-  // can't be saved. Any other difference is refused.
+  // The caller only has to get the start, the functions and any starting or set score right, since
+  // those can't be saved. Any other difference is refused.
   claim if succeeds and spare.problem().has_same_start_and_functions(search.problem()) {
     identical(result, search)
   }

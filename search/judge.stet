@@ -153,7 +153,7 @@ pub fn is_nan<Score: Ordered>(score: Score) -> Bool { score != score }
 
 // The claims reach the caller's functions only through these three. To a proof, an optional result
 // is none if the call panics, so the claims can be proved again for a function that might.
-fn Goal.passes<State, Score: Ordered + Owned>(self, state: State) -> Bool? {
+pub fn Goal.passes<State, Score: Ordered + Owned>(self, state: State) -> Bool? {
   if self is :satisfy(is_solution) { is_solution(state) } else { none }
 }
 
@@ -183,6 +183,14 @@ pub spec fn Goal.without_bound<State, Score>(self) -> Goal<State, Score> {
   }
 }
 
+pub spec fn Goal.without_set_score<State, Score>(self) -> Goal<State, Score> {
+  match self {
+    :satisfy(_) => self
+    :minimize(scoring) => :minimize(Scoring { ..scoring, set_score: none })
+    :maximize(scoring) => :maximize(Scoring { ..scoring, set_score: none })
+  }
+}
+
 // A finished state is a solution if it passes the test, or has a score that's good enough.
 pub spec fn Goal.accepts<State, Score: Ordered + Owned>(self, state: State, best: Score?) -> Bool {
   if self is :satisfy(_) { return @passes(state) == true }
@@ -192,6 +200,30 @@ pub spec fn Goal.accepts<State, Score: Ordered + Owned>(self, state: State, best
 // A score that's set doesn't hold the solutions before it to anything.
 pub spec fn Goal.could_have_accepted<State, Score: Ordered + Owned>(self, state: State) -> Bool {
   if @set_score() is none { @accepts(state, none) } else { @score_of(state) is not none }
+}
+
+// What `restore` asks of a checkpoint's latest solution.
+pub spec fn Goal.fits_latest<State, Score: Ordered + Owned>(
+  self,
+  state: State,
+  needs_set_score: Bool,
+) -> Bool {
+  if not needs_set_score { return @without_set_score().accepts(state, none) }
+  @set_score() is some(set_score)
+    and @score_of(state) is some(score)
+    and (@is_better(set_score, score) or not @is_better(score, @starting_score()))
+}
+
+// And what it asks if there's none.
+pub spec fn Goal.fits_no_latest<State, Score: Ordered + Owned>(
+  self,
+  needs_set_score: Bool,
+  steps: Int,
+) -> Bool {
+  if needs_set_score { return @set_score() is not none }
+  if steps > 0 and @set_score() is some(set_score) and @starting_score() is some(starting_score) {
+    not @is_better(starting_score, set_score)
+  }
 }
 
 // The score is strictly better than the other, if there is one.

@@ -34,6 +34,12 @@ pub spec fn Problem.without_bound(self) -> Problem<State, Score> {
   Problem { ..self, goal: @goal.without_bound() }
 }
 
+pub spec fn Problem.has_set_score(self) -> Bool { @goal.set_score() is not none }
+
+pub spec fn Problem.without_set_score(self) -> Problem<State, Score> {
+  Problem { ..self, goal: @goal.without_set_score() }
+}
+
 // There's no bound, or no finished state scores better than the bound of any state on its path.
 pub spec fn Problem.is_bound_true(self) -> Bool {
   opaque
@@ -137,7 +143,7 @@ spec fn Problem.cuts_agree(self, has_cut_off: Bool, pruned: Int, walk: Walk) -> 
   }
 }
 
-// The problems agree on all that a checkpoint can't hold, which includes a starting score.
+// The problems agree on all that a checkpoint can't hold, which includes a starting or set score.
 pub spec fn Problem.has_same_start_and_functions(self, other: Problem<State, Score>) -> Bool {
   identical(@tree, other.tree) and match (@goal, other.goal) {
     (:satisfy(ours), :satisfy(theirs)) => identical(ours, theirs)
@@ -156,7 +162,13 @@ spec fn Problem.fits(self, checkpoint: Checkpoint) -> Bool {
     and checkpoint.has_starting_score == (@goal.starting_score() is not none)
     and checkpoint.steps <= max_restored_steps
     and @tree.has_path(checkpoint.walk.path)
-    and if checkpoint.latest_path is some(path) { @could_follow(none, path) }
+    and if checkpoint.latest_path is some(path) {
+      @tree.is_finished(path)
+        and @is_within_limit(path)
+        and @goal.fits_latest(@tree.state_at(path), checkpoint.needs_set_score)
+    } else {
+      @goal.fits_no_latest(checkpoint.needs_set_score, checkpoint.steps)
+    }
 }
 
 // The search is at the start of this problem.
