@@ -69,11 +69,20 @@ pub fn gather<State: Owned + Copy, Score: Ordered + Owned + Copy>(
 
   claim if succeeds { in_order(result) }
 
+  // They carry on from the solutions before them.
+  spec is_resumable = identical(spare.problem(), (old search).problem())
+  claim if succeeds and is_resumable {
+    identical(search.problem(), spare.problem())
+      and identical(search.latest, last_of(old search.latest, result))
+      and if old search.latest is some(latest) {
+        every solution in result { latest.comes_before(solution) }
+      }
+  }
+
   // The tally counts each of them, and nothing else.
   claim if succeeds { counts(search.tally, old search.tally, result) }
 
   // Whatever the bound, they and the search are just what as many steps give with no pause.
-  spec is_resumable = identical(spare.problem(), (old search).problem())
   claim if succeeds and is_resumable { (old search).leads_to(search, result) }
 
   // They're the problem's next solutions, with none left out, wherever the search paused.
@@ -92,6 +101,13 @@ pub fn gather<State: Owned + Copy, Score: Ordered + Owned + Copy>(
     invariant in_order(found)
     invariant if is_resumable {
       identical(search.problem(), spare.problem()) and (old search).leads_to(search, found)
+    }
+
+    invariant if is_resumable {
+      identical(search.latest, last_of(old search.latest, found))
+        and if old search.latest is some(latest) {
+          every solution in found { latest.comes_before(solution) }
+        }
     }
 
     invariant if misses_nothing { has_given(search, old search, found) }
@@ -344,7 +360,7 @@ pub fn lowest(
   )
   prove if is_true { search.problem().is_bound_true() }
   found = search.collect()
-  proof if is_true { search.problem().leaves_out_no_better(found) }
+  proof if is_true { search.problem().leaves_out_no_better(none, found) }
   search
 }
 
@@ -391,8 +407,85 @@ pub fn highest(
   )
   prove if is_true { search.problem().is_bound_true() }
   found = search.collect()
-  proof if is_true { search.problem().leaves_out_no_better(found) }
+  proof if is_true { search.problem().leaves_out_no_better(none, found) }
   search
+}
+
+pub type Change = next | advance(Limits) | collect(Limits) | set(Int) | restore(Checkpoint)
+
+// Once a score is set, every solution beats it, whatever the bound, whatever checkpoint is restored
+// and whatever other score is set, unless that's before the first step.
+pub fn gather_after_setting(
+  edit search: Search<Int>,
+  score: Int,
+  changes: [Change],
+) -> List<Solution<Int>> {
+  claim every solution in result { (old search).problem().scores_better(solution.state, score) }
+
+  search.set_score_to_beat(score)
+  var found = List<Solution<Int>>()
+  for change in changes {
+    invariant search.problem().is_held_to(score)
+    invariant identical(
+      search.problem().without_set_score(),
+      (old search).problem().without_set_score(),
+    )
+    invariant every solution in found {
+      (old search).problem().scores_better(solution.state, score)
+    }
+
+    match change {
+      :next => if search.next() is some(solution) { found.push(solution) }
+      :advance(Limits { max_steps, max_total }) => {
+        if search.advance(max_steps, max_total) is :found(solution) { found.push(solution) }
+      }
+      :collect(Limits { max_steps, max_total }) =>
+        found.append(search.collect(max_steps, max_total))
+      :set(other) => if search.steps > 0 { search.set_score_to_beat(other) }
+      :restore(checkpoint) => search.restore(checkpoint) catch _ {}
+    }
+  }
+
+  found
+}
+
+// Some calls, and then a score to set.
+pub data Stage { calls: List<Call>, score: Int }
+
+// Gathers the solutions of a new search that's set any scores, better or worse, at any times.
+pub fn gather_in_stages(
+  edit search: Search<Int>,
+  stages: [Stage],
+  last_calls: [Call],
+) -> List<Solution<Int>> {
+  proved require search.is_new() and search.problem().is_by_score()
+  claim if succeeds { in_order(result) and counts(search.tally, [], result) }
+
+  // If it has ended, with a true bound or none, no path beats its score to beat.
+  spec is_true = (old search).problem().is_bound_true()
+  claim if succeeds and is_true and search.is_exhausted() {
+    every path: List<Choice> {
+      not search.problem().improves_on(path, search.score_to_beat())
+    }
+  }
+
+  var found = List<Solution<Int>>()
+  for at in 0..stages.size + 1 {
+    invariant search.problem().is_by_score()
+    invariant in_order(found) and counts(search.tally, [], found)
+    invariant identical(search.latest, last_of(none, found))
+    invariant if is_true {
+      search.has_missed_nothing() and search.problem().has_none_better_before(search.latest)
+    }
+
+    spare = copy search
+    more = gather(edit search, spare, if at < stages.size { stages[at].calls } else { last_calls })
+    proof if is_true { search.problem().leaves_out_no_better(spare.latest, more) }
+    found.append(more)
+    if at < stages.size { search.set_score_to_beat(stages[at].score) }
+  }
+
+  found
 }
 
 // The claims and the code both get a state's options this way, and they're just the caller's.

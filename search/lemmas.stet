@@ -133,17 +133,16 @@ pub proof fn Problem.leaves_out_none(self, solutions: [Solution<State>]) {
 }
 
 // A path that scores better than the last solution so far is still to come.
-pub proof fn Problem.leaves_out_no_better(self, solutions: [Solution<State>]) {
-  require @are_next(none, solutions), @goal is not :satisfy(_)
+pub proof fn Problem.leaves_out_no_better(
+  self,
+  latest: Solution<State>?,
+  solutions: [Solution<State>],
+) {
+  require @are_next(latest, solutions), @is_by_score(), @has_none_better_before(latest)
   decreases solutions.size
-  claim every path: List<Choice> {
-    best = @best_score(last_of(none, solutions))
-    if @tree.is_finished(path)
-        and @is_within_limit(path)
-        and @goal.accepts(@tree.state_at(path), best) {
-      @could_follow(last_of(none, solutions), path)
-    }
-  }
+  claim @has_none_better_before(last_of(latest, solutions))
 
-  if not solutions.is_empty() { @leaves_out_no_better(solutions[..solutions.size - 1]) }
+  if not solutions.is_empty() {
+    @leaves_out_no_better(latest, solutions[..solutions.size - 1])
+  }
 }

@@ -34,6 +34,17 @@ pub spec fn Problem.without_bound(self) -> Problem<State, Score> {
   Problem { ..self, goal: @goal.without_bound() }
 }
 
+pub spec fn Problem.is_by_score(self) -> Bool { @goal is not :satisfy(_) }
+
+// The path is a finished one within the depth limit that beats this score, or if it's none, has
+// any.
+pub spec fn Problem.improves_on(self, path: [Choice], score: Score?) -> Bool {
+  @tree.is_finished(path)
+    and @is_within_limit(path)
+    and @goal.score_of(@tree.state_at(path)) is some(own)
+    and @goal.is_better(own, score)
+}
+
 pub spec fn Problem.has_set_score(self) -> Bool { @goal.set_score() is not none }
 
 pub spec fn Problem.without_set_score(self) -> Problem<State, Score> {
@@ -70,6 +81,28 @@ spec fn Problem.best_score(self, latest: Solution<State>?) -> Score? {
     none
   } else {
     score
+  }
+}
+
+// The state has a score, and it's strictly better than this one.
+pub spec fn Problem.scores_better(self, state: State, score: Score) -> Bool {
+  @goal.score_of(state) is some(own) and @goal.is_better(own, score)
+}
+
+// The caller has asked for nothing but solutions that beat this score, even after a rewind.
+pub spec fn Problem.is_held_to(self, score: Score) -> Bool {
+  (@goal.set_score() else @goal.starting_score()) is some(asked)
+    and not @goal.is_better(score, asked)
+}
+
+// Every finished path within the depth limit that beats the score to beat comes after `latest`.
+pub spec fn Problem.has_none_better_before(self, latest: Solution<State>?) -> Bool {
+  every path: List<Choice> {
+    if @tree.is_finished(path)
+        and @is_within_limit(path)
+        and @goal.accepts(@tree.state_at(path), @best_score(latest)) {
+      @could_follow(latest, path)
+    }
   }
 }
 
