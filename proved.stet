@@ -488,6 +488,42 @@ pub fn gather_in_stages(
   found
 }
 
+// Resumes a search that may have been set scores in a new one, and runs both through different
+// calls.
+pub fn gather_with_and_without_resuming(
+  search: Search<Int>,
+  spare: Search<Int>,
+  is_set_again: Bool,
+  calls: [Call],
+  other_calls: [Call],
+) -> ProofOnly<Bool> {
+  proved require spare.is_new() and identical(spare.problem(), search.problem().without_set_score())
+  claim if succeeds { result }
+
+  // Only a caller who forgets to set the score again is refused, short of the limit on steps.
+  claim if fails { fails :steps or (fails :goal and not is_set_again) }
+
+  var restored = copy spare
+  if is_set_again and search.score_to_beat() is some(score) { restored.set_score_to_beat(score) }
+  restored.restore(search.checkpoint())
+
+  var one = copy search, other = copy restored
+  ours = gather(edit one, search, calls)
+  theirs = gather(edit other, restored, other_calls)
+  proof search.runs_alike(restored, other.steps)
+  proof search.runs_agree(one, ours, other, theirs)
+  proof search.runs_agree(other, theirs, one, ours)
+
+  // If it's accepted, even without the score, it changes no solution and no count.
+  proof_only(
+    restored.stands_with(search)
+      and (every at in 0..min(ours.size, theirs.size) { identical(ours[at], theirs[at]) })
+      and (if one.is_exhausted() { ours.size >= theirs.size and one.steps >= other.steps })
+      and (if other.is_exhausted() { theirs.size >= ours.size and other.steps >= one.steps })
+      and if one.steps == other.steps { one.pruned == other.pruned and ours.size == theirs.size }
+  )
+}
+
 // The claims and the code both get a state's options this way, and they're just the caller's.
 pub fn options_in(tree: Tree<Int>, state: Int) -> List<Int> {
   claim result == tree.options_of(state)

@@ -127,3 +127,22 @@ pub proof fn Search.uncut_is_unlimited(self, unlimited: Search<State, Score>, st
 
   if steps > 0 { @uncut_is_unlimited(unlimited, steps - 1) }
 }
+
+// The searches are in the same place, and the same in all but how they came by their score to beat.
+pub spec fn Search.stands_with(self, other: Search<State, Score>) -> Bool {
+  identical(@problem.without_set_score(), other.problem.without_set_score())
+    and identical(@as_run([]), other.as_run([]))
+    and identical(@score_to_beat(), other.score_to_beat())
+    and identical(@latest, other.latest)
+    and @tally == other.tally
+}
+
+// Then they take the same steps from there on.
+pub proof fn Search.runs_alike(self, other: Search<State, Score>, steps: Int) {
+  require @stands_with(other)
+  decreases steps
+  claim identical(@run_to(steps), other.run_to(steps))
+  claim if @run_to(steps) is some(run) and run.best is none { @best_score is none }
+
+  if steps > @steps { @runs_alike(other, steps - 1) }
+}
