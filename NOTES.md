@@ -50,6 +50,8 @@ order. A bound gets a search to a place in fewer steps.
 - A score that only ties the score to beat isn't a solution, and a bound that only ties it prunes.
 - A starting score that's NaN is a panic as the search is started, before any step.
 - A checkpoint that has no solution yet takes its score to beat from the search that restores it.
+- A search that's been set a score worse than its starting score refuses, with `:goal`, a checkpoint
+  that has taken steps against the starting score and has no solution yet.
 - Setting a score that's NaN is a panic even if the search has ended.
 - A checkpoint keeps the tally, the step count and the latest solution, but no call's `max_steps` or
   `max_total`.

@@ -55,7 +55,8 @@ keeps your functions, so pass them by name, with any data that they need, as in 
 | `advance(max_steps:, max_total:)` | `:found(solution)`, `:paused` or `:exhausted` |
 | `collect(max_steps:, max_total:)` | All the solutions up to a limit or the end |
 | `latest` | The last solution, which with a score is the best so far |
-| `score_to_beat()` | The latest solution's score, or until there is one, any starting score |
+| `score_to_beat()` | The better of the latest solution's score and one that you've set, or with neither, any starting score |
+| `set_score_to_beat(score)` | From now on, only solutions that beat that score |
 | `tally` | For each depth, how many solutions `followed` the advice and how many `departed` |
 | `trouble_spots()` | The tally's rows that have departures, with the most first |
 | `steps`, `current_total()`, `is_exhausted()` | How far it has got |
@@ -107,6 +108,20 @@ or cut off, and the choices below it cause no later round. A true bound changes 
 untrue bound may lose solutions,** even the best, and the search can't tell. Those that you do get
 are still true to their paths, in order and each better than the last.
 
+**Setting the score to beat.** If you come by a good answer elsewhere, tell a search by score, at
+any time between calls and as often as you like. With the demo's search:
+```stet
+var search = search_for_shortest()
+first = search.next()  // A round of 120 blocks
+search.set_score_to_beat(88)  // Another planner has found one of 88.
+better = search.collect()  // Just the round of 86, and not the nine from 108 to 88
+```
+The search carries on from where it is, and any bound prunes against your score from the next step.
+Like a starting score, it's no solution, so `latest` and the tally stay as they were. A search that
+has ended stays ended. **After the first step, a score that's worse than the score to beat leaves
+that as it is,** since the search can't go back for the paths that it has ruled out. Before the
+first step, any score replaces a starting score, or one that you set earlier.
+
 **Pausing.** A call's two limits are optional. `max_steps` counts this call's visits to states, and
 `max_total` is the most total departure to try. To carry on, call again, or save a checkpoint as
 JSON or bytes. It holds no states or scores, so yours needn't be savable. With `import json`:
@@ -126,10 +141,22 @@ limit. It also fails if the kind or the weights differ, if the current path or t
 no longer fits, or if the count of steps is impossibly high.
 
 It fails with `:goal` if only one of the two searches has a starting score, or if the checkpoint's
-latest solution doesn't beat this search's. **Starting scores are otherwise not compared, so they
-belong in the name.** A checkpoint that has pruned nothing resumes with or without a bound, so you
-can speed up a search that's under way. If it has pruned, a search with no bound fails with
-`:bound`, after every other mismatch.
+latest solution doesn't beat this search's and no set score took its place. **Starting scores are
+otherwise not compared, so they belong in the name.** A checkpoint that has pruned nothing resumes
+with or without a bound, so you can speed up a search that's under way. If it has pruned, a search
+with no bound fails with `:bound`, after every other mismatch.
+
+**If you set scores, save `score_to_beat()` beside the checkpoint, and set it before you restore:**
+```stet
+(checkpoint, score) = (search.checkpoint(), search.score_to_beat())
+
+var resumed = search_for_shortest()
+if score is some(known) { resumed.set_score_to_beat(known) }
+resumed.restore(checkpoint)
+```
+If you forget, and the search needs that score, `restore` fails with `:goal`. It can't always tell
+if you set a different one, and a worse one may lose solutions or give ones that you'd ruled out. A
+score that's set stays set through `restore`, even if that rewinds the search to before you set it.
 
 **Names.** Give each problem its own name, which is any text, and has to match exactly. No name is
 the same as the empty name. States are never compared or saved, so problems with the same name, or
@@ -154,14 +181,15 @@ memory. If your advice can go round in circles, give the search a `max_depth`.
 ## What's proved
 These hold for any tree, test, score, weights and depth limit, across any mix of calls, pauses and
 resumptions from where the search stopped. (Restoring an older checkpoint rewinds it.) With a depth
-limit, only the finished paths within it count.
+limit, only the finished paths within it count. Those that compare two runs, or a search with what
+it would do without its bound or limit, take it that no score is set along the way.
 
 With a true bound or none:
 - Each solution is the very next one: the first finished path after the last solution that passes
   your test or beats the score to beat.
 - None is dropped. A search only ends, or moves past a total, when no solution is left behind. When
-  a search by score has ended, no finished path beats its score to beat.
-- If following the advice all the way works within the limit, and beats any starting score, that's
+  a search by score has ended, no finished path beats its score to beat, whatever scores were set.
+- If following the advice all the way works within the limit, and beats any score to beat, that's
   the first solution.
 - A search gives exactly the solutions and the tally's counts that it would without its bound, and
   no solution takes more steps. A bound that's added part way loses no solution either.
@@ -169,6 +197,11 @@ With a true bound or none:
 Whatever the bound:
 - Totals never go down, no path comes twice, and each solution passes your test or beats the score
   to beat.
+- A score that you set becomes the score to beat if it's better or there has been no step, and
+  otherwise that stays as it was. Setting one calls none of your functions, and leaves the search's
+  place, its steps, its latest solution, its tally and its pruned count as they were.
+- Once you've set a score, every solution beats it, whatever checkpoint you restore and whatever
+  other score you set after the first step.
 - A step asks for the bound once if there's a score to beat, and otherwise not at all. It counts as
   pruned exactly if the bound doesn't beat that score, and then asks for no options or score.
 - The path that a search is on never goes deeper than its limit, and nor does a solution's.
@@ -179,9 +212,12 @@ Whatever the bound:
   as both have got, and neither ends with fewer than the other has given. They end after the same
   number of steps, and after any number they've given as many solutions and pruned as many visits.
 - Every checkpoint that a search makes reads back unchanged from JSON and from bytes. Restored into
-  a search with the same start, starting score and functions, it gives exactly the search that made
-  it. It's refused there only for another name, depth limit or kind of search, other weights or the
-  limit on steps below.
+  a search with the same start, starting score, set score and functions, it gives exactly the search
+  that made it. It's refused there only for another name, depth limit or kind of search, other
+  weights or the limit on steps below.
+- A new search of the same problem that's set the saved `score_to_beat()` accepts the checkpoint,
+  within that limit on steps, and goes on to the same solutions, steps and pruned visits. One that
+  isn't set it either does the same, or fails with `:goal`.
 - Another name is always refused with `:name`, and otherwise another depth limit with `:max_depth`.
   A checkpoint that has pruned is always refused by a search with no bound, and with `:bound`
   exactly if nothing else is wrong. A `restore` that fails changes nothing.
@@ -201,19 +237,24 @@ that the claims use.
   rely on them proves them again for its types and functions. That fails if its score runs another
   search with the same types, and can if its function for options may overflow, though the program
   still works.
-- They take a checkpoint to be unedited, and from the same start, starting score and functions.
-  After any other that's accepted, the solutions from there on are still true to their paths, in
-  order and never repeated, but some may be lost, and the counts and `has_cut_off` may be wrong.
+- They take a checkpoint to be unedited, and from the same start, starting score and functions, with
+  any set score set again. After any other that's accepted, the solutions from there on are still
+  true to their paths, in order and never repeated, but some may be lost, and the counts and
+  `has_cut_off` may be wrong.
 
 **Only tested,** mostly on generated trees against a model that lists and sorts every path: that a
 search of a finite tree, or with a depth limit, ends, and how many steps it takes; that a state
 that's cut off is never tested or scored; that `has_cut_off` is set at the very step that cuts one
-off; that a true bound that's added part way costs no steps; how `trouble_spots` breaks ties; which
-of its other mismatches `restore` reports; that changing a number in a saved checkpoint causes no
-panic; and that a checkpoint saved by an earlier version still resumes.
+off; that a true bound that's added part way costs no steps; that when scores are set part way, a
+true bound still changes and delays no solution, and a search that cuts nothing off still gives what
+it would with no limit; that a search whose score is never set does what the last version did; how
+`trouble_spots` breaks ties; which of its other mismatches `restore` reports; that changing a number
+in a saved checkpoint causes no panic; and that a checkpoint saved by an earlier version still
+resumes.
 
 **Checked at run time:** a weight outside 1 to 2^32 - 1, a `max_steps` or `max_depth` outside 0 to
-2^56, or a score, starting score or bound that's NaN, is a panic. A saved checkpoint is refused as
-it's read if its parts contradict each other in one of the ways that [NOTES.md](NOTES.md) lists. It
-has no checksum, so an edit or damage that passes those checks isn't noticed. `restore` refuses a
-checkpoint that counts more than 2^55 steps, which would take over ten years.
+2^56, or a score, starting score, set score or bound that's NaN, is a panic. So is setting a score
+on a search by test. A saved checkpoint is refused as it's read if its parts contradict each other
+in one of the ways that [NOTES.md](NOTES.md) lists. It has no checksum, so an edit or damage that
+passes those checks isn't noticed. `restore` refuses a checkpoint that counts more than 2^55 steps,
+which would take over ten years.

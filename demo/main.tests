@@ -23,6 +23,13 @@ test "a round from elsewhere spares the search those that are no better" {
   var search = search_for_shortest()
   expect round_trip_blocks((try search.next()).state) == 120
   search.set_score_to_beat(known)
-  expect search.collect().map(solution => round_trip_blocks(solution.state)) == rounds
-  expect search.steps == steps and search.pruned == pruned
+  (checkpoint, to_beat) = (search.checkpoint(), search.score_to_beat())
+
+  var resumed = search_for_shortest()
+  if to_beat is some(blocks) { resumed.set_score_to_beat(blocks) }
+  resumed.restore(checkpoint)
+
+  var either = each(search, resumed)
+  expect either.collect().map(solution => round_trip_blocks(solution.state)) == rounds
+  expect either.steps == steps and either.pruned == pruned
 }

@@ -51,12 +51,23 @@ fn ever_lower_than(starting_score: F64) -> List<departures.Solution<Text>> {
   search.collect()
 }
 
+fn after_setting(known: F64) -> List<departures.Solution<Text>> {
+  claim departures.in_order(result)
+
+  var search = departures.minimize(Text(), spell(_, "91"), as_float)
+  _ = search.next()
+  search.set_score_to_beat(known)
+  search.collect()
+}
+
 fn main() {
+  Console.print("{after_setting(15.0).map(it => it.total)}")
   Console.print("{ever_lower_than(50.0).map(it => it.total)}")
   Console.print("{ways_after_a_pause().map(way => way.total)} {ever_lower().map(it => it.total)}")
 }
 END
 
 stet prove --thorough
-test "$(stet run src/main.stet)" = "[1, 2]
+test "$(stet run src/main.stet)" = "[2]
+[1, 2]
 [1, 2] [0, 1, 2]"
