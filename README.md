@@ -120,7 +120,7 @@ The search carries on from where it is, and any bound prunes against your score 
 Like a starting score, it's no solution, so `latest` and the tally stay as they were. A search that
 has ended stays ended. **After the first step, a score that's worse than the score to beat leaves
 that as it is,** since the search can't go back for the paths that it has ruled out. Before the
-first step, any score replaces a starting score, or one that you set earlier.
+first step, or after a rewind to there, any score replaces a starting score or one that you set.
 
 **Pausing.** A call's two limits are optional. `max_steps` counts this call's visits to states, and
 `max_total` is the most total departure to try. To carry on, call again, or save a checkpoint as
@@ -180,15 +180,14 @@ memory. If your advice can go round in circles, give the search a `max_depth`.
 
 ## What's proved
 These hold for any tree, test, score, weights and depth limit, across any mix of calls, pauses and
-resumptions from where the search stopped. (Restoring an older checkpoint rewinds it.) With a depth
-limit, only the finished paths within it count. Those that compare two runs, or a search with what
-it would do without its bound or limit, take it that no score is set along the way.
+resumptions from where the search stopped. With a depth limit, only the finished paths within it
+count. "Where the proofs stop", below, says what they leave out.
 
 With a true bound or none:
 - Each solution is the very next one: the first finished path after the last solution that passes
   your test or beats the score to beat.
 - None is dropped. A search only ends, or moves past a total, when no solution is left behind. When
-  a search by score has ended, no finished path beats its score to beat, whatever scores were set.
+  a search by score has ended, no finished path beats its score to beat, whatever scores you set.
 - If following the advice all the way works within the limit, and beats any score to beat, that's
   the first solution.
 - A search gives exactly the solutions and the tally's counts that it would without its bound, and
@@ -197,17 +196,18 @@ With a true bound or none:
 Whatever the bound:
 - Totals never go down, no path comes twice, and each solution passes your test or beats the score
   to beat.
-- A score that you set becomes the score to beat if it's better or there has been no step, and
-  otherwise that stays as it was. Setting one calls none of your functions, and leaves the search's
+- A score that you set becomes the score to beat if it's better, or if `steps` is 0. Otherwise the
+  score to beat stays as it was. Setting one calls none of your functions, and leaves the search's
   place, its steps, its latest solution, its tally and its pruned count as they were.
-- Once you've set a score, every solution beats it, whatever checkpoint you restore and whatever
-  other score you set after the first step.
+- Once you've set a score, every solution that the search goes on to find beats it, whatever
+  checkpoint you restore. The only way to undo that is to set a worse score while `steps` is 0, as
+  it is in a new search, or in one that you've rewound to its start.
 - A step asks for the bound once if there's a score to beat, and otherwise not at all. It counts as
   pruned exactly if the bound doesn't beat that score, and then asks for no options or score.
 - The path that a search is on never goes deeper than its limit, and nor does a solution's.
-- A search that has ended has `has_cut_off` set only if a state at its limit has options, and always
-  then, unless it has pruned. If it isn't set, the search has given exactly the solutions that it
-  would with no limit.
+- If a search ends with `has_cut_off` true, some state at its limit has options. If it ends with it
+  false, it has given exactly the solutions that it would with no limit, and unless it has pruned,
+  no state at its limit has options.
 - However two runs of a search are paused and resumed, they give exactly the same solutions as far
   as both have got, and neither ends with fewer than the other has given. They end after the same
   number of steps, and after any number they've given as many solutions and pruned as many visits.
@@ -215,9 +215,9 @@ Whatever the bound:
   a search with the same start, starting score, set score and functions, it gives exactly the search
   that made it. It's refused there only for another name, depth limit or kind of search, other
   weights or the limit on steps below.
-- A new search of the same problem that's set the saved `score_to_beat()` accepts the checkpoint,
-  within that limit on steps, and goes on to the same solutions, steps and pruned visits. One that
-  isn't set it either does the same, or fails with `:goal`.
+- If you set the saved `score_to_beat()` on a new search of the same problem, it accepts the
+  checkpoint, within that limit on steps. It then goes on to the same solutions, steps and pruned
+  visits. If you forget the score, it either does just the same, or fails with `:goal`.
 - Another name is always refused with `:name`, and otherwise another depth limit with `:max_depth`.
   A checkpoint that has pruned is always refused by a search with no bound, and with `:bound`
   exactly if nothing else is wrong. A `restore` that fails changes nothing.
@@ -232,6 +232,11 @@ that the claims use.
 
 **Where the proofs stop.**
 - They're about calls that return, so they don't say that a search ends or that it can't panic.
+- Those that compare two runs, such as with and without a pause, a bound or a limit, cover a score
+  that's set before the runs begin, but not one that's set during them.
+- They don't reach across a rewind to an older checkpoint, unless they say so. A rewound search
+  gives its later solutions again, but only those that beat any score that you've set, **even one
+  that you set just to resume.**
 - They're checked for states and scores of type Int. That each solution is the next one, across
   calls and resumptions, is also checked for Text states with F64 scores. A program whose own claims
   rely on them proves them again for its types and functions. That fails if its score runs another
@@ -242,15 +247,17 @@ that the claims use.
   true to their paths, in order and never repeated, but some may be lost, and the counts and
   `has_cut_off` may be wrong.
 
-**Only tested,** mostly on generated trees against a model that lists and sorts every path: that a
-search of a finite tree, or with a depth limit, ends, and how many steps it takes; that a state
-that's cut off is never tested or scored; that `has_cut_off` is set at the very step that cuts one
-off; that a true bound that's added part way costs no steps; that when scores are set part way, a
-true bound still changes and delays no solution, and a search that cuts nothing off still gives what
-it would with no limit; that a search whose score is never set does what the last version did; how
-`trouble_spots` breaks ties; which of its other mismatches `restore` reports; that changing a number
-in a saved checkpoint causes no panic; and that a checkpoint saved by an earlier version still
-resumes.
+**Only tested,** mostly on generated trees against a model that lists and sorts every path:
+- That a search of a finite tree, or with a depth limit, ends, and how many steps it takes.
+- That a state that's cut off is never tested or scored, and that `has_cut_off` turns true at that
+  very step.
+- That a true bound that's added part way costs no steps.
+- That when scores are set part way, a true bound still changes and delays no solution, and a search
+  that cuts nothing off still gives what it would with no limit.
+- That a search whose score is never set does what it did before scores could be set.
+- That a checkpoint saved by an earlier version still resumes, and that changing a number in a saved
+  checkpoint causes no panic.
+- How `trouble_spots` breaks ties, and which of its other mismatches `restore` reports.
 
 **Checked at run time:** a weight outside 1 to 2^32 - 1, a `max_steps` or `max_depth` outside 0 to
 2^56, or a score, starting score, set score or bound that's NaN, is a panic. So is setting a score
