@@ -91,11 +91,13 @@ pub type Search<State: Owned + Copy, Score: Ordered + Owned = Int> {
   claim if @pruned > 0 {
     @problem.goal.has_bound() and @problem.goal.score_to_beat(@best_score) is not none
   }
-  claim every method except [set_score_to_beat] { identical(@problem, old @problem) }
-  claim every method except [restore] {
+  claim every method except [set_score_to_beat, restore_with_score] {
+    identical(@problem, old @problem)
+  }
+  claim every method except [restore, restore_with_score] {
     if (old self).has_missed_nothing() { @has_missed_nothing() }
   }
-  claim every method except [restore] {
+  claim every method except [restore, restore_with_score] {
     if (old self).is_right_about_cuts() { @is_right_about_cuts() }
   }
 
@@ -533,6 +535,37 @@ pub fn Search.restore(edit self, take checkpoint: Checkpoint) fails Mismatch {
   @tally = tally
   @latest = latest
   @has_cut_off = has_cut_off
+}
+
+// Like `restore`, but with the checkpoint's saved score, which is what `score_to_beat()` gave when
+// it was made.
+pub fn Search.restore_with_score(edit self, take checkpoint: Checkpoint, take saved_score: Score?)
+    fails Mismatch {
+  claim if succeeds {
+    identical(@checkpoint(), Checkpoint { ..old checkpoint, goal: @problem.goal.kind() })
+      and @score_to_beat() == old saved_score
+  } else {
+    identical(self, old self)
+  }
+
+  // No score from before is left to hide a solution, even after a rewind.
+  spec set_score = if old checkpoint.needs_set_score { old saved_score } else { none }
+  claim if succeeds {
+    identical(@problem, (old @problem).with_set_score(set_score))
+  }
+
+  spec fits = (old @problem).fits_with_score(old checkpoint, old saved_score)
+  spec lacks_bound = old checkpoint.pruned > 0 and not (old @problem).goal.has_bound()
+  claim succeeds == (fits and not lacks_bound)
+  claim (fails :bound) == (fits and lacks_bound)
+  claim Goal.bound_of never called
+
+  spec has_same_name = old checkpoint.name == old @problem.name
+  claim (fails :name) == not has_same_name
+  claim (fails :max_depth) == (has_same_name and old checkpoint.max_depth != @problem.max_depth)
+
+  if take saved_score is some(score) { @set_score_to_beat(score) }
+  @restore(checkpoint)
 }
 
 fn Search.must_pause(self, steps_taken: Int, max_steps: Size?, max_total: Int?) -> Bool {

@@ -524,6 +524,20 @@ pub fn gather_with_and_without_resuming(
   )
 }
 
+// Carries a search on in a copy of `spare`, by way of a checkpoint and its saved score. `spare` may
+// be anywhere in the same problem, and either may have been set any scores.
+pub fn resumed_with_score(search: Search<Int>, spare: Search<Int>) -> Search<Int> {
+  proved require identical(
+    spare.problem().without_set_score(),
+    search.problem().without_set_score(),
+  )
+  claim if search.steps <= 1 << 55 { succeeds and result.stands_with(search) } else { fails :steps }
+
+  var restored = copy spare
+  restored.restore_with_score(search.checkpoint(), search.score_to_beat())
+  restored
+}
+
 // The claims and the code both get a state's options this way, and they're just the caller's.
 pub fn options_in(tree: Tree<Int>, state: Int) -> List<Int> {
   claim result == tree.options_of(state)

@@ -183,12 +183,16 @@ pub spec fn Goal.without_bound<State, Score>(self) -> Goal<State, Score> {
   }
 }
 
-pub spec fn Goal.without_set_score<State, Score>(self) -> Goal<State, Score> {
+pub spec fn Goal.with_set_score<State, Score>(self, set_score: Score?) -> Goal<State, Score> {
   match self {
     :satisfy(_) => self
-    :minimize(scoring) => :minimize(Scoring { ..scoring, set_score: none })
-    :maximize(scoring) => :maximize(Scoring { ..scoring, set_score: none })
+    :minimize(scoring) => :minimize(Scoring { ..scoring, set_score })
+    :maximize(scoring) => :maximize(Scoring { ..scoring, set_score })
   }
+}
+
+pub spec fn Goal.without_set_score<State, Score>(self) -> Goal<State, Score> {
+  @with_set_score(none)
 }
 
 // A finished state is a solution if it passes the test, or has a score that's good enough.

@@ -47,6 +47,10 @@ pub spec fn Problem.improves_on(self, path: [Choice], score: Score?) -> Bool {
 
 pub spec fn Problem.has_set_score(self) -> Bool { @goal.set_score() is not none }
 
+spec fn Problem.with_set_score(self, score: Score?) -> Problem<State, Score> {
+  Problem { ..self, goal: @goal.with_set_score(score) }
+}
+
 pub spec fn Problem.without_set_score(self) -> Problem<State, Score> {
   Problem { ..self, goal: @goal.without_set_score() }
 }
@@ -202,6 +206,24 @@ spec fn Problem.fits(self, checkpoint: Checkpoint) -> Bool {
     } else {
       @goal.fits_no_latest(checkpoint.needs_set_score, checkpoint.steps)
     }
+}
+
+// And what `restore_with_score` asks, whatever score is set already.
+spec fn Problem.fits_with_score(self, checkpoint: Checkpoint, saved_score: Score?) -> Bool {
+  latest_score = if checkpoint.latest_path is some(path) {
+    @goal.score_of(@tree.state_at(path))
+  } else {
+    none
+  }
+
+  if checkpoint.needs_set_score {
+    saved_score is some(score)
+      and @with_set_score(score).fits(checkpoint)
+      and if latest_score is some(latest) { not @goal.is_better(latest, score) }
+  } else {
+    @without_set_score().fits(checkpoint)
+      and saved_score == (latest_score else @goal.starting_score())
+  }
 }
 
 // The search is at the start of this problem.

@@ -2,12 +2,6 @@
 import departures { Checkpoint, Search }
 import ./letters { Letter, bounded, lowest, options_of, score_of }
 
-// README.md's way to resume a search by score.
-fn resume(edit search: Search<Letter>, checkpoint: Checkpoint, saved_score: Int?) {
-  if saved_score is some(score) { search.set_score_to_beat(score) }
-  search.restore(checkpoint)
-}
-
 fn saved_after(take search: Search<Letter>, letter: Letter) -> Checkpoint {
   while search.next() is some(solution) {
     if solution.state == letter { return search.checkpoint() }
@@ -27,9 +21,9 @@ fn remaining(edit search: Search<Letter>) -> List<Letter> {
 
 test "resuming from a later checkpoint doesn't stop an earlier one from giving its solutions" {
   var search = bounded()
-  resume(edit search, saved_after(bounded(), :e), 4)
+  search.restore_with_score(saved_after(bounded(), :e), 4)
   earlier = saved_after(bounded(), :d)
-  if each(true, false) { resume(edit search, earlier, 7) } else { search.restore(earlier) }
+  if each(true, false) { search.restore_with_score(earlier, 7) } else { search.restore(earlier) }
   expect remaining(edit search) == [:e] and search.steps == 8 and search.pruned == 2
 }
 
@@ -40,7 +34,7 @@ fn named(name: Str) -> Search<Letter> {
 test "a checkpoint that's refused for its name doesn't leave its score behind" {
   var monday = named("monday"), tuesday = named("tuesday")
   monday.set_score_to_beat(3)
-  expect resume(edit tuesday, monday.checkpoint(), 3) fails :name
+  expect tuesday.restore_with_score(monday.checkpoint(), 3) fails :name
   expect tuesday.score_to_beat() is none and remaining(edit tuesday) == [:d, :e]
 }
 
@@ -49,7 +43,7 @@ test "nor does one that's refused for want of a bound" {
   _ = search.next()
   search.set_score_to_beat(3)
   expect search.collect().is_empty() and search.steps == 4 and search.pruned == 1
-  expect resume(edit plain, search.checkpoint(), 3) fails :bound
+  expect plain.restore_with_score(search.checkpoint(), 3) fails :bound
   expect remaining(edit plain) == [:d, :e]
 }
 
@@ -59,12 +53,12 @@ fn c_before_b(letter: Letter) -> List<Letter> {
 
 test "advice in another order is refused if it changes the latest solution's score" {
   var reordered = departures.minimize(Letter.a, c_before_b, score_of)
-  expect resume(edit reordered, saved_at_end(lowest()), 4) fails :goal
+  expect reordered.restore_with_score(saved_at_end(lowest()), 4) fails :goal
   expect remaining(edit reordered) == [:f, :d, :e]
 }
 
 test "a saved score that isn't the latest solution's is refused" {
   var search = lowest()
-  expect resume(edit search, saved_after(lowest(), :d), each<Int?>(4, 9, none)) fails :goal
+  expect search.restore_with_score(saved_after(lowest(), :d), each<Int?>(4, 9, none)) fails :goal
   expect remaining(edit search) == [:d, :e]
 }
