@@ -1,14 +1,5 @@
 # Notes
 
-## Open questions
-- **Should a worse score be taken once a search is under way?** The ticket says that whatever score
-  I set is the score to beat. But the search may already have gone by or pruned paths that beat a
-  worse one, and can't go back, which would break rules 11 and 12. So after the first step, a worse
-  score leaves the score to beat as it is. Before it, any score is taken.
-- **How should a set score get through a checkpoint?** The ticket doesn't say, a checkpoint holds no
-  scores, and dropping one would break rule 5. So I set it again before `restore`, which refuses the
-  checkpoint if I forget. Saving it would need scores that can be saved.
-
 ## Rules that must always hold
 1. Solutions come out in order of total departure.
 2. If following my advice all the way works within any depth limit, and beats any score to beat,
@@ -22,7 +13,7 @@
    that I was given.
 7. A checkpoint that a search really saved can always be read, even by a later version.
 8. A checkpoint is never restored into a search with another name or depth limit, and a refusal
-   changes nothing.
+   changes nothing, not even the score to beat.
 9. A search never goes deeper than its limit, and with a true bound or none, misses no solution
    within it.
 10. A search that has ended and says that it cut nothing off has given exactly the solutions that it
@@ -32,11 +23,15 @@
 12. A search that has ended, with a true bound or none, has left no finished path within its depth
     limit that beats its score to beat.
 13. Once I've set a score, every solution that the search goes on to find beats it, unless I replace
-    it before the first step.
+    it before the first step, or a checkpoint is accepted with its saved score.
 14. Setting a score takes no step, calls none of my functions, and leaves the latest solution, the
     tally and the pruned count as they were.
 15. A search whose score I never set gives the same solutions in the same steps as it did before
     scores could be set.
+16. Restored with its saved score into a search of the same problem, a checkpoint gives the same
+    solutions, steps and pruned count as the search that saved it, whatever I had set or restored
+    before.
+17. Once a checkpoint is accepted with a saved score, the score to beat equals that score.
 
 Rules 5, 10 and 11 compare searches that are set the same scores at the same places in the tree's
 order. A bound gets a search to a place in fewer steps.
@@ -49,16 +44,19 @@ order. A bound gets a search to a place in fewer steps.
 - States are never compared, so two paths to the same state are two solutions.
 - A score that only ties the score to beat isn't a solution, and a bound that only ties it prunes.
 - A starting score that's NaN is a panic as the search is started, before any step.
-- A checkpoint that has no solution yet takes its score to beat from the search that restores it.
+- Restored alone, a checkpoint that has no solution yet takes its score to beat from the search that
+  restores it.
 - A search that's been set a score worse than its starting score refuses, with `:goal`, a checkpoint
-  that has taken steps against the starting score and has no solution yet.
+  alone that has taken steps against the starting score and has no solution yet.
 - Setting a score that's NaN is a panic even if the search has ended.
+- A saved score that's NaN is a panic even if its checkpoint would be refused.
 - A checkpoint keeps the tally, the step count and the latest solution, but no call's `max_steps` or
   `max_total`.
 - A checkpoint from before the kind of search was saved is accepted by any kind that it fits.
 - Restoring an earlier checkpoint rewinds the search, which then gives the later solutions again, and
-  forgets what it cut off or pruned later. It keeps the best score that I've set, even one that was
-  no better than the latest solution's, and gives only the solutions that beat it.
+  forgets what it cut off or pruned later. If I restore it alone, the search keeps the best score
+  that I've set, even one that was no better than the latest solution's, and gives only the solutions
+  that beat it.
 - Keeping a checkpoint undamaged is the job of whatever stores it.
 - A saved checkpoint can't be read if:
   - its path costs more than its round allows, or it has ended in the middle of a round;

@@ -91,13 +91,13 @@ pub type Search<State: Owned + Copy, Score: Ordered + Owned = Int> {
   claim if @pruned > 0 {
     @problem.goal.has_bound() and @problem.goal.score_to_beat(@best_score) is not none
   }
-  claim every method except [set_score_to_beat, restore_with_score] {
+  claim every method except [set_score_to_beat, restore_with_score, go_to] {
     identical(@problem, old @problem)
   }
-  claim every method except [restore, restore_with_score] {
+  claim every method except [restore, restore_with_score, go_to] {
     if (old self).has_missed_nothing() { @has_missed_nothing() }
   }
-  claim every method except [restore, restore_with_score] {
+  claim every method except [restore, restore_with_score, go_to] {
     if (old self).is_right_about_cuts() { @is_right_about_cuts() }
   }
 
@@ -463,8 +463,8 @@ pub fn Search.checkpoint(self) -> Checkpoint {
 // score, unless the latest solution doesn't beat it. A checkpoint that has pruned nothing resumes
 // with or without a bound.
 //
-// If a score was set on that search, set its `score_to_beat()` on this one first, or this may fail
-// with `:goal`. A score that's set on this one stays set.
+// To resume a search by score, use `restore_with_score`. Here a score that's set on this search
+// stays set, and a checkpoint that needs one fails with `:goal` if there's none.
 pub fn Search.restore(edit self, take checkpoint: Checkpoint) fails Mismatch {
   claim if succeeds {
     // It only comes to need a set score if this search has one.
@@ -488,6 +488,51 @@ pub fn Search.restore(edit self, take checkpoint: Checkpoint) fails Mismatch {
   claim (fails :name) == not has_same_name
   claim (fails :max_depth) == (has_same_name and old checkpoint.max_depth != @problem.max_depth)
 
+  @go_to(checkpoint, :as_set)
+}
+
+// Like `restore`, but with the checkpoint's saved score, which is what `score_to_beat()` gave when
+// it was made. That becomes the score to beat, and any score that was set before is forgotten.
+//
+// A score that the checkpoint's search can't have had fails with `:goal`, and a NaN is a panic. If
+// the checkpoint needs a set score, the saved one counts as set, and a wrong one may go unnoticed.
+pub fn Search.restore_with_score(edit self, take checkpoint: Checkpoint, take saved_score: Score?)
+    fails Mismatch {
+  claim if succeeds {
+    identical(@checkpoint(), Checkpoint { ..old checkpoint, goal: @problem.goal.kind() })
+      and @score_to_beat() == old saved_score
+  } else {
+    identical(self, old self)
+  }
+
+  // No score from before is left to hide a solution, even after a rewind.
+  spec set_score = if old checkpoint.needs_set_score { old saved_score } else { none }
+  claim if succeeds {
+    identical(@problem, (old @problem).with_set_score(set_score))
+  }
+
+  spec fits = (old @problem).fits_with_score(old checkpoint, old saved_score)
+  spec lacks_bound = old checkpoint.pruned > 0 and not (old @problem).goal.has_bound()
+  claim succeeds == (fits and not lacks_bound)
+  claim (fails :bound) == (fits and lacks_bound)
+  claim Goal.bound_of never called
+
+  spec has_same_name = old checkpoint.name == old @problem.name
+  claim (fails :name) == not has_same_name
+  claim (fails :max_depth) == (has_same_name and old checkpoint.max_depth != @problem.max_depth)
+
+  if saved_score is some(score) and judge.is_nan(score) {
+    panic("the saved score is NaN, which no search has as its score to beat")
+  }
+
+  @go_to(checkpoint, :saved(saved_score))
+}
+
+// A restored search either keeps any score that's set on it, or goes by the one that was saved.
+type ScoreSource<Score> = as_set | saved(Score?)
+
+fn Search.go_to(edit self, take checkpoint: Checkpoint, take score: ScoreSource<Score>)
+    fails Mismatch {
   Checkpoint {
     walk,
     steps,
@@ -520,11 +565,17 @@ pub fn Search.restore(edit self, take checkpoint: Checkpoint) fails Mismatch {
     latest = solution
   }
 
-  if not @problem.goal.can_resume(best_score, needs_set_score, is_under_way: steps > 0) {
-    fail :goal
+  score_fits = match score {
+    :as_set => @problem.goal.can_resume(best_score, needs_set_score, is_under_way: steps > 0)
+    :saved(saved_score) => @problem.goal.could_have_saved(saved_score, best_score, needs_set_score)
   }
 
+  if not score_fits { fail :goal }
   if pruned > 0 and not @problem.goal.has_bound() { fail :bound }
+
+  if take score is :saved(saved_score) {
+    @problem.goal.replace_set_score(if needs_set_score { saved_score } else { none })
+  }
 
   @problem.goal.drop_if_beaten(edit best_score)
   @best_score = best_score
@@ -535,37 +586,6 @@ pub fn Search.restore(edit self, take checkpoint: Checkpoint) fails Mismatch {
   @tally = tally
   @latest = latest
   @has_cut_off = has_cut_off
-}
-
-// Like `restore`, but with the checkpoint's saved score, which is what `score_to_beat()` gave when
-// it was made.
-pub fn Search.restore_with_score(edit self, take checkpoint: Checkpoint, take saved_score: Score?)
-    fails Mismatch {
-  claim if succeeds {
-    identical(@checkpoint(), Checkpoint { ..old checkpoint, goal: @problem.goal.kind() })
-      and @score_to_beat() == old saved_score
-  } else {
-    identical(self, old self)
-  }
-
-  // No score from before is left to hide a solution, even after a rewind.
-  spec set_score = if old checkpoint.needs_set_score { old saved_score } else { none }
-  claim if succeeds {
-    identical(@problem, (old @problem).with_set_score(set_score))
-  }
-
-  spec fits = (old @problem).fits_with_score(old checkpoint, old saved_score)
-  spec lacks_bound = old checkpoint.pruned > 0 and not (old @problem).goal.has_bound()
-  claim succeeds == (fits and not lacks_bound)
-  claim (fails :bound) == (fits and lacks_bound)
-  claim Goal.bound_of never called
-
-  spec has_same_name = old checkpoint.name == old @problem.name
-  claim (fails :name) == not has_same_name
-  claim (fails :max_depth) == (has_same_name and old checkpoint.max_depth != @problem.max_depth)
-
-  if take saved_score is some(score) { @set_score_to_beat(score) }
-  @restore(checkpoint)
 }
 
 fn Search.must_pause(self, steps_taken: Int, max_steps: Size?, max_total: Int?) -> Bool {

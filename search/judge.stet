@@ -44,8 +44,12 @@ pub fn Goal.set_score<State, Score>(self) -> read Score? {
 pub fn Goal.set<State, Score: Ordered + Owned>(edit self, take score: Score, is_under_way: Bool) {
   if is_nan(score) { panic("the score to beat can't be set to NaN") }
   if is_under_way and not @beats(score, @score_to_beat(none)) { return }
+  @replace_set_score(score)
+}
+
+pub fn Goal.replace_set_score<State, Score: Ordered + Owned>(edit self, take score: Score?) {
   match edit self {
-    :satisfy(_) => panic("a search by test has no score to beat")
+    :satisfy(_) => if score is not none { panic("a search by test has no score to beat") }
     :minimize(scoring) | :maximize(scoring) => scoring.set_score = score
   }
 }
@@ -124,6 +128,28 @@ pub fn Goal.can_resume<State, Score: Ordered + Owned>(
   starting_score = @starting_score() else return true
   set_score = @set_score() else return true
   not (is_under_way and @prefers(starting_score, set_score))
+}
+
+// Whether this could have been the score to beat of a checkpoint's search. Any score that's set on
+// this one has no bearing on that.
+pub fn Goal.could_have_saved<State, Score: Ordered + Owned>(
+  self,
+  saved_score: Score?,
+  latest_score: Score?,
+  needs_set_score: Bool,
+) -> Bool {
+  if not needs_set_score {
+    latest = latest_score else return saved_score == @starting_score()
+    return saved_score == latest_score and @beats(latest, @starting_score())
+  }
+
+  if self is :satisfy(_) { return false }
+  score = saved_score else return false
+
+  // Once a solution has reached a set score, that's only needed in place of a better starting
+  // score.
+  @beats(score, latest_score)
+    or (saved_score == latest_score and not @beats(score, @starting_score()))
 }
 
 // Whether a state's bound fails to beat the score to beat. With no such score, it isn't asked for.
