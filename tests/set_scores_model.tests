@@ -1,6 +1,6 @@
 // Searches of the model's trees that are set any scores, better or worse, at any time.
-import departures { Search, Solution }
-import ./model { Bound, Ranks, ScoredKind, Setting, Tree, TrueBound, score_of }
+import departures { Checkpoint, Search, Solution }
+import ./model { Bound, Ranks, ScoredKind, Setting, StartingScore, Tree, TrueBound, score_of }
 import ./searches { Storage, stored }
 
 fn set_those_due(edit search: Search<Ranks>, settings: [Setting], count: Int) {
@@ -52,7 +52,7 @@ test "a search that has ended has left no path that beats its score, even if it 
   kind: ScoredKind,
   bound: TrueBound?,
   settings: List<(Setting, Bool)>,
-  last_score: model.StartingScore,
+  last_score: StartingScore,
 ) {
   var search = searches.new(tree, kind, bound: bound)
   for (setting, rewinds) in settings {
@@ -109,4 +109,89 @@ test "a search that cuts nothing off gives what it would with no limit" (
   }
 
   expect unlimited.is_exhausted()
+}
+
+// A score to set, and then a step to go to, by its checkpoint and saved score.
+data Jump { stray_score: StartingScore?, step: u8 }
+type Jumps = List<Jump> where it.size <= 6
+
+test "a saved score resumes the model's visits, whatever was set or restored before" (
+  tree: Tree,
+  kind: ScoredKind,
+  bound: Bound?,
+  settings: List<Setting>,
+  jumps: Jumps,
+  storage: Storage,
+) {
+  visits = tree.visits(kind, bound, settings)
+  var steady = searches.new(tree, kind, bound: bound), resumed = copy steady
+  var checkpoints = List<Checkpoint>()
+  for step in 0..visits.size {
+    set_those_due(edit steady, settings, step)
+    checkpoints.push(steady.checkpoint())
+    _ = steady.advance(max_steps: 1)
+  }
+
+  for jump in jumps {
+    if jump.stray_score is some(score) { resumed.set_score_to_beat(score) }
+    first = Int(jump.step) % visits.size
+    resumed.restore_with_score(stored(checkpoints[first], storage), visits[first].to_beat)
+    for visit in visits[first..] {
+      expect resumed.score_to_beat() == visit.to_beat
+      expect resumed.collect(max_steps: 1).map(solution => solution.state)
+        == if visit.outcome == :solution { [visit.state] } else { [] }
+      set_those_due(edit resumed, settings, resumed.steps)
+    }
+
+    expect resumed.is_exhausted() and resumed.steps == visits.size
+    expect resumed.pruned == visits.count(visit => visit.outcome == :pruned)
+    expect resumed.latest == steady.latest and resumed.tally == steady.tally
+  }
+}
+
+fn accepts_alone(take search: Search<Ranks>, checkpoint: Checkpoint, set_first: Int?) -> Bool {
+  if set_first is some(score) { search.set_score_to_beat(score) }
+  search.restore(checkpoint) catch :goal { return false }
+  true
+}
+
+test "a wrong saved score is only accepted where it can't be told from a set one" (
+  tree: Tree,
+  kind: ScoredKind,
+  bound: Bound?,
+  settings: List<Setting>,
+  steps: model.Count,
+) {
+  new = searches.new(tree, kind, bound: bound)
+  var search = copy new
+  for step in 0..steps {
+    set_those_due(edit search, settings, step)
+    _ = search.advance(max_steps: 1)
+  }
+
+  checkpoint = search.checkpoint()
+  latest_score = if search.latest is some(latest) {
+    score_of(latest.state, tree.seed)
+  } else {
+    none
+  }
+
+  needs_set_score = not accepts_alone(new, checkpoint, none)
+  for score in -11..=10 {
+    is_worse = latest_score is some(other) and kind.beats(other, score)
+    fits = if needs_set_score {
+      not is_worse and accepts_alone(new, checkpoint, score)
+    } else {
+      search.score_to_beat() == score
+    }
+
+    var resumed = copy new
+    if fits {
+      resumed.restore_with_score(checkpoint, score)
+      expect resumed.score_to_beat() == score
+    } else {
+      expect resumed.restore_with_score(checkpoint, score) fails :goal
+      expect resumed.score_to_beat() == new.score_to_beat() and resumed.steps == 0
+    }
+  }
 }
