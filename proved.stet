@@ -414,7 +414,7 @@ pub fn highest(
 pub type Change = next | advance(Limits) | collect(Limits) | set(Int) | restore(Checkpoint)
 
 // Once a score is set, every solution beats it, whatever the bound, whatever checkpoint is restored
-// and whatever other score is set, unless that's before the first step.
+// alone, and whatever other score is set, unless that's before the first step.
 pub fn gather_after_setting(
   edit search: Search<Int>,
   score: Int,
@@ -507,6 +507,20 @@ pub fn gather_with_and_without_resuming(
   if is_set_again and search.score_to_beat() is some(score) { restored.set_score_to_beat(score) }
   restored.restore(search.checkpoint())
 
+  // If it's accepted, even without the score, it changes no solution and no count.
+  gather_alike(search, restored, calls, other_calls)
+}
+
+// Runs two searches that stand in the same place through different calls.
+pub fn gather_alike(
+  search: Search<Int>,
+  restored: Search<Int>,
+  calls: [Call],
+  other_calls: [Call],
+) -> ProofOnly<Bool> {
+  proved require restored.stands_with(search)
+  claim if succeeds { result } else { fails :steps }
+
   var one = copy search, other = copy restored
   ours = gather(edit one, search, calls)
   theirs = gather(edit other, restored, other_calls)
@@ -514,10 +528,9 @@ pub fn gather_with_and_without_resuming(
   proof search.runs_agree(one, ours, other, theirs)
   proof search.runs_agree(other, theirs, one, ours)
 
-  // If it's accepted, even without the score, it changes no solution and no count.
+  // They give the same solutions, in the same steps and with the same pruned visits.
   proof_only(
-    restored.stands_with(search)
-      and (every at in 0..min(ours.size, theirs.size) { identical(ours[at], theirs[at]) })
+    (every at in 0..min(ours.size, theirs.size) { identical(ours[at], theirs[at]) })
       and (if one.is_exhausted() { ours.size >= theirs.size and one.steps >= other.steps })
       and (if other.is_exhausted() { theirs.size >= ours.size and other.steps >= one.steps })
       and if one.steps == other.steps { one.pruned == other.pruned and ours.size == theirs.size }
@@ -531,7 +544,16 @@ pub fn resumed_with_score(search: Search<Int>, spare: Search<Int>) -> Search<Int
     spare.problem().without_set_score(),
     search.problem().without_set_score(),
   )
+
+  // So by `gather_alike`, it changes no solution and no count.
   claim if search.steps <= 1 << 55 { succeeds and result.stands_with(search) } else { fails :steps }
+
+  // Nor does it leave a solution or a better path behind, or make the search wrong about its cuts.
+  claim if succeeds and search.has_missed_nothing() { result.has_missed_nothing() }
+  claim if succeeds and search.is_right_about_cuts() { result.is_right_about_cuts() }
+  claim if succeeds and search.problem().has_none_better_before(search.latest) {
+    result.problem().has_none_better_before(result.latest)
+  }
 
   var restored = copy spare
   restored.restore_with_score(search.checkpoint(), search.score_to_beat())
