@@ -4,6 +4,7 @@ import runtime
 import sim
 import tasks
 import ./letters { Letter, as_float, options_of }
+import ./model { Ranks, ScoredKind, Tree }
 
 fn everywhere<State>(_state: State, bound: F64) -> F64 { bound }
 
@@ -43,4 +44,26 @@ test "for the highest score, it names plus infinity, which prunes nothing" {
   expect advised_bound(highest_letter(0.0 / 0.0)) == F64.infinity()
   var search = highest_letter(F64.infinity())
   expect search.collect().map(solution => solution.state) == [:d, :f] and search.pruned == 0
+}
+
+fn float_score(state: Ranks, seed: u32) -> F64? { F64(try model.score_of(state, seed)) }
+
+fn by_float(tree: Tree, kind: ScoredKind, bound: F64) -> Search<Ranks, F64> {
+  options = model.options_of(_, tree.seed)
+  score = float_score(_, tree.seed)
+  bound_of = everywhere<Ranks>(_, bound)
+  (weights, limit, starting) =
+    (tree.weights(), tree.max_depth, tree.starting_score.map(it => F64(it)))
+  if kind == :lowest {
+    departures.minimize(Ranks(), options, score, weights, "", limit, starting, bound_of)
+  } else {
+    departures.maximize(Ranks(), options, score, weights, "", limit, starting, bound_of)
+  }
+}
+
+test "doing as the panic says loses no solution of any search" (tree: Tree, kind: ScoredKind) {
+  // With a starting score, the first step asks for the bound.
+  bound = try advised_bound(by_float(Tree { ..tree, starting_score: 0 }, kind, 0.0 / 0.0))
+  var search = by_float(tree, kind, bound)
+  expect search.collect() == tree.solutions_for(kind) and search.pruned == 0
 }
