@@ -106,7 +106,8 @@ While there's a score to beat, each visit to a state first asks for its bound. I
 the score, the state is *pruned*. That takes one step: its options aren't asked for, it isn't scored
 or cut off, and the choices below it cause no later round. A true bound changes no solution. **An
 untrue bound may lose solutions,** even the best, and the search can't tell. Those that you do get
-are still true to their paths, in order and each better than the last.
+are still true to their paths, in order and each better than the last. If your scores are floats and
+a state has no bound, return minus infinity to `minimize`, and plus infinity to `maximize`.
 
 **Setting the score to beat.** If you come by a good answer elsewhere, tell a search by score, at
 any time between calls and as often as you like. With the demo's search:

@@ -159,7 +159,11 @@ pub fn Goal.prunes<State, Score: Ordered + Owned>(self, state: State, best: Scor
   to_beat = @score_to_beat(best) else return false
   bound = @bound_of(state) else return false
   if is_nan(bound) {
-    panic("a bound is NaN: return an infinity for a state that has no bound")
+    if self is :maximize(_) {
+      panic("a bound is NaN: return plus infinity for a state that has no bound")
+    } else {
+      panic("a bound is NaN: return minus infinity for a state that has no bound")
+    }
   }
 
   not @prefers(bound, to_beat)
