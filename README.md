@@ -7,6 +7,8 @@ where it departed, and a tally shows where the advice tends to fail.
 ## Getting started
 Add this folder to your project with `stet add DIR local/departures`. Then write a function that
 lists a state's options, most trusted first, and a test. A state with no options is finished.
+**Only finished states are tested or scored, so you must list no options for a goal.** If you list
+any, the search goes straight past it.
 
 ```stet
 import local/departures
@@ -74,7 +76,8 @@ make it cost 1 at depths 0 and 1, and 3 from there on.
 **Depth.** Start a search with `max_depth: 5` to allow a path at most 5 moves, counting forced ones.
 It may be 0. A state at the limit that has no options is finished, as usual. One that has options is
 *cut off*: it's never tested, scored or returned, and the search goes on to the next path. If a
-search ends with no solution, `has_cut_off` tells "there's none this short" from "there's none".
+search ends with no solution, `has_cut_off` tells "no finished path this short is one" from "no
+finished path is one". Neither says anything of a goal that has options, which no limit would find.
 
 **A starting score.** Start a search by score with `starting_score: 100` to get only solutions that
 beat 100. A tie isn't enough, even for the greedy path. The starting score is no solution itself,

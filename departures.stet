@@ -155,7 +155,8 @@ pub Mismatch is Shown {
   }
 }
 
-// Searches for the finished states that pass a test.
+// Searches for the finished states that pass a test. No other state is tested, so list no options
+// for a goal.
 //
 // `options_of` lists the states that can follow one, from most to least trusted. `weights` says
 // what a departure costs at each depth, and its last item also serves for every depth after that.

@@ -51,6 +51,22 @@ test "a path may have as many moves as the limit, counting forced ones" {
   expect short.advance() == :exhausted and short.has_cut_off
 }
 
+fn add_or_double(number: Int) -> List<Int> { [number + 1, number * 2] }
+
+fn is_three(number: Int) -> Bool { number == 3 }
+
+fn stop_at_three(number: Int) -> List<Int> {
+  if is_three(number) { [] } else { add_or_double(number) }
+}
+
+test "a goal is only found if it has no options" {
+  var passing = departures.satisfy(1, add_or_double, is_three, max_depth: 4)
+  expect passing.collect().is_empty() and passing.has_cut_off
+
+  var stopping = departures.satisfy(1, stop_at_three, is_three, max_depth: 4)
+  expect stopping.collect().map(solution => (solution.state, solution.total)) == [(3, 0), (3, 1)]
+}
+
 test "rewinding forgets a state that was cut off later" {
   var search = maze(5)
   _ = search.collect(max_steps: 5)
