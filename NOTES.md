@@ -46,17 +46,17 @@ order. A bound gets a search to a place in fewer steps.
 - A starting score that's NaN is a panic as the search is started, before any step.
 - Restored alone, a checkpoint that has no solution yet takes its score to beat from the search that
   restores it.
-- A search that's been set a score worse than its starting score refuses, with `:goal`, a checkpoint
-  alone that has taken steps against the starting score and has no solution yet.
+- If a search has been set a score worse than its starting score, `restore` refuses, with `:goal`, a
+  checkpoint that has taken steps against the starting score and has no solution yet.
 - Setting a score that's NaN is a panic even if the search has ended.
 - A saved score that's NaN is a panic even if its checkpoint would be refused.
 - A checkpoint keeps the tally, the step count and the latest solution, but no call's `max_steps` or
   `max_total`.
 - A checkpoint from before the kind of search was saved is accepted by any kind that it fits.
-- Restoring an earlier checkpoint rewinds the search, which then gives the later solutions again, and
-  forgets what it cut off or pruned later. If I restore it alone, the search keeps the best score
-  that I've set, even one that was no better than the latest solution's, and gives only the solutions
-  that beat it.
+- Restoring an earlier checkpoint rewinds the search, which then gives the later solutions again,
+  and forgets what it cut off or pruned later. If I restore it alone, the search keeps the best
+  score that I've set, even one that was no better than the latest solution's, and gives only the
+  solutions that beat it.
 - Keeping a checkpoint undamaged is the job of whatever stores it.
 - A saved checkpoint can't be read if:
   - its path costs more than its round allows, or it has ended in the middle of a round;

@@ -65,6 +65,7 @@ keeps your functions, so pass them by name, with any data that they need, as in 
 | `has_cut_off` | Whether the depth limit has cut off any state so far |
 | `pruned` | How many visits a bound has pruned so far |
 | `checkpoint()`, `restore(checkpoint)` | A way to resume later, even in another process |
+| `restore_with_score(checkpoint, saved_score)` | The way to resume a search by score |
 
 A solution has its `state`, its `total` departure, its `departures` and its whole `path`. Among
 solutions with the same total, the one that departs earlier comes first, and then the one that takes
@@ -76,8 +77,8 @@ make it cost 1 at depths 0 and 1, and 3 from there on.
 **Depth.** Start a search with `max_depth: 5` to allow a path at most 5 moves, counting forced ones.
 It may be 0. A state at the limit that has no options is finished, as usual. One that has options is
 *cut off*: it's never tested, scored or returned, and the search goes on to the next path. If a
-search ends with no solution, `has_cut_off` tells "no finished path this short is one" from "no
-finished path is one". Neither says anything of a goal that has options, which no limit would find.
+search ends with no solution, `has_cut_off` says whether a deeper limit might find one. No limit
+finds a goal that you list options for, however near the start it is.
 
 **A starting score.** Start a search by score with `starting_score: 100` to get only solutions that
 beat 100. A tie isn't enough, even for the greedy path. The starting score is no solution itself,
@@ -124,7 +125,8 @@ The search carries on from where it is, and any bound prunes against your score 
 Like a starting score, it's no solution, so `latest` and the tally stay as they were. A search that
 has ended stays ended. **After the first step, a score that's worse than the score to beat leaves
 that as it is,** since the search can't go back for the paths that it has ruled out. Before the
-first step, or after a rewind to there, any score replaces a starting score or one that you set.
+first step, or after a rewind to there, any score replaces a starting score or one that you set. To
+take back a mistaken score, restore an earlier checkpoint with its saved score, as below.
 
 **Pausing.** A call's two limits are optional. `max_steps` counts this call's visits to states, and
 `max_total` is the most total departure to try. To carry on, call again, or save a checkpoint as
@@ -145,22 +147,37 @@ limit. It also fails if the kind or the weights differ, if the current path or t
 no longer fits, or if the count of steps is impossibly high.
 
 It fails with `:goal` if only one of the two searches has a starting score, or if the checkpoint's
-latest solution doesn't beat this search's and no set score took its place. **Starting scores are
-otherwise not compared, so they belong in the name.** A checkpoint that has pruned nothing resumes
-with or without a bound, so you can speed up a search that's under way. If it has pruned, a search
-with no bound fails with `:bound`, after every other mismatch.
+latest solution doesn't beat this search's and no set score took its place. **A checkpoint
+doesn't hold its starting score, so that belongs in the name.** A checkpoint that has pruned nothing
+resumes with or without a bound, so you can speed up a search that's under way. If it has pruned, a
+search with no bound fails with `:bound`, after every other mismatch.
 
-**If you set scores, save `score_to_beat()` beside the checkpoint, and set it before you restore:**
+**Resuming a search by score.** Save `score_to_beat()` beside the checkpoint, exactly, and even if
+it's none. That's the checkpoint's *saved score*. Restore the two in one call:
 ```stet
-(checkpoint, score) = (search.checkpoint(), search.score_to_beat())
+(checkpoint, saved_score) = (search.checkpoint(), search.score_to_beat())
 
 var resumed = search_for_shortest()
-if score is some(known) { resumed.set_score_to_beat(known) }
-resumed.restore(checkpoint)
+resumed.restore_with_score(checkpoint, saved_score)
 ```
-If you forget, and the search needs that score, `restore` fails with `:goal`. It can't always tell
-if you set a different one, and a worse one may lose solutions or give ones that you'd ruled out. A
-score that's set stays set through `restore`, even if that rewinds the search to before you set it.
+The saved score is then the score to beat. **Whatever you had set or restored on that search is
+forgotten, even a better score.** The call refuses the same mismatches as `restore`, and a refusal
+changes nothing. It also fails with `:goal` if the score doesn't fit the checkpoint:
+- A checkpoint *needs a set score* if you had set one that no solution had reached, or if its latest
+  solution was only one because you replaced the starting score. Its saved score counts as set. That
+  can't be none, and has to beat any latest solution's score, or in the second case, at least tie.
+- For any other checkpoint, the saved score has to equal the latest solution's, or else this
+  search's starting score, or else be none. The search is left with no set score.
+
+Those checks have two limits, and either can lose solutions or give ones that you'd ruled out:
+- **A wrong score can't always be told from the one that you set.** If you set 5 after a solution
+  that scores 7, that checkpoint is accepted with 6 too. So write the two in one save.
+- **Reordered advice isn't noticed where the paths and the score still fit.** `latest` may then be a
+  state that you were never given. So list a state's options in the same order every time.
+
+`restore` alone still takes a search by score, but has no saved score to check. It fails with
+`:goal` if the checkpoint needs a set score and you haven't set one first. A score that's set stays
+set through it, even if it's refused, or rewinds the search to before you set it.
 
 **Names.** Give each problem its own name, which is any text, and has to match exactly. No name is
 the same as the empty name. States are never compared or saved, so problems with the same name, or
@@ -204,8 +221,9 @@ Whatever the bound:
   score to beat stays as it was. Setting one calls none of your functions, and leaves the search's
   place, its steps, its latest solution, its tally and its pruned count as they were.
 - Once you've set a score, every solution that the search goes on to find beats it, whatever
-  checkpoint you restore. The only way to undo that is to set a worse score while `steps` is 0, as
-  it is in a new search, or in one that you've rewound to its start.
+  checkpoint you restore alone. Only two things undo that: a checkpoint that's accepted with its
+  saved score, and a worse score that you set while `steps` is 0, as it is in a new search, or in
+  one that you've rewound to its start.
 - A step asks for the bound once if there's a score to beat, and otherwise not at all. It counts as
   pruned exactly if the bound doesn't beat that score, and then asks for no options or score.
 - The path that a search is on never goes deeper than its limit, and nor does a solution's.
@@ -219,12 +237,17 @@ Whatever the bound:
   a search with the same start, starting score, set score and functions, it gives exactly the search
   that made it. It's refused there only for another name, depth limit or kind of search, other
   weights or the limit on steps below.
-- If you set the saved `score_to_beat()` on a new search of the same problem, it accepts the
-  checkpoint, within that limit on steps. It then goes on to the same solutions, steps and pruned
-  visits. If you forget the score, it either does just the same, or fails with `:goal`.
+- Any search of the same problem accepts a checkpoint with its saved score, within that limit on
+  steps, whatever you had set or restored on it. It then goes on to the same solutions, steps and
+  pruned visits as the search that saved it.
+- So does a new search that's set the saved score, and then restores the checkpoint alone. If you
+  forget the score, it either does just the same, or fails with `:goal`.
+- A saved score is accepted only if it fits its checkpoint, as above. It's then the score to beat,
+  and no score that you had set before is left.
 - Another name is always refused with `:name`, and otherwise another depth limit with `:max_depth`.
   A checkpoint that has pruned is always refused by a search with no bound, and with `:bound`
-  exactly if nothing else is wrong. A `restore` that fails changes nothing.
+  exactly if nothing else is wrong. That goes for both calls, and either one changes nothing if it
+  fails, not even the score to beat.
 - A solution's `state`, `total` and `departures`, with each `advised` and `chosen`, are its path's.
 - The tally counts just the solutions that were given, and `trouble_spots` lists its rows that have
   departures, with the most first.
@@ -239,17 +262,17 @@ that the claims use.
 - Those that compare two runs, such as with and without a pause, a bound or a limit, cover a score
   that's set before the runs begin, but not one that's set during them.
 - They don't reach across a rewind to an older checkpoint, unless they say so. A rewound search
-  gives its later solutions again, but only those that beat any score that you've set, **even one
-  that you set just to resume.**
+  gives its later solutions again, but if you restore the checkpoint alone, only those that beat any
+  score that's set, **even a saved score that counts as set.**
 - They're checked for states and scores of type Int. That each solution is the next one, across
   calls and resumptions, is also checked for Text states with F64 scores. A program whose own claims
   rely on them proves them again for its types and functions. That fails if its score runs another
   search with the same types, and can if its function for options may overflow, though the program
   still works.
 - They take a checkpoint to be unedited, and from the same start, starting score and functions, with
-  any set score set again. After any other that's accepted, the solutions from there on are still
-  true to their paths, in order and never repeated, but some may be lost, and the counts and
-  `has_cut_off` may be wrong.
+  its own saved score, or any set score set again. After any other that's accepted, the solutions
+  from there on are still true to their paths, in order and never repeated, but some may be lost,
+  and the counts and `has_cut_off` may be wrong.
 
 **Only tested,** mostly on generated trees against a model that lists and sorts every path:
 - That a search of a finite tree, or with a depth limit, ends, and how many steps it takes.
@@ -258,14 +281,17 @@ that the claims use.
 - That a true bound that's added part way costs no steps.
 - That when scores are set part way, a true bound still changes and delays no solution, and a search
   that cuts nothing off still gives what it would with no limit.
+- That a search that's resumed with its saved score, and is then set more scores, does what the
+  original would.
+- That the infinity that's named in the panic for a NaN bound loses no solution.
 - That a search whose score is never set does what it did before scores could be set.
 - That a checkpoint saved by an earlier version still resumes, and that changing a number in a saved
   checkpoint causes no panic.
-- How `trouble_spots` breaks ties, and which of its other mismatches `restore` reports.
+- How `trouble_spots` breaks ties, and which of the other mismatches a refusal reports.
 
 **Checked at run time:** a weight outside 1 to 2^32 - 1, a `max_steps` or `max_depth` outside 0 to
-2^56, or a score, starting score, set score or bound that's NaN, is a panic. So is setting a score
-on a search by test. A saved checkpoint is refused as it's read if its parts contradict each other
-in one of the ways that [NOTES.md](NOTES.md) lists. It has no checksum, so an edit or damage that
-passes those checks isn't noticed. `restore` refuses a checkpoint that counts more than 2^55 steps,
-which would take over ten years.
+2^56, or a score, starting score, set score, saved score or bound that's NaN, is a panic. So is
+setting a score on a search by test. A saved checkpoint is refused as it's read if its parts
+contradict each other in one of the ways that [NOTES.md](NOTES.md) lists. It has no checksum, so an
+edit or damage that passes those checks isn't noticed. `restore` refuses a checkpoint that counts
+more than 2^55 steps, which would take over ten years.

@@ -26,8 +26,12 @@ test "a round from elsewhere spares the search those that are no better" {
   (checkpoint, to_beat) = (search.checkpoint(), search.score_to_beat())
 
   var resumed = search_for_shortest()
-  if to_beat is some(blocks) { resumed.set_score_to_beat(blocks) }
-  resumed.restore(checkpoint)
+  if each(true, false) {
+    resumed.restore_with_score(checkpoint, to_beat)
+  } else {
+    resumed.set_score_to_beat(try to_beat)
+    resumed.restore(checkpoint)
+  }
 
   var either = each(search, resumed)
   expect either.collect().map(solution => round_trip_blocks(solution.state)) == rounds

@@ -60,7 +60,19 @@ fn after_setting(known: F64) -> List<departures.Solution<Text>> {
   search.collect()
 }
 
+fn after_taking_back(mistaken: F64) -> List<departures.Solution<Text>> {
+  claim if succeeds { departures.in_order(result) }
+
+  var search = departures.minimize(Text(), spell(_, "91"), as_float)
+  _ = search.next()
+  (checkpoint, saved_score) = (search.checkpoint(), search.score_to_beat())
+  search.set_score_to_beat(mistaken)
+  search.restore_with_score(checkpoint, saved_score)
+  search.collect()
+}
+
 fn main() {
+  Console.print("{after_taking_back(15.0).map(it => it.total)}")
   Console.print("{after_setting(15.0).map(it => it.total)}")
   Console.print("{ever_lower_than(50.0).map(it => it.total)}")
   Console.print("{ways_after_a_pause().map(way => way.total)} {ever_lower().map(it => it.total)}")
@@ -68,6 +80,7 @@ fn main() {
 END
 
 stet prove --thorough
-test "$(stet run src/main.stet)" = "[2]
+test "$(stet run src/main.stet)" = "[1, 2]
+[2]
 [1, 2]
 [1, 2] [0, 1, 2]"
