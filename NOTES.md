@@ -1,39 +1,34 @@
 # Notes
 
 ## Rules that must always hold
-1. Solutions come out in order of total departure.
-2. If following my advice all the way works within any depth limit, and beats any score to beat,
-   that's the first solution, unless an untrue bound loses it.
-3. I never get the same path twice.
-4. No path is skipped: a search that has moved past a total has tried every finished path with that
-   total, within any depth limit, apart from those that its bound pruned.
-5. Whatever the bound, pausing and resuming changes no solution, no count of steps and no count of
-   pruned visits, even from a saved checkpoint.
-6. A solution's departures and total are those of its path, and the tally counts just the solutions
-   that I was given.
-7. A checkpoint that a search really saved can always be read, even by a later version.
-8. A checkpoint is never restored into a search with another name or depth limit, and a refusal
-   changes nothing, not even the score to beat.
-9. A search never goes deeper than its limit, and with a true bound or none, misses no solution
-   within it.
-10. A search that has ended and says that it cut nothing off has given exactly the solutions that it
-    would with no limit, however it was paused and resumed.
-11. With a true bound, a search gives exactly the solutions and the tally that it would without it,
-    and none of them takes more steps.
-12. A search that has ended, with a true bound or none, has left no finished path within its depth
-    limit that beats its score to beat.
-13. Once I've set a score, every solution that the search goes on to find beats it, unless I replace
-    it before the first step, or a checkpoint is accepted with its saved score.
-14. Setting a score takes no step, calls none of my functions, and leaves the latest solution, the
-    tally and the pruned count as they were.
-15. A search whose score I never set gives the same solutions in the same steps as it did before
-    scores could be set.
-16. Restored with its saved score into a search of the same problem, a checkpoint gives the same
-    solutions, steps and pruned count as the search that saved it, whatever I had set or restored
-    before.
-17. Once a checkpoint is accepted with a saved score, the score to beat equals that score.
+1. **Order.** Solutions come out in order of total departure, and I never get the same path twice.
+2. **Greedy first.** If following my advice all the way works within any depth limit, and beats any
+   score to beat, that's the first solution, unless an untrue bound loses it.
+3. **Nothing missed.** A search that has moved past a total has tried every finished path with that
+   total, within any depth limit, apart from those that its bound pruned. So with a true bound or
+   none it misses no solution, and once it has ended, no such path of any total beats its score to
+   beat.
+4. **True reports.** A solution's departures and total are those of its path, and the tally counts
+   just the solutions that I was given.
+5. **Resuming.** Whatever the bound, pausing and resuming changes no solution, no count of steps and
+   no count of pruned visits, even from a saved checkpoint. With its saved score, that holds in any
+   search of the same problem, whatever I had set or restored before. Once a checkpoint is accepted
+   with a saved score, the score to beat equals that score.
+6. **Readable checkpoints.** A checkpoint that a search really saved can always be read, even by a
+   later version.
+7. **Refusals.** A checkpoint is never restored into a search with another name or depth limit, and
+   a refusal changes nothing, not even the score to beat.
+8. **Depth limit.** A search never goes deeper than its limit. One that has ended and says that it
+   cut nothing off has given exactly the solutions that it would with no limit, however it was
+   paused and resumed.
+9. **True bound.** With a true bound, a search gives exactly the solutions and the tally that it
+   would without it, and none of them takes more steps.
+10. **Set score.** Once I've set a score, every solution that the search goes on to find beats it,
+    unless I replace it before the first step, or a checkpoint is accepted with its saved score.
+    Setting it takes no step, calls none of my functions, and leaves the latest solution, the tally
+    and the pruned count as they were.
 
-Rules 5, 10 and 11 compare searches that are set the same scores at the same places in the tree's
+Rules 5, 8 and 9 compare searches that are set the same scores at the same places in the tree's
 order. A bound gets a search to a place in fewer steps.
 
 ## Other rules

@@ -284,7 +284,6 @@ that the claims use.
 - That a search that's resumed with its saved score, and is then set more scores, does what the
   original would.
 - That the infinity that's named in the panic for a NaN bound loses no solution.
-- That a search whose score is never set does what it did before scores could be set.
 - That a checkpoint saved by an earlier version still resumes, and that changing a number in a saved
   checkpoint causes no panic.
 - How `trouble_spots` breaks ties, and which of the other mismatches a refusal reports.
