@@ -46,8 +46,13 @@ fn lowest_below(word: Text) -> F64 { word.pad_end(2, '1').to_float() else panic(
 fn ever_lower_than(starting_score: F64) -> List<departures.Solution<Text>> {
   claim departures.in_order(result)
 
-  var search =
-    departures.minimize(Text(), spell(_, "91"), as_float, [], "", none, starting_score, lowest_below)
+  var search = departures.minimize(
+    Text(),
+    spell(_, "91"),
+    as_float,
+    starting_score: starting_score,
+    bound_of: lowest_below,
+  )
   search.collect()
 }
 

@@ -40,7 +40,7 @@ test "the bound is asked at each visit once there's a score to beat, and not by 
   sim.allow_panics(5)
   var search = bounded(), asking_steps = List<Int>()
   for step in 1..=9 {
-    var probe = bounded(bound: panicking_bound)
+    var probe = lowest(bound: panicking_bound)
     probe.restore(search.checkpoint())
     _ = tasks.isolated(() => {
       var stepped = copy probe
@@ -63,7 +63,7 @@ test "even the start can be pruned" {
 
 test "a pruned state isn't cut off, even at the depth limit" {
   (starting_score, pruned, has_cut_off) = each((4, 3, false), (5, 1, true))
-  var search = bounded(starting_score, max_depth: 1)
+  var search = bounded(max_depth: 1, starting_score: starting_score)
   expect search.collect().is_empty() and search.steps == 5
   expect search.pruned == pruned and search.has_cut_off == has_cut_off
 }
@@ -73,7 +73,7 @@ fn untrue_of_b(letter: Letter) -> Int {
 }
 
 test "an untrue bound loses a solution" {
-  var search = bounded(bound: untrue_of_b)
+  var search = lowest(bound: untrue_of_b)
   expect with_totals(search.collect()) == [(:d, 0)] and search.steps == 6 and search.pruned == 2
 }
 
@@ -124,10 +124,10 @@ test "a missing bound is the last mismatch" {
   var search = bounded(starting_score: 8)
   _ = search.collect()
   (other, mismatch) = each<(Search<Letter>, Mismatch)>(
-    (departures.minimize(Letter.a, options_of, score_of, name: "x", starting_score: 8), :name),
-    (departures.minimize(Letter.a, options_of, score_of, [], "", 2, 8), :max_depth),
-    (departures.minimize(Letter.a, options_of, score_of, [2], starting_score: 8), :weights),
-    (departures.minimize(Letter.b, options_of, score_of, starting_score: 8), :options),
+    (lowest(name: "x", starting_score: 8), :name),
+    (lowest(max_depth: 2, starting_score: 8), :max_depth),
+    (lowest(weights: [2], starting_score: 8), :weights),
+    (lowest(start: :b, starting_score: 8), :options),
     (lowest(), :goal),
     (lowest(starting_score: 4), :goal),
     (lowest(starting_score: 8), :bound),

@@ -2,7 +2,7 @@ import bytes
 import departures { Checkpoint, Mismatch, Search }
 import json
 import ./model { Bound, Kind, Tree }
-import ./searches
+import ./searches { spell, spelling, spelling_under_way }
 
 type Stride = Int where 1 <= it <= 30
 
@@ -56,26 +56,13 @@ test "a checkpoint is only restored into its own kind of search, wherever it was
   }
 }
 
-fn spell(word: Text, letters: Str, size: Int) -> List<Text> {
-  if word.size == size { [] } else { letters.chars.map(letter => "{word}{letter}") }
-}
-
-fn is_not(word: Text, banned: Str) -> Bool { word != banned }
-
-// This has found "aa", and is about to visit "b".
-fn spelling_under_way() -> Search<Text> {
-  var search = departures.satisfy(Text(), spell(_, "ab", 2), is_not(_, "bb"))
-  _ = search.collect(max_steps: 4)
-  search
-}
-
 test "another search's checkpoint is refused, and changes nothing" {
   (other, mismatch) = each<(Search<Text>, Mismatch)>(
-    (departures.satisfy(Text(), spell(_, "ab", 2), is_not(_, "bb"), [2]), :weights),
-    (departures.satisfy(Text(), spell(_, "abc", 2), is_not(_, "bb")), :options),
-    (departures.satisfy(Text(), spell(_, "ab", 1), is_not(_, "bb")), :options),
-    (departures.satisfy(Text(), spell(_, "ab", 3), is_not(_, "bb")), :options),
-    (departures.satisfy(Text(), spell(_, "ab", 2), is_not(_, "aa")), :goal),
+    (spelling(weights: [2]), :weights),
+    (spelling(letters: "abc"), :options),
+    (spelling(size: 1), :options),
+    (spelling(size: 3), :options),
+    (spelling(banned: "aa"), :goal),
   )
 
   var search = copy other, untouched = copy other
@@ -86,25 +73,10 @@ test "another search's checkpoint is refused, and changes nothing" {
 fn as_number(word: Text) -> Int? { word.to_int() }
 
 test "a search for the highest score refuses the checkpoint of one for the lowest" {
-  var lowest = departures.minimize(Text(), spell(_, "123", 1), as_number)
+  var lowest = departures.minimize(Text(), spell(_, letters: "123", size: 1), as_number)
   _ = lowest.collect()
 
-  var highest = departures.maximize(Text(), spell(_, "123", 1), as_number)
+  var highest = departures.maximize(Text(), spell(_, letters: "123", size: 1), as_number)
   expect highest.restore(lowest.checkpoint()) fails :goal
   expect highest.collect().last()?.state == "3"
-}
-
-test "a checkpoint that contradicts itself can't be read" {
-  (good, bad) = each(
-    (`"rank":1`, `"rank":2`),
-    (`"allowance":1`, `"allowance":0`),
-    (`"allowance":1`, `"allowance":1,"next_allowance":1`),
-    (`"weights":[]`, `"weights":[1,0]`),
-    (`"depth":1`, `"depth":0`),
-    (`"latest_path":[{"rank":0`, `"latest_path":[{"rank":1`),
-  )
-
-  saved = json.encode(spelling_under_way().checkpoint())
-  expect json.try_decode<Checkpoint>(saved) is not none
-  expect json.try_decode<Checkpoint>(saved.replace(good, bad)) is none
 }

@@ -1,14 +1,11 @@
 // Saved checkpoints that no search could have made.
 import bytes
 import codec
-import departures { Checkpoint, Search }
+import departures { Checkpoint }
 import json
 import ./letters
 import ./model { Bound, Kind, Tree }
-import ./searches { stamps }
-
-// The search in the README.
-fn paying_postage() -> Search<Int> { stamps(11) }
+import ./searches { spelling_under_way, stamps }
 
 fn saved_after(steps: Size, max_depth: Size? = none) -> Text {
   var search = stamps(11, max_depth: max_depth)
@@ -20,6 +17,19 @@ fn saved_after(steps: Size, max_depth: Size? = none) -> Text {
 fn edit_is_refused(saved: Str, good: Str, bad: Str) -> Bool {
   json.try_decode<Checkpoint>(saved) is not none
     and json.try_decode<Checkpoint>(saved.replace(good, bad)) is none
+}
+
+test "a checkpoint that contradicts itself can't be read" {
+  (good, bad) = each(
+    (`"rank":1`, `"rank":2`),
+    (`"allowance":1`, `"allowance":0`),
+    (`"allowance":1`, `"allowance":1,"next_allowance":1`),
+    (`"weights":[]`, `"weights":[1,0]`),
+    (`"depth":1`, `"depth":0`),
+    (`"latest_path":[{"rank":0`, `"latest_path":[{"rank":1`),
+  )
+
+  expect edit_is_refused(json.encode(spelling_under_way().checkpoint()), good, bad)
 }
 
 test "a position that would lose solutions can't be read" {
@@ -100,13 +110,13 @@ fn claiming_steps(steps: Size) -> Checkpoint {
 }
 
 test "a count of steps that would overflow isn't restored" {
-  var search = paying_postage()
+  var search = stamps(11)
   expect search.restore(claiming_steps(each(1 << 56, (1 << 55) + 1))) fails :steps
   expect search.collect().size == 3
 }
 
 test "a search with the most steps that can be restored runs on" {
-  var search = paying_postage()
+  var search = stamps(11)
   search.restore(claiming_steps(1 << 55))
   expect search.collect().size == 2 and search.steps > 1 << 55
 }
@@ -167,7 +177,7 @@ test "what the first version saved is still read and resumed" {
     each(json.decode<Checkpoint>(first_json), try bytes.try_decode<Checkpoint>(first_bytes))
   expect json.encode(checkpoint) == first_json
 
-  var search = paying_postage()
+  var search = stamps(11)
   search.restore(checkpoint)
   expect json.encode(search.checkpoint()) == second_json
   expect search.collect().map(solution => solution.total) == [1, 2]
@@ -182,7 +192,7 @@ test "what the second version saved is still read and resumed" {
   checkpoint =
     each(json.decode<Checkpoint>(second_json), try bytes.try_decode<Checkpoint>(second_bytes))
 
-  var search = paying_postage()
+  var search = stamps(11)
   search.restore(checkpoint)
   expect search.collect().map(solution => solution.total) == [1, 2]
 }
@@ -210,7 +220,7 @@ test "what the third to fifth versions saved is still resumed, and the fifth is 
   expect saved_after(7) == second_json
   expect codec.hex(bytes.encode(json.decode<Checkpoint>(second_json))) == fifth_hex
 
-  var search = paying_postage()
+  var search = stamps(11)
   saved = try codec.from_hex(each(third_hex, fourth_hex, fifth_hex))
   search.restore(try bytes.try_decode<Checkpoint>(saved))
   expect search.collect().map(solution => solution.total) == [1, 2]

@@ -1,6 +1,7 @@
 import departures { Search }
 import sim
 import tasks
+import ./letters { Letter }
 import ./model { DepthLimit, Kind, Tree }
 import ./searches { Storage, stamps, stored }
 
@@ -37,7 +38,7 @@ test "a depth limit frees a search from advice that goes in circles" {
 }
 
 test "a start that's finished is within a limit of 0" {
-  var search = maze(0, start: 2)
+  var search = maze(max_depth: 0, start: 2)
   expect search.collect() is [only] and only.total == 0 and only.path.is_empty()
   expect not search.has_cut_off
 }
@@ -68,7 +69,7 @@ test "a goal is only found if it has no options" {
 }
 
 test "rewinding forgets a state that was cut off later" {
-  var search = maze(5)
+  var search = maze(max_depth: 5)
   _ = search.collect(max_steps: 5)
   checkpoint = search.checkpoint()
   expect search.advance(max_steps: 1) == :paused and search.has_cut_off
@@ -77,16 +78,16 @@ test "rewinding forgets a state that was cut off later" {
   expect not search.has_cut_off
 }
 
-type Letter = a | b | c | d
-
-fn after_letter(letter: Letter) -> List<Letter> {
+// C is finished after one move, and D after two.
+fn lopsided(letter: Letter) -> List<Letter> {
   match letter {
     :a => [:b, :c]
     :b => [:d]
-    :c | :d => []
+    else => []
   }
 }
 
+// A and B would be the best, if a state that has options were scored.
 fn score_letter(letter: Letter) -> Int? { [0, 1, 5, 3][Int(letter)] }
 
 fn score_only_c(letter: Letter) -> Int? {
@@ -95,10 +96,10 @@ fn score_only_c(letter: Letter) -> Int? {
 }
 
 test "neither a state that's cut off nor one beyond it is scored" {
-  var unlimited = departures.minimize(Letter.a, after_letter, score_letter)
+  var unlimited = departures.minimize(Letter.a, lopsided, score_letter)
   expect unlimited.collect().map(solution => (solution.state, solution.total)) == [(:d, 0)]
 
-  var limited = departures.minimize(Letter.a, after_letter, score_only_c, max_depth: 1)
+  var limited = departures.minimize(Letter.a, lopsided, score_only_c, max_depth: 1)
   expect limited.collect().map(solution => (solution.state, solution.total)) == [(:c, 1)]
 }
 
@@ -110,11 +111,11 @@ test "a negative limit is a panic, as a negative max_steps is" {
 
 test "the maze resumes from every step, but only with its own limit" {
   storage = each(Storage.all)
-  var search = maze(5), steady = copy search
+  var search = maze(max_depth: 5), steady = copy search
   var remaining = steady.collect()
   loop {
     checkpoint = stored(search.checkpoint(), storage)
-    var resumed = maze(5)
+    var resumed = maze(max_depth: 5)
     resumed.restore(checkpoint)
     expect resumed.has_cut_off == search.has_cut_off
     expect resumed.collect() == remaining and resumed.has_cut_off

@@ -5,6 +5,7 @@ import sim
 import tasks
 import ./letters { Letter, as_float, options_of }
 import ./model { Ranks, ScoredKind, Tree }
+import ./searches
 
 fn everywhere<State>(_state: State, bound: F64) -> F64 { bound }
 
@@ -49,16 +50,13 @@ test "for the highest score, it names plus infinity, which prunes nothing" {
 fn float_score(state: Ranks, seed: u32) -> F64? { F64(try model.score_of(state, seed)) }
 
 fn by_float(tree: Tree, kind: ScoredKind, bound: F64) -> Search<Ranks, F64> {
-  options = model.options_of(_, tree.seed)
-  score = float_score(_, tree.seed)
-  bound_of = everywhere<Ranks>(_, bound)
-  (weights, limit, starting) =
-    (tree.weights(), tree.max_depth, tree.starting_score.map(it => F64(it)))
-  if kind == :lowest {
-    departures.minimize(Ranks(), options, score, weights, "", limit, starting, bound_of)
-  } else {
-    departures.maximize(Ranks(), options, score, weights, "", limit, starting, bound_of)
-  }
+  searches.by_score(
+    tree,
+    kind,
+    float_score(_, tree.seed),
+    starting_score: tree.starting_score.map(score => F64(score)),
+    bound: everywhere<Ranks>(_, bound),
+  )
 }
 
 test "doing as the panic says loses no solution of any search" (tree: Tree, kind: ScoredKind) {

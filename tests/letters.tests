@@ -1,7 +1,7 @@
 // A small tree to search by score. A has options B and C, B has D and E, and C has F and G.
 import bytes
 import codec
-import departures { Checkpoint, Search, Solution }
+import departures { Checkpoint, Search, Solution, Weight }
 import json
 import ./searches
 
@@ -28,18 +28,22 @@ pub fn score_of(letter: Letter) -> Int? { letter.score }
 
 pub fn as_float(letter: Letter) -> F64? { F64(try letter.score) }
 
-pub fn lowest(starting_score: Int? = none) -> Search<Letter> {
-  departures.minimize(Letter.a, options_of, score_of, starting_score: starting_score)
-}
-
 pub fn bound_of(letter: Letter) -> Int { letter.bound }
 
-pub fn bounded(
-  starting_score: Int? = none,
+pub fn lowest(
+  start: Letter = :a,
+  weights: [Weight] = [],
+  name: Str = "",
   max_depth: Size? = none,
-  take bound: fn(Letter) -> Int = bound_of,
+  starting_score: Int? = none,
+  take bound: (fn(Letter) -> Int)? = none,
 ) -> Search<Letter> {
-  departures.minimize(Letter.a, options_of, score_of, [], "", max_depth, starting_score, bound)
+  departures.minimize(start, options_of, score_of, weights, name, max_depth, starting_score, bound)
+}
+
+// Like `lowest`, with the table's true bound.
+pub fn bounded(max_depth: Size? = none, starting_score: Int? = none) -> Search<Letter> {
+  lowest(max_depth: max_depth, starting_score: starting_score, bound: bound_of)
 }
 
 fn negated_score(letter: Letter) -> Int? { -(try letter.score) }

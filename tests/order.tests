@@ -1,32 +1,27 @@
 import departures { Departure }
 import ./model { Tree }
-import ./searches
+import ./searches { after_a_stamp, stamps }
 
 test "solutions are the model's, in the model's order" (tree: Tree) {
-  var search = searches.for_passing(tree)
+  var search = searches.new(tree, :passing)
   for solution in tree.solutions() { expect search.next() == solution }
   expect search.next() is none
   expect search.next() is none
 }
 
-// The advice is to pay with the largest coin that fits.
-fn after_a_coin(owed: Int) -> List<Int> { [owed - 5, owed - 3].filter(rest => rest >= 0) }
-
-fn is_paid(owed: Int) -> Bool { owed == 0 }
-
 test "the greedy solution is first if it works" {
-  var search = departures.satisfy(13, after_a_coin, is_paid, weights: [9, 1])
+  var search = stamps(13, weights: [9, 1])
   expect search.next() is some(first) and first.total == 0 and first.departures.is_empty()
 }
 
 test "a solution says where it departed" {
-  var search = departures.satisfy(11, after_a_coin, is_paid)
+  var search = stamps(11)
   expect search.next()?.departures == [Departure { depth: 0, rank: 1, advised: 6, chosen: 8 }]
   expect search.next()?.departures == [Departure { depth: 1, rank: 1, advised: 1, chosen: 3 }]
 }
 
 test "each path to the same state is a solution of its own" {
-  var search = departures.satisfy(8, after_a_coin, is_paid)
+  var search = stamps(8)
   expect search.next()?.total == 0
   expect search.next()?.total == 1
   expect search.next() is none
@@ -34,7 +29,7 @@ test "each path to the same state is a solution of its own" {
 
 test "a start that's finished is the only candidate" {
   owed = each(0, 1)
-  var search = departures.satisfy(owed, after_a_coin, is_paid)
+  var search = stamps(owed)
   if owed == 0 { expect search.next() is some(only) and only.path.is_empty() }
   expect search.next() is none
 }
@@ -42,7 +37,7 @@ test "a start that's finished is the only candidate" {
 fn is_even(owed: Int) -> Bool { owed % 2 == 0 }
 
 test "a state that has options isn't a solution, even if it would pass" {
-  var search = departures.satisfy(4, after_a_coin, is_even)
+  var search = departures.satisfy(4, after_a_stamp, is_even)
   expect search.next() is none
 }
 

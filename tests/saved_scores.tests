@@ -31,12 +31,8 @@ test "resuming from a later checkpoint doesn't stop an earlier one from giving i
   expect remaining(edit search) == [:e] and search.steps == 8 and search.pruned == 2
 }
 
-fn named(name: Str) -> Search<Letter> {
-  departures.minimize(Letter.a, options_of, score_of, name: name)
-}
-
 test "a checkpoint that's refused for its name doesn't leave its score behind" {
-  var monday = named("monday"), tuesday = named("tuesday")
+  var monday = lowest(name: "monday"), tuesday = lowest(name: "tuesday")
   monday.set_score_to_beat(3)
   expect tuesday.restore_with_score(monday.checkpoint(), 3) fails :name
   expect tuesday.score_to_beat() is none and remaining(edit tuesday) == [:d, :e]
@@ -138,10 +134,10 @@ test "a search whose starting score was replaced by a worse one is resumed and r
 
 test "a wrong score is reported after every other mismatch but a missing bound" {
   (other, mismatch) = each<(Search<Letter>, Mismatch)>(
-    (departures.minimize(Letter.b, options_of, score_of, [2], "x", 2, 8), :name),
-    (departures.minimize(Letter.b, options_of, score_of, [2], "", 2, 8), :max_depth),
-    (departures.minimize(Letter.b, options_of, score_of, [2], starting_score: 8), :weights),
-    (departures.minimize(Letter.b, options_of, score_of, starting_score: 8), :options),
+    (lowest(start: :b, weights: [2], name: "x", max_depth: 2, starting_score: 8), :name),
+    (lowest(start: :b, weights: [2], max_depth: 2, starting_score: 8), :max_depth),
+    (lowest(start: :b, weights: [2], starting_score: 8), :weights),
+    (lowest(start: :b, starting_score: 8), :options),
     (lowest(starting_score: 8), :goal),
   )
 

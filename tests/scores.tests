@@ -5,7 +5,7 @@ import ./model { Tree }
 import ./searches
 
 test "minimizing gives each path that's lower than all before it" (tree: Tree) {
-  var search = searches.for_lowest(tree)
+  var search = searches.new(tree, :lowest)
   expected = tree.record_breakers((a, b) => a < b)
   expect search.collect() == expected
   expect search.latest == expected.last()
@@ -13,7 +13,7 @@ test "minimizing gives each path that's lower than all before it" (tree: Tree) {
 }
 
 test "maximizing gives each path that's higher than all before it" (tree: Tree) {
-  var search = searches.for_highest(tree)
+  var search = searches.new(tree, :highest)
   expect search.collect() == tree.record_breakers((a, b) => a > b)
 }
 

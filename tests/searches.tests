@@ -1,17 +1,29 @@
-// Real searches of the model's trees and of the README's, and the ways to keep their checkpoints.
+// Real searches of the model's trees, of stamps and of words, and the ways to keep their
+// checkpoints.
 import bytes
 import departures { Checkpoint, Choice, Search, Weight }
 import json
-import ./model { Bound, Kind, Ranks, Tree, bound_of, options_of, passes, score_of }
+import ./model { Bound, Kind, Ranks, ScoredKind, Tree, bound_of, options_of, passes, score_of }
 
-pub fn for_passing(tree: Tree, name: Str = "") -> Search<Ranks> {
-  departures.satisfy(
-    Ranks(),
-    options_of(_, tree.seed),
-    passes(_, tree.seed),
-    tree.weights(),
-    name,
-    tree.max_depth,
+pub fn new(tree: Tree, kind: Kind, name: Str = "", bound: Bound? = none) -> Search<Ranks> {
+  if kind == :passing {
+    return departures.satisfy(
+      Ranks(),
+      options_of(_, tree.seed),
+      passes(_, tree.seed),
+      weights: tree.weights(),
+      name: name,
+      max_depth: tree.max_depth,
+    )
+  }
+
+  by_score(
+    tree,
+    kind,
+    score_of(_, tree.seed),
+    name: name,
+    starting_score: tree.starting_score.map(score => Int(score)),
+    bound: bound_for(tree, kind, bound),
   )
 }
 
@@ -19,40 +31,24 @@ fn bound_for(tree: Tree, kind: Kind, bound: Bound?) -> (fn(Ranks) -> Int)? {
   bound_of(_, tree.seed, kind, try bound)
 }
 
-pub fn for_lowest(tree: Tree, name: Str = "", bound: Bound? = none) -> Search<Ranks> {
-  departures.minimize(
-    Ranks(),
-    options_of(_, tree.seed),
-    score_of(_, tree.seed),
-    tree.weights(),
-    name,
-    tree.max_depth,
-    tree.starting_score,
-    bound_for(tree, :lowest, bound),
-  )
-}
-
-pub fn for_highest(tree: Tree, name: Str = "", bound: Bound? = none) -> Search<Ranks> {
-  departures.maximize(
-    Ranks(),
-    options_of(_, tree.seed),
-    score_of(_, tree.seed),
-    tree.weights(),
-    name,
-    tree.max_depth,
-    tree.starting_score,
-    bound_for(tree, :highest, bound),
-  )
-}
-
-pub fn new(tree: Tree, kind: Kind, name: Str = "", bound: Bound? = none) -> Search<Ranks> {
-  match kind {
-    :passing => for_passing(tree, name)
-    :lowest => for_lowest(tree, name, bound)
-    :highest => for_highest(tree, name, bound)
+// Searches one of the model's trees by any type of score.
+pub fn by_score<Score: Ordered + Owned>(
+  tree: Tree,
+  kind: ScoredKind,
+  take score: fn(Ranks) -> Score?,
+  name: Str = "",
+  take starting_score: Score? = none,
+  take bound: (fn(Ranks) -> Score)? = none,
+) -> Search<Ranks, Score> {
+  (options, weights, max_depth) = (options_of(_, tree.seed), tree.weights(), tree.max_depth)
+  if kind == :lowest {
+    departures.minimize(Ranks(), options, score, weights, name, max_depth, starting_score, bound)
+  } else {
+    departures.maximize(Ranks(), options, score, weights, name, max_depth, starting_score, bound)
   }
 }
 
+// The advice is to use the largest stamp that fits.
 pub fn after_a_stamp(owed: Int) -> List<Int> { [owed - 5, owed - 3].filter(rest => rest >= 0) }
 
 pub fn is_paid(owed: Int) -> Bool { owed == 0 }
@@ -64,6 +60,29 @@ pub fn stamps(
   max_depth: Size? = none,
 ) -> Search<Int> {
   departures.satisfy(owed, after_a_stamp, is_paid, weights, name, max_depth)
+}
+
+pub fn spell(word: Text, letters: Str, size: Int) -> List<Text> {
+  if word.size == size { [] } else { letters.chars.map(letter => "{word}{letter}") }
+}
+
+fn is_not(word: Text, banned: Str) -> Bool { word != banned }
+
+// Searches for every word of this size but one.
+pub fn spelling(
+  letters: Str = "ab",
+  size: Int = 2,
+  banned: Str = "bb",
+  weights: [Weight] = [],
+) -> Search<Text> {
+  departures.satisfy(Text(), spell(_, letters, size), is_not(_, banned), weights)
+}
+
+// This has found "aa", and is about to visit "b".
+pub fn spelling_under_way() -> Search<Text> {
+  var search = spelling()
+  _ = search.collect(max_steps: 4)
+  search
 }
 
 pub type Storage = memory | as_json | as_bytes

@@ -91,7 +91,7 @@ test "a score that's worse than the latest solution's brings no worse solution" 
 // By then the plain search has gone by D, and the other has pruned every path.
 test "a search that has taken steps with one score doesn't take a worse one" {
   starting_score = each<Int?>(none, 3)
-  var search = each(lowest(starting_score), bounded(starting_score))
+  var search = each(lowest(starting_score: starting_score), bounded(starting_score: starting_score))
   if starting_score is none { search.set_score_to_beat(3) }
   _ = search.collect(max_steps: 3)
   search.set_score_to_beat(8)

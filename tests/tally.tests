@@ -2,7 +2,7 @@ import ./model { Tree }
 import ./searches
 
 test "the tally always counts just the solutions that were given" (tree: Tree) {
-  var search = searches.for_passing(tree)
+  var search = searches.new(tree, :passing)
   solutions = tree.solutions()
   for given in 0..=solutions.size {
     expect search.tally == model.tally_of(solutions[..given])
