@@ -2,8 +2,10 @@ import departures { Checkpoint, Mismatch, Search }
 import json
 import sim
 import tasks
-import ./letters { Letter, bound_of, bounded, lowest, options_of, score_of, visits, with_totals }
-import ./searches { Storage, stored }
+import ./helpers/letters {
+  Letter, bound_of, bounded, lowest, options_of, score_of, visits, with_totals,
+}
+import ./helpers/searches { Storage, stored }
 
 test "a true bound gives the same solutions in fewer steps" {
   (start, to_beat) = each<(Search<Letter>, Int)>((bounded(), 4), (letters.negated(), -4))

@@ -1,8 +1,8 @@
 import bytes
 import departures { Checkpoint, Mismatch, Search }
 import json
-import ./model { Bound, Kind, Tree }
-import ./searches { spell, spelling, spelling_under_way }
+import ./helpers/model { Bound, Kind, Tree }
+import ./helpers/searches { spell, spelling, spelling_under_way }
 
 type Stride = Int where 1 <= it <= 30
 

@@ -3,9 +3,9 @@ import bytes
 import codec
 import departures { Checkpoint }
 import json
-import ./letters
-import ./model { Bound, Kind, Tree }
-import ./searches { spelling_under_way, stamps }
+import ./helpers/letters
+import ./helpers/model { Bound, Kind, Tree }
+import ./helpers/searches { spelling_under_way, stamps }
 
 fn saved_after(steps: Size, max_depth: Size? = none) -> Text {
   var search = stamps(11, max_depth: max_depth)

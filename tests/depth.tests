@@ -1,9 +1,9 @@
 import departures { Search }
 import sim
 import tasks
-import ./letters { Letter }
-import ./model { DepthLimit, Kind, Tree }
-import ./searches { Storage, stamps, stored }
+import ./helpers/letters { Letter }
+import ./helpers/model { DepthLimit, Kind, Tree }
+import ./helpers/searches { Storage, stamps, stored }
 
 // The advice goes back and forth between rooms 0 and 1, and room 2 is the way out.
 fn doors(room: Int) -> List<Int> {

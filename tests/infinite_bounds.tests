@@ -3,9 +3,9 @@ import departures { Search }
 import runtime
 import sim
 import tasks
-import ./letters { Letter, as_float, options_of }
-import ./model { Ranks, ScoredKind, Tree }
-import ./searches
+import ./helpers/letters { Letter, as_float, options_of }
+import ./helpers/model { Ranks, ScoredKind, Tree }
+import ./helpers/searches
 
 fn everywhere<State>(_state: State, bound: F64) -> F64 { bound }
 

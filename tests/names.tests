@@ -1,6 +1,6 @@
 import departures
-import ./model { Kind, Tree }
-import ./searches { Storage, after_a_stamp, is_paid, stamps, stored }
+import ./helpers/model { Kind, Tree }
+import ./helpers/searches { Storage, after_a_stamp, is_paid, stamps, stored }
 
 test "the checkpoint of a problem that had no solution doesn't end the search of another" {
   var yesterday = stamps(7, name: "pay 7"), today = stamps(11, name: "pay 11")

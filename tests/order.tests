@@ -1,6 +1,6 @@
 import departures { Departure }
-import ./model { Tree }
-import ./searches { after_a_stamp, stamps }
+import ./helpers/model { Tree }
+import ./helpers/searches { after_a_stamp, stamps }
 
 test "solutions are the model's, in the model's order" (tree: Tree) {
   var search = searches.new(tree, :passing)

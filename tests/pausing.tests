@@ -1,6 +1,6 @@
 import departures { Solution }
-import ./model { Kind, Ranks, Tree }
-import ./searches { Storage, stored }
+import ./helpers/model { Kind, Ranks, Tree }
+import ./helpers/searches { Storage, stored }
 
 type Limit = Int where 0 <= it <= 12
 

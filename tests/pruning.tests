@@ -1,6 +1,6 @@
 // Searches with a bound, on the model's trees.
-import ./model { Bound, ScoredKind, Tree, TrueBound }
-import ./searches { Storage, stored }
+import ./helpers/model { Bound, ScoredKind, Tree, TrueBound }
+import ./helpers/searches { Storage, stored }
 
 test "whatever the bound, a search that's resumed at every step makes the model's visits" (
   tree: Tree,

@@ -1,7 +1,7 @@
 // A checkpoint holds no scores, so one that was set has to be set again.
 import json
-import ./letters { bounded, lowest, with_totals }
-import ./searches { Storage, stored }
+import ./helpers/letters { bounded, lowest, with_totals }
+import ./helpers/searches { Storage, stored }
 
 test "a checkpoint resumes from every step, once its score is set again" {
   (set_after, score) = each<(Size, Int)>((0, 3), (0, 7), (3, 4), (3, 5), (6, 4), (16, 2))

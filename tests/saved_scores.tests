@@ -3,8 +3,8 @@ import departures { Checkpoint, Mismatch, Search }
 import json
 import sim
 import tasks
-import ./letters { Letter, as_float, bounded, lowest, options_of, score_of }
-import ./searches { Storage, stamps, stored }
+import ./helpers/letters { Letter, as_float, bounded, lowest, options_of, score_of }
+import ./helpers/searches { Storage, stamps, stored }
 
 fn saved_after(take search: Search<Letter>, letter: Letter) -> Checkpoint {
   while search.next() is some(solution) {

@@ -1,8 +1,8 @@
 import departures
 import sim
 import tasks
-import ./model { Tree }
-import ./searches
+import ./helpers/model { Tree }
+import ./helpers/searches
 
 test "minimizing gives each path that's lower than all before it" (tree: Tree) {
   var search = searches.new(tree, :lowest)

@@ -1,7 +1,9 @@
 import departures { DepthTally, Search }
 import sim
 import tasks
-import ./letters { Letter, as_float, bounded, lowest, negated, options_of, visits, with_totals }
+import ./helpers/letters {
+  Letter, as_float, bounded, lowest, negated, options_of, visits, with_totals,
+}
 
 test "a set score is the score to beat until a solution beats it, but is no solution" {
   var search = lowest()

@@ -1,7 +1,9 @@
 // Searches of the model's trees that are set any scores, better or worse, at any time.
 import departures { Checkpoint, Search, Solution }
-import ./model { Bound, Ranks, ScoredKind, Setting, StartingScore, Tree, TrueBound, score_of }
-import ./searches { Storage, stored }
+import ./helpers/model {
+  Bound, Ranks, ScoredKind, Setting, StartingScore, Tree, TrueBound, score_of,
+}
+import ./helpers/searches { Storage, stored }
 
 fn set_those_due(edit search: Search<Ranks>, settings: [Setting], count: Int) {
   for setting in settings {

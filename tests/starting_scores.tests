@@ -1,8 +1,8 @@
 import departures { DepthTally }
 import sim
 import tasks
-import ./letters { Letter, as_float, lowest, with_totals }
-import ./searches { Storage, stored }
+import ./helpers/letters { Letter, as_float, lowest, with_totals }
+import ./helpers/searches { Storage, stored }
 
 test "a starting score is the score to beat, but is no solution" {
   var search = lowest(starting_score: 7)

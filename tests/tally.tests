@@ -1,5 +1,5 @@
-import ./model { Tree }
-import ./searches
+import ./helpers/model { Tree }
+import ./helpers/searches
 
 test "the tally always counts just the solutions that were given" (tree: Tree) {
   var search = searches.new(tree, :passing)
