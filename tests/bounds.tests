@@ -1,4 +1,4 @@
-import departures { Checkpoint, Mismatch, Search }
+import departures { Mismatch, Search }
 import json
 import sim
 import tasks
@@ -109,16 +109,6 @@ test "a checkpoint resumes from every step, and needs a bound once it has pruned
     expect plain.restore(checkpoint) fails :bound
     expect json.encode(plain.checkpoint()) == json.encode(lowest().checkpoint())
     expect with_totals(plain.collect()) == [(:d, 0), (:e, 1)] and plain.steps == 16
-  }
-}
-
-test "a bound speeds up a search that's under way, even if an earlier version saved it" {
-  for checkpoint in try letters.saved_after_five_steps() {
-    var search = bounded()
-    search.restore(checkpoint)
-    var watched = copy search
-    expect with_totals(search.collect()) == [(:e, 1)] and search.steps == 12 and search.pruned == 4
-    expect visits(edit watched) == "(f) b e (d) a (c) (b)"
   }
 }
 

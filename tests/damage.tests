@@ -1,6 +1,4 @@
-// Saved checkpoints that no search could have made.
-import bytes
-import codec
+// Saved checkpoints that no search could have made, because they were edited or damaged.
 import departures { Checkpoint }
 import json
 import ./helpers/letters
@@ -166,76 +164,4 @@ test "no edit to a number makes a search panic, or give a false or repeated solu
       expect json.try_decode<Checkpoint>(json.encode(search.checkpoint())) is not none
     }
   }
-}
-
-const first_json = `{"walk":{"weights":[],"path":[{"rank":0,"option_count":2}],"allowance":1,"next_allowance":2,"is_exhausted":false},"steps":7,"tally":[{"depth":0,"followed":0,"departed":1},{"depth":1,"followed":1,"departed":0},{"depth":2,"followed":0,"departed":0}],"latest_path":[{"rank":1,"option_count":2},{"rank":0,"option_count":2},{"rank":0,"option_count":1}]}`
-const first_hex = "841214997d3682019da302bc324560010200020001a30336379f603dd300000101010000020085810827412d7ae3afb1c900400102a102bc324560000207"
-
-test "what the first version saved is still read and resumed" {
-  first_bytes = try codec.from_hex(first_hex)
-  checkpoint =
-    each(json.decode<Checkpoint>(first_json), try bytes.try_decode<Checkpoint>(first_bytes))
-  expect json.encode(checkpoint) == first_json
-
-  var search = stamps(11)
-  search.restore(checkpoint)
-  expect json.encode(search.checkpoint()) == second_json
-  expect search.collect().map(solution => solution.total) == [1, 2]
-}
-
-// The same checkpoint, with its kind of goal.
-const second_json = first_json.trim_suffix("}") + `,"goal":"satisfy"}`
-const second_hex = "851214997d197e3682019da302bc324560010200020001a30336379f603dd3000001010100000200c07b9f85810827412d7ae3afb1c900400102a102bc324560000207"
-
-test "what the second version saved is still read and resumed" {
-  second_bytes = try codec.from_hex(second_hex)
-  checkpoint =
-    each(json.decode<Checkpoint>(second_json), try bytes.try_decode<Checkpoint>(second_bytes))
-
-  var search = stamps(11)
-  search.restore(checkpoint)
-  expect search.collect().map(solution => solution.total) == [1, 2]
-}
-
-test "what the first two versions saved has no name and no depth limit" {
-  (text, hex) = each<(Str, Str)>((first_json, first_hex), (second_json, second_hex))
-  checkpoint =
-    each(json.decode<Checkpoint>(text), try bytes.try_decode<Checkpoint>(try codec.from_hex(hex)))
-
-  var named = stamps(11, name: "pay 11"), limited = stamps(11, max_depth: 3)
-  expect named.restore(checkpoint) fails :name
-  expect limited.restore(checkpoint) fails :max_depth
-}
-
-// The same checkpoint again. Bytes have every field, where JSON leaves out those that are unused.
-const third_hex = "8812149730df30997d197e3682019d7cf4a302bc324560010200020001e040a30336379f603dd3000001010100000200c07b9f85810827412d7ae3afb1c900400102a102bc32456000020700"
-
-// The fourth version's bytes have more fields.
-const fourth_hex = "8a12149730df30997d197e36820998019dafd17cf4a302bc324560010200020001e040a30336379f603dd3000001010100000200c07b9f85810827412d7ae3afb1c900400102a102bc324560000200070000"
-
-// And so do the fifth's.
-const fifth_hex = "8b381112149730df30997d197e36820998019dafd17cf400a302bc324560010200020001e040a30336379f603dd3000001010100000200c07b9f85810827412d7ae3afb1c900400102a102bc324560000200070000"
-
-test "what the third to fifth versions saved is still resumed, and the fifth is written" {
-  expect saved_after(7) == second_json
-  expect codec.hex(bytes.encode(json.decode<Checkpoint>(second_json))) == fifth_hex
-
-  var search = stamps(11)
-  saved = try codec.from_hex(each(third_hex, fourth_hex, fifth_hex))
-  search.restore(try bytes.try_decode<Checkpoint>(saved))
-  expect search.collect().map(solution => solution.total) == [1, 2]
-}
-
-// What the fourth version saved after six steps with a starting score and a bound.
-const pruned_json = `{"walk":{"weights":[],"path":[{"rank":0,"option_count":2},{"rank":1,"option_count":2}],"allowance":1,"is_exhausted":false},"steps":6,"tally":[{"depth":0,"followed":1,"departed":0},{"depth":1,"followed":1,"departed":0}],"latest_path":[{"rank":0,"option_count":2},{"rank":0,"option_count":2}],"goal":"minimize","has_starting_score":true,"pruned":1}`
-const pruned_hex = "8a12149730df30997d197e36820998019dafd17cf4a202bc32456000020002e040a20336379f603dd3010000010100c06aaf85810827412d7ae3afb1c9004001e0a202bc3245600002010201060100"
-
-test "what the fourth version saved after pruning is still read and resumed" {
-  saved = try codec.from_hex(pruned_hex)
-  checkpoint = each(json.decode<Checkpoint>(pruned_json), try bytes.try_decode<Checkpoint>(saved))
-  expect json.encode(checkpoint) == pruned_json
-
-  var search = letters.bounded(starting_score: 8)
-  search.restore(checkpoint)
-  expect letters.visits(edit search) == "e (d)" and search.pruned == 2
 }

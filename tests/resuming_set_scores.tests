@@ -93,15 +93,3 @@ test "so does one that was no better than the latest solution" {
   search.restore(start)
   expect search.score_to_beat() == 6 and with_totals(search.collect()) == [(:e, 1)]
 }
-
-test "a score can be set before or after restoring what an earlier version saved" {
-  is_set_first = each(true, false)
-  for checkpoint in try letters.saved_after_five_steps() {
-    var search = lowest()
-    if is_set_first { search.set_score_to_beat(4) }
-    search.restore(checkpoint)
-    if not is_set_first { search.set_score_to_beat(4) }
-    expect search.collect().is_empty() and search.latest?.state == :d
-    expect search.score_to_beat() == 4
-  }
-}

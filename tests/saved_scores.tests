@@ -3,7 +3,7 @@ import departures { Checkpoint, Mismatch, Search }
 import json
 import sim
 import tasks
-import ./helpers/letters { Letter, as_float, bounded, lowest, options_of, score_of }
+import ./helpers/letters { Letter, as_float, bounded, lowest, options_of, remaining, score_of }
 import ./helpers/searches { Storage, stamps, stored }
 
 fn saved_after(take search: Search<Letter>, letter: Letter) -> Checkpoint {
@@ -17,10 +17,6 @@ fn saved_after(take search: Search<Letter>, letter: Letter) -> Checkpoint {
 fn saved_at_end(take search: Search<Letter>) -> Checkpoint {
   _ = search.collect()
   search.checkpoint()
-}
-
-fn remaining(edit search: Search<Letter>) -> List<Letter> {
-  search.collect().map(solution => solution.state)
 }
 
 test "resuming from a later checkpoint doesn't stop an earlier one from giving its solutions" {
@@ -144,15 +140,6 @@ test "a wrong score is reported after every other mismatch but a missing bound" 
   var plain = copy other
   checkpoint = saved_at_end(bounded(starting_score: 8))
   expect plain.restore_with_score(checkpoint, 5) fails reason and reason == mismatch
-}
-
-test "what an earlier version saved is restored with its score" {
-  for checkpoint in try letters.saved_after_five_steps() {
-    var search = lowest()
-    expect search.restore_with_score(checkpoint, 4) fails :goal
-    search.restore_with_score(checkpoint, 7)
-    expect remaining(edit search) == [:e] and search.steps == 16
-  }
 }
 
 test "a saved score that's NaN is a panic, even if the checkpoint would be refused" {

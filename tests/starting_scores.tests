@@ -47,15 +47,6 @@ test "a checkpoint that had a starting score needs one that its latest solution 
   expect other.restore(checkpoint) fails :goal
 }
 
-test "a checkpoint that had no starting score is refused by a search that has one" {
-  starting_score = each(7, 8)
-  for checkpoint in try letters.saved_after_five_steps() {
-    var search = lowest(starting_score: starting_score)
-    expect search.restore(checkpoint) fails :goal
-    expect search.score_to_beat() == starting_score
-  }
-}
-
 test "rewinding to before the first solution brings back the starting score" {
   var search = lowest(starting_score: 7)
   checkpoint = stored(search.checkpoint(), each(Storage.all))

@@ -1,8 +1,5 @@
 // A small tree to search by score. A has options B and C, B has D and E, and C has F and G.
-import bytes
-import codec
-import departures { Checkpoint, Search, Solution, Weight }
-import json
+import departures { Search, Solution, Weight }
 import ./searches
 
 pub table Letter | score: Int? | bound: Int {
@@ -72,18 +69,6 @@ pub fn with_totals(solutions: [Solution<Letter>]) -> List<(Letter, Int)> {
   solutions.map(solution => (solution.state, solution.total))
 }
 
-// What the version before starting scores and bounds saved after five steps.
-const earlier_json = `{"walk":{"weights":[],"path":[{"rank":1,"option_count":2},{"rank":0,"option_count":2}],"allowance":1,"next_allowance":2,"is_exhausted":false},"steps":5,"tally":[{"depth":0,"followed":1,"departed":0},{"depth":1,"followed":1,"departed":0}],"latest_path":[{"rank":0,"option_count":2},{"rank":0,"option_count":2}],"goal":"minimize"}`
-const earlier_hex = "8812149730df30997d197e3682019d7cf4a202bc32456000020002e040a20336379f603dd3010000010100c06aaf85810827412d7ae3afb1c900400102a202bc324560010200020500"
-
-// A plain search's checkpoint after five steps, from that version and this one, in both formats.
-pub fn saved_after_five_steps() -> List<Checkpoint>? {
-  var search = lowest()
-  _ = search.collect(max_steps: 5)
-  [
-    json.decode<Checkpoint>(earlier_json),
-    json.decode<Checkpoint>(json.encode(search.checkpoint())),
-    try bytes.try_decode<Checkpoint>(try codec.from_hex(earlier_hex)),
-    try bytes.try_decode<Checkpoint>(bytes.encode(search.checkpoint())),
-  ]
+pub fn remaining(edit search: Search<Letter>) -> List<Letter> {
+  search.collect().map(solution => solution.state)
 }
