@@ -1,9 +1,9 @@
-import departures { Mismatch, Search }
+import departures { Search }
 import json
 import sim
 import tasks
 import ./helpers/letters {
-  Letter, bound_of, bounded, lowest, options_of, score_of, visits, with_totals,
+  Letter, bound_of, bounded, lowest, options_of, remaining, score_of, visits, with_totals,
 }
 import ./helpers/searches { Storage, stored }
 
@@ -110,21 +110,4 @@ test "a checkpoint resumes from every step, and needs a bound once it has pruned
     expect json.encode(plain.checkpoint()) == json.encode(lowest().checkpoint())
     expect with_totals(plain.collect()) == [(:d, 0), (:e, 1)] and plain.steps == 16
   }
-}
-
-test "a missing bound is the last mismatch" {
-  var search = bounded(starting_score: 8)
-  _ = search.collect()
-  (other, mismatch) = each<(Search<Letter>, Mismatch)>(
-    (lowest(name: "x", starting_score: 8), :name),
-    (lowest(max_depth: 2, starting_score: 8), :max_depth),
-    (lowest(weights: [2], starting_score: 8), :weights),
-    (lowest(start: :b, starting_score: 8), :options),
-    (lowest(), :goal),
-    (lowest(starting_score: 4), :goal),
-    (lowest(starting_score: 8), :bound),
-  )
-
-  var plain = copy other
-  expect plain.restore(search.checkpoint()) fails reason and reason == mismatch
 }

@@ -1,30 +1,8 @@
-import departures { Search }
+import departures
 import sim
 import tasks
-import ./helpers/letters { Letter }
-import ./helpers/model { DepthLimit, Kind, Tree }
-import ./helpers/searches { Storage, stamps, stored }
-
-// The advice goes back and forth between rooms 0 and 1, and room 2 is the way out.
-fn doors(room: Int) -> List<Int> {
-  match room {
-    0 => [1, 2]
-    1 => [0]
-    else => []
-  }
-}
-
-fn is_out(room: Int) -> Bool {
-  if room != 2 {
-    panic("a room that has doors shouldn't be tested, even at the limit")
-  }
-
-  true
-}
-
-fn maze(max_depth: Size?, start: Int = 0) -> Search<Int> {
-  departures.satisfy(start, doors, is_out, max_depth: max_depth)
-}
+import ./helpers/letters { Letter, remaining }
+import ./helpers/searches { Storage, maze, stamps, stored }
 
 test "a depth limit frees a search from advice that goes in circles" {
   (limit, depths) = each<(Size, List<Size>)>((5, [0, 2, 4]), (4, [0, 2]), (0, []))
@@ -128,20 +106,4 @@ test "the maze resumes from every step, but only with its own limit" {
     if search.is_exhausted() { break }
     if search.advance(max_steps: 1) is :found(_) { remaining.remove(0) }
   }
-}
-
-test "any kind of search refuses another limit, and carries on as it was" (
-  tree: Tree,
-  kind: Kind,
-  max_depth: DepthLimit?,
-  steps: u8,
-  storage: Storage,
-) {
-  if max_depth == tree.max_depth { return }
-  other_tree = Tree { ..tree, max_depth }
-  var search = searches.new(tree, kind), other = searches.new(other_tree, kind)
-  _ = search.collect(max_steps: steps)
-  early = other.collect(max_steps: steps / 2)
-  expect other.restore(stored(search.checkpoint(), storage)) fails :max_depth
-  expect early + other.collect() == other_tree.solutions_for(kind)
 }

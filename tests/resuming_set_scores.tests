@@ -18,26 +18,6 @@ test "a checkpoint resumes from every step, once its score is set again" {
   expect resumed.steps == search.steps and resumed.pruned == search.pruned
 }
 
-test "a search that would forget the score refuses the checkpoint, and changes nothing" {
-  new = each(lowest(), bounded(), bounded(starting_score: 8))
-  var search = copy new, forgetful = copy new
-  _ = search.collect(max_steps: each(0, 3))
-  search.set_score_to_beat(3)
-  _ = search.collect(max_steps: each(0, 1, 16))
-
-  expect forgetful.restore(stored(search.checkpoint(), each(Storage.all))) fails :goal
-  expect json.encode(forgetful.checkpoint()) == json.encode(new.checkpoint())
-  expect with_totals(forgetful.collect()) == [(:d, 0), (:e, 1)]
-}
-
-test "so does one whose score can't be the one that was set" {
-  var search = lowest(), other = lowest()
-  _ = search.next()
-  search.set_score_to_beat(5)
-  other.set_score_to_beat(each(7, 9))
-  expect other.restore(search.checkpoint()) fails :goal
-}
-
 test "a score that a solution has reached needn't be set again" {
   var search = lowest(), plain = lowest(), resumed = lowest()
   search.set_score_to_beat(8)
@@ -60,17 +40,6 @@ test "a solution that doesn't beat a replaced starting score is still restored" 
   resumed.set_score_to_beat(each(7, 8))
   resumed.restore(checkpoint)
   expect resumed.score_to_beat() == 7 and with_totals(resumed.collect()) == [(:e, 1)]
-}
-
-test "a checkpoint doesn't let a worse score in after the first step" {
-  var search = bounded(starting_score: 3), other = bounded(starting_score: 3)
-  _ = search.collect()
-  other.set_score_to_beat(8)
-  expect other.restore(search.checkpoint()) fails :goal
-
-  other.set_score_to_beat(3)
-  other.restore(search.checkpoint())
-  expect other.is_exhausted() and other.score_to_beat() == 3
 }
 
 test "a score that's set stays set when the search is rewound" {

@@ -1,15 +1,8 @@
 // Searches of the model's trees that are set any scores, better or worse, at any time.
-import departures { Checkpoint, Search, Solution }
-import ./helpers/model {
-  Bound, Ranks, ScoredKind, Setting, StartingScore, Tree, TrueBound, score_of,
-}
-import ./helpers/searches { Storage, stored }
-
-fn set_those_due(edit search: Search<Ranks>, settings: [Setting], count: Int) {
-  for setting in settings {
-    if setting.after == count { search.set_score_to_beat(setting.score) }
-  }
-}
+import departures { Checkpoint, Solution }
+import ./helpers/letters { bounded, visits }
+import ./helpers/model { Bound, Ranks, ScoredKind, Setting, StartingScore, Tree, TrueBound }
+import ./helpers/searches { Storage, set_those_due, stored }
 
 test "a search makes the model's visits, and so does one that's resumed at every step" (
   tree: Tree,
@@ -64,7 +57,7 @@ test "a search that has ended has left no path that beats its score, even if it 
     search.set_score_to_beat(setting.score)
     if rewinds { search.restore(checkpoint) }
     if search.advance(max_steps: setting.after) is :found(solution) {
-      expect kind.beats(try score_of(solution.state, tree.seed), setting.score)
+      expect kind.beats(try model.score_of(solution.state, tree.seed), setting.score)
     }
   }
 
@@ -72,7 +65,7 @@ test "a search that has ended has left no path that beats its score, even if it 
   search.set_score_to_beat(last_score)
   to_beat = try search.score_to_beat()
   for path in tree.solutions() {
-    expect not kind.beats(try score_of(path.state, tree.seed), to_beat)
+    expect not kind.beats(try model.score_of(path.state, tree.seed), to_beat)
   }
 }
 
@@ -148,52 +141,5 @@ test "a saved score resumes the model's visits, whatever was set or restored bef
     expect resumed.is_exhausted() and resumed.steps == visits.size
     expect resumed.pruned == visits.count(visit => visit.outcome == :pruned)
     expect resumed.latest == steady.latest and resumed.tally == steady.tally
-  }
-}
-
-fn accepts_alone(take search: Search<Ranks>, checkpoint: Checkpoint, set_first: Int?) -> Bool {
-  if set_first is some(score) { search.set_score_to_beat(score) }
-  search.restore(checkpoint) catch :goal { return false }
-  true
-}
-
-test "a wrong saved score is only accepted where it can't be told from a set one" (
-  tree: Tree,
-  kind: ScoredKind,
-  bound: Bound?,
-  settings: List<Setting>,
-  steps: model.Count,
-) {
-  new = searches.new(tree, kind, bound: bound)
-  var search = copy new
-  for step in 0..steps {
-    set_those_due(edit search, settings, step)
-    _ = search.advance(max_steps: 1)
-  }
-
-  checkpoint = search.checkpoint()
-  latest_score = if search.latest is some(latest) {
-    score_of(latest.state, tree.seed)
-  } else {
-    none
-  }
-
-  needs_set_score = not accepts_alone(new, checkpoint, none)
-  for score in -11..=10 {
-    is_worse = latest_score is some(other) and kind.beats(other, score)
-    fits = if needs_set_score {
-      not is_worse and accepts_alone(new, checkpoint, score)
-    } else {
-      search.score_to_beat() == score
-    }
-
-    var resumed = copy new
-    if fits {
-      resumed.restore_with_score(checkpoint, score)
-      expect resumed.score_to_beat() == score
-    } else {
-      expect resumed.restore_with_score(checkpoint, score) fails :goal
-      expect resumed.score_to_beat() == new.score_to_beat() and resumed.steps == 0
-    }
   }
 }

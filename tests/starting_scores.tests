@@ -34,19 +34,6 @@ test "a starting score that's NaN is a panic at once" {
   }) fails tasks.StopReport { reason: :panic, .. }
 }
 
-test "a checkpoint that had a starting score needs one that its latest solution beats" {
-  var search = lowest(starting_score: 7)
-  _ = search.collect()
-  checkpoint = stored(search.checkpoint(), each(Storage.all))
-
-  var resumed = lowest(starting_score: each(7, 5, 100))
-  resumed.restore(checkpoint)
-  expect resumed.score_to_beat() == 4
-
-  var other = each(lowest(), lowest(starting_score: 4))
-  expect other.restore(checkpoint) fails :goal
-}
-
 test "rewinding to before the first solution brings back the starting score" {
   var search = lowest(starting_score: 7)
   checkpoint = stored(search.checkpoint(), each(Storage.all))

@@ -1,5 +1,5 @@
 // A small tree to search by score. A has options B and C, B has D and E, and C has F and G.
-import departures { Search, Solution, Weight }
+import departures { Checkpoint, Search, Solution, Weight }
 import ./searches
 
 pub table Letter | score: Int? | bound: Int {
@@ -71,4 +71,17 @@ pub fn with_totals(solutions: [Solution<Letter>]) -> List<(Letter, Int)> {
 
 pub fn remaining(edit search: Search<Letter>) -> List<Letter> {
   search.collect().map(solution => solution.state)
+}
+
+pub fn saved_after(take search: Search<Letter>, letter: Letter) -> Checkpoint {
+  while search.next() is some(solution) {
+    if solution.state == letter { return search.checkpoint() }
+  }
+
+  panic("that letter is never given")
+}
+
+pub fn saved_at_end(take search: Search<Letter>) -> Checkpoint {
+  _ = search.collect()
+  search.checkpoint()
 }

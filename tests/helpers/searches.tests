@@ -1,9 +1,11 @@
-// Real searches of the model's trees, of stamps and of words, and the ways to keep their
+// Real searches of the model's trees, of stamps, of words and of a maze, and the ways to keep their
 // checkpoints.
 import bytes
 import departures { Checkpoint, Choice, Search, Weight }
 import json
-import ./model { Bound, Kind, Ranks, ScoredKind, Tree, bound_of, options_of, passes, score_of }
+import ./model {
+  Bound, Kind, Ranks, ScoredKind, Setting, Tree, bound_of, options_of, passes, score_of,
+}
 
 pub fn new(tree: Tree, kind: Kind, name: Str = "", bound: Bound? = none) -> Search<Ranks> {
   if kind == :passing {
@@ -48,6 +50,12 @@ pub fn by_score<Score: Ordered + Owned>(
   }
 }
 
+pub fn set_those_due(edit search: Search<Ranks>, settings: [Setting], count: Int) {
+  for setting in settings {
+    if setting.after == count { search.set_score_to_beat(setting.score) }
+  }
+}
+
 // The advice is to use the largest stamp that fits.
 pub fn after_a_stamp(owed: Int) -> List<Int> { [owed - 5, owed - 3].filter(rest => rest >= 0) }
 
@@ -83,6 +91,27 @@ pub fn spelling_under_way() -> Search<Text> {
   var search = spelling()
   _ = search.collect(max_steps: 4)
   search
+}
+
+// The advice goes back and forth between rooms 0 and 1, and room 2 is the way out.
+fn doors(room: Int) -> List<Int> {
+  match room {
+    0 => [1, 2]
+    1 => [0]
+    else => []
+  }
+}
+
+fn is_out(room: Int) -> Bool {
+  if room != 2 {
+    panic("a room that has doors shouldn't be tested, even at the limit")
+  }
+
+  true
+}
+
+pub fn maze(max_depth: Size?, start: Int = 0) -> Search<Int> {
+  departures.satisfy(start, doors, is_out, max_depth: max_depth)
 }
 
 pub type Storage = memory | as_json | as_bytes
