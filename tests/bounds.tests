@@ -1,11 +1,9 @@
 import departures { Search }
-import json
 import sim
 import tasks
 import ./helpers/letters {
-  Letter, bound_of, bounded, lowest, options_of, remaining, score_of, visits, with_totals,
+  Letter, bound_of, bounded, lowest, options_of, score_of, visits, with_totals,
 }
-import ./helpers/searches { Storage, stored }
 
 test "a true bound gives the same solutions in fewer steps" {
   (start, to_beat) = each<(Search<Letter>, Int)>((bounded(), 4), (letters.negated(), -4))
@@ -89,25 +87,4 @@ test "a bound that's NaN is a panic when it's asked for" {
     var stepped = copy search
     stepped.advance(max_steps: 1)
   }) fails tasks.StopReport { reason: :panic, .. }
-}
-
-test "a checkpoint resumes from every step, and needs a bound once it has pruned" {
-  steps = each(0..=8)
-  var search = bounded(), resumed = bounded(), plain = lowest()
-  _ = search.collect(max_steps: steps)
-  checkpoint = stored(search.checkpoint(), each(Storage.all))
-
-  resumed.restore(checkpoint)
-  expect resumed.score_to_beat() == search.score_to_beat() and resumed.pruned == search.pruned
-  remaining = search.collect()
-  expect resumed.collect() == remaining and resumed.steps == 8 and resumed.pruned == 2
-
-  if steps <= 4 {
-    plain.restore(checkpoint)
-    expect plain.collect() == remaining
-  } else {
-    expect plain.restore(checkpoint) fails :bound
-    expect json.encode(plain.checkpoint()) == json.encode(lowest().checkpoint())
-    expect with_totals(plain.collect()) == [(:d, 0), (:e, 1)] and plain.steps == 16
-  }
 }

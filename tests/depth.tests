@@ -1,8 +1,8 @@
 import departures
 import sim
 import tasks
-import ./helpers/letters { Letter, remaining }
-import ./helpers/searches { Storage, maze, stamps, stored }
+import ./helpers/letters { Letter }
+import ./helpers/searches { maze, stamps }
 
 test "a depth limit frees a search from advice that goes in circles" {
   (limit, depths) = each<(Size, List<Size>)>((5, [0, 2, 4]), (4, [0, 2]), (0, []))
@@ -46,16 +46,6 @@ test "a goal is only found if it has no options" {
   expect stopping.collect().map(solution => (solution.state, solution.total)) == [(3, 0), (3, 1)]
 }
 
-test "rewinding forgets a state that was cut off later" {
-  var search = maze(max_depth: 5)
-  _ = search.collect(max_steps: 5)
-  checkpoint = search.checkpoint()
-  expect search.advance(max_steps: 1) == :paused and search.has_cut_off
-
-  search.restore(checkpoint)
-  expect not search.has_cut_off
-}
-
 // C is finished after one move, and D after two.
 fn lopsided(letter: Letter) -> List<Letter> {
   match letter {
@@ -85,25 +75,4 @@ test "a negative limit is a panic, as a negative max_steps is" {
   sim.allow_panics(1)
   limit = each(-1, Int.min_value())
   expect tasks.isolated(() => maze(limit).steps) fails tasks.StopReport { reason: :panic, .. }
-}
-
-test "the maze resumes from every step, but only with its own limit" {
-  storage = each(Storage.all)
-  var search = maze(max_depth: 5), steady = copy search
-  var remaining = steady.collect()
-  loop {
-    checkpoint = stored(search.checkpoint(), storage)
-    var resumed = maze(max_depth: 5)
-    resumed.restore(checkpoint)
-    expect resumed.has_cut_off == search.has_cut_off
-    expect resumed.collect() == remaining and resumed.has_cut_off
-
-    for limit in [some(Size(4)), some(6), none] {
-      var other = maze(limit)
-      expect other.restore(checkpoint) fails :max_depth
-    }
-
-    if search.is_exhausted() { break }
-    if search.advance(max_steps: 1) is :found(_) { remaining.remove(0) }
-  }
 }

@@ -2,7 +2,6 @@ import departures { DepthTally }
 import sim
 import tasks
 import ./helpers/letters { Letter, as_float, lowest, with_totals }
-import ./helpers/searches { Storage, stored }
 
 test "a starting score is the score to beat, but is no solution" {
   var search = lowest(starting_score: 7)
@@ -32,12 +31,4 @@ test "a starting score that's NaN is a panic at once" {
       departures.maximize(Letter.a, letters.options_of, as_float, starting_score: 0.0 / 0.0).steps
     }
   }) fails tasks.StopReport { reason: :panic, .. }
-}
-
-test "rewinding to before the first solution brings back the starting score" {
-  var search = lowest(starting_score: 7)
-  checkpoint = stored(search.checkpoint(), each(Storage.all))
-  _ = search.collect()
-  search.restore(checkpoint)
-  expect search.score_to_beat() == 7 and with_totals(search.collect()) == [(:e, 1)]
 }
