@@ -2,7 +2,8 @@ import departures
 import sim
 import tasks
 import ./helpers/letters { Letter }
-import ./helpers/searches { maze, stamps }
+import ./helpers/model { Bound, ScoredKind, Setting, Tree }
+import ./helpers/searches { maze, set_those_due, stamps }
 
 test "a depth limit frees a search from advice that goes in circles" {
   (limit, depths) = each<(Size, List<Size>)>((5, [0, 2, 4]), (4, [0, 2]), (0, []))
@@ -75,4 +76,34 @@ test "a negative limit is a panic, as a negative max_steps is" {
   sim.allow_panics(1)
   limit = each(-1, Int.min_value())
   expect tasks.isolated(() => maze(limit).steps) fails tasks.StopReport { reason: :panic, .. }
+}
+
+test "whatever the bound, a search that cuts nothing off gives what it would with no limit" (
+  tree: Tree,
+  kind: ScoredKind,
+  bound: Bound,
+) {
+  var limited = searches.new(tree, kind, bound: bound)
+  var unlimited = searches.new(Tree { ..tree, max_depth: none }, kind, bound: bound)
+  found = limited.collect()
+  if not limited.has_cut_off { expect found == unlimited.collect() }
+}
+
+test "a search that's set scores and cuts nothing off gives what it would with no limit" (
+  tree: Tree,
+  kind: ScoredKind,
+  bound: Bound?,
+  settings: List<Setting>,
+) {
+  var limited = searches.new(tree, kind, bound: bound)
+  var unlimited = searches.new(Tree { ..tree, max_depth: none }, kind, bound: bound)
+  while not limited.is_exhausted() {
+    set_those_due(edit limited, settings, limited.steps)
+    set_those_due(edit unlimited, settings, unlimited.steps)
+    found = limited.collect(max_steps: 1)
+    if limited.has_cut_off { return }
+    expect unlimited.collect(max_steps: 1) == found
+  }
+
+  expect unlimited.is_exhausted()
 }

@@ -1,9 +1,7 @@
 import departures { DepthTally, Search }
 import sim
 import tasks
-import ./helpers/letters {
-  Letter, as_float, bounded, lowest, negated, options_of, visits, with_totals,
-}
+import ./helpers/letters { Letter, as_float, bounded, lowest, options_of, with_totals }
 
 test "a set score is the score to beat until a solution beats it, but is no solution" {
   var search = lowest()
@@ -27,24 +25,6 @@ test "a tie with a set score isn't enough" {
     == [DepthTally { depth: 0, followed: 1 }, DepthTally { depth: 1, followed: 1 }]
 }
 
-test "a bound prunes against a set score from the next step" {
-  (start, sign) = each<(Search<Letter>, Int)>((bounded(), 1), (negated(), -1))
-  (score, visited, steps, pruned) =
-    each<(Int, Str, Int, Int)>((4, "a (c) (b)", 6, 2), (3, "(a)", 4, 1))
-  var search = copy start
-  _ = search.next()
-  search.set_score_to_beat(sign * score)
-  expect visits(edit search) == visited and search.steps == steps and search.pruned == pruned
-}
-
-test "a score can be set in the middle of a round" {
-  var search = bounded()
-  expect with_totals(search.collect(max_steps: 6)) == [(:d, 0)] and search.pruned == 1
-  search.set_score_to_beat(4)
-  expect visits(edit search) == "(e) (d)"
-  expect search.steps == 8 and search.pruned == 3 and search.latest?.state == :d
-}
-
 test "a score can be set before the first step" {
   var search = lowest()
   search.set_score_to_beat(7)
@@ -56,12 +36,6 @@ test "a set score takes the place of a starting score, or of one that was set be
   search.set_score_to_beat(6)
   search.set_score_to_beat(5)
   expect search.score_to_beat() == 5 and with_totals(search.collect()) == [(:e, 1)]
-}
-
-test "a set score can prune the start" {
-  var search = bounded()
-  search.set_score_to_beat(3)
-  expect visits(edit search) == "(a)" and search.steps == 1 and search.latest is none
 }
 
 test "a search that has ended stays ended" {
