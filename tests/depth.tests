@@ -1,3 +1,4 @@
+// What a depth limit cuts off, and what the search says about that.
 import departures
 import sim
 import tasks

@@ -1,3 +1,4 @@
+// Which solutions come, in what order, and where they say that they departed.
 import departures { Departure }
 import ./helpers/model { Tree }
 import ./helpers/searches { after_a_stamp, stamps }

@@ -1,3 +1,4 @@
+// Where a call's limits pause a search, and that pausing changes nothing.
 import departures { Solution }
 import ./helpers/model { Kind, Ranks, Tree }
 import ./helpers/searches { Storage, stored }

@@ -1,3 +1,4 @@
+// Searches of large trees, and the steps that they take.
 import bytes
 import departures { Checkpoint }
 

@@ -1,3 +1,4 @@
+// What the tally counts.
 import ./helpers/model { Tree }
 import ./helpers/searches
 
