@@ -1,12 +1,12 @@
 // What a bound prunes, when it's asked for, and what a true or an untrue one does to the solutions.
 import departures { Search }
-import runtime
 import sim
 import tasks
 import ./helpers/letters {
   Letter, as_float, bound_of, bounded, lowest, negated, options_of, score_of, visits, with_totals,
 }
 import ./helpers/model { Bound, Ranks, ScoredKind, Setting, Tree, TrueBound }
+import ./helpers/panics { panic_of }
 import ./helpers/searches { Storage, set_those_due, stored }
 
 // ---- On the letters ----
@@ -197,20 +197,16 @@ fn everywhere<State>(_state: State, bound: F64) -> F64 { bound }
 
 // The infinity that this search's panic names, if it names just one.
 fn advised_bound<State: Owned + Copy>(search: Search<State, F64>) -> F64? {
-  sim.allow_panics(1)
-  _ = tasks.isolated(() => {
+  message = try panic_of(() => {
     var doomed = copy search
-    doomed.collect()
-  }) catch _ {
-    message = (try runtime.last_stop()).message
-    match (message.contains("minus infinity"), message.contains("plus infinity")) {
-      (true, false) => return -F64.infinity()
-      (false, true) => return F64.infinity()
-      else => {}
-    }
-  }
+    _ = doomed.collect()
+  })
 
-  none
+  match (message.contains("minus infinity"), message.contains("plus infinity")) {
+    (true, false) => -F64.infinity()
+    (false, true) => F64.infinity()
+    else => none
+  }
 }
 
 fn lowest_letter(bound: F64) -> Search<Letter, F64> {

@@ -1,5 +1,6 @@
 // Where a call's limits pause a search, and that pausing changes nothing.
 import departures { Solution }
+import ./helpers/letters { lowest }
 import ./helpers/model { Kind, Ranks, Tree }
 import ./helpers/searches { Storage, stored }
 
@@ -77,6 +78,15 @@ test "a limit on the total stops the work too, just as the next round is due" (
   while advanced.advance(max_total: max_total) is :found(_) {}
   _ = collected.collect(max_total: max_total)
   expect advanced.steps == stepped.steps and collected.steps == stepped.steps
+}
+
+test "a limit that allows nothing pauses a new search, but not one that has ended" {
+  var search = lowest()
+  expect search.advance(max_total: -1) == :paused and search.steps == 0
+
+  _ = search.collect()
+  expect search.advance(max_total: -1) == :exhausted and search.advance(max_steps: 0) == :exhausted
+  expect search.current_total() == 2
 }
 
 fn endless(number: Int) -> List<Int> { [number + 1] }

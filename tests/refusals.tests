@@ -2,13 +2,12 @@
 // unchanged.
 import departures { Checkpoint, Mismatch, Search }
 import json
-import sim
-import tasks
 import ./helpers/letters {
   Letter, as_float, bounded, lowest, options_of, remaining, saved_after, saved_at_end, score_of,
   with_totals,
 }
 import ./helpers/model { Bound, DepthLimit, Kind, Ranks, ScoredKind, Setting, Tree }
+import ./helpers/panics { panic_of }
 import ./helpers/searches {
   Storage, after_a_stamp, is_paid, set_those_due, spell, spelling, spelling_under_way, stamps,
   stored,
@@ -236,15 +235,14 @@ test "a checkpoint that needs a set score takes any that beats its latest soluti
 }
 
 test "a saved score that's NaN is a panic, even if the checkpoint would be refused" {
-  sim.allow_panics(1)
   var search = departures.minimize(Letter.a, options_of, as_float, name: each("", "other"))
   _ = search.collect(max_steps: each(0, 3))
   if each(true, false) { search.set_score_to_beat(5.0) }
   checkpoint = search.checkpoint()
-  expect tasks.isolated(() => {
+  expect panic_of(() => {
     var resumed = departures.minimize(Letter.a, options_of, as_float)
     resumed.restore_with_score(checkpoint, 0.0 / 0.0)
-  }) fails tasks.StopReport { reason: :panic, .. }
+  }) == "the saved score is NaN, which no search has as its score to beat"
 }
 
 fn accepts_alone(take search: Search<Ranks>, checkpoint: Checkpoint, set_first: Int?) -> Bool {
@@ -341,4 +339,18 @@ test "nor does one that's refused for want of a bound" {
   expect search.collect().is_empty() and search.steps == 4 and search.pruned == 1
   expect plain.restore_with_score(search.checkpoint(), 3) fails :bound
   expect remaining(edit plain) == [:d, :e]
+}
+
+test "each refusal says what doesn't match" {
+  (mismatch, message) = each<(Mismatch, Str)>(
+    (:name, "the checkpoint is from a search with another name"),
+    (:max_depth, "the checkpoint was made with another depth limit"),
+    (:weights, "the checkpoint was made with other weights"),
+    (:goal, "the checkpoint was made with another goal, test or score"),
+    (:steps, "the checkpoint counts more steps than a search could have taken"),
+    (:options, "the checkpoint's paths aren't in this tree"),
+    (:bound, "the checkpoint has pruned by a bound, and this search has none"),
+  )
+
+  expect "{mismatch}" == message
 }

@@ -3,7 +3,10 @@
 import bytes
 import departures { Checkpoint, Solution }
 import json
-import ./helpers/letters { Letter, bounded, lowest, remaining, saved_after, visits, with_totals }
+import ./helpers/letters {
+  Letter, bound_of, bounded, lowest, options_of, remaining, saved_after, saved_at_end, score_of,
+  visits, with_totals,
+}
 import ./helpers/model { Bound, Kind, Ranks, ScoredKind, Setting, StartingScore, Tree, TrueBound }
 import ./helpers/searches { Storage, maze, set_those_due, stored }
 
@@ -95,6 +98,44 @@ test "a search whose starting score was replaced by a worse one is resumed and r
 
   resumed.restore_with_score(search.checkpoint(), 8)
   expect remaining(edit resumed) == [:d, :e] and resumed.steps == 16
+}
+
+test "a search for the highest score, with weights, resumes with the score that was set" {
+  var search = departures.maximize(Letter.a, options_of, score_of, weights: [3, 1])
+  var resumed = copy search
+  expect search.next()?.state == :d
+  search.set_score_to_beat(8)
+  expect resumed.restore_with_score(search.checkpoint(), 7) fails :goal
+
+  resumed.restore_with_score(search.checkpoint(), 8)
+  expect with_totals(resumed.collect()) == [(:f, 3)] and resumed.steps == 20
+}
+
+fn with_a_label(letter: Letter) -> (Int, Text)? { (try letter.score, "x") }
+
+test "every part of a tuple counts, in a saved score and in a set one" {
+  var search = departures.minimize(Letter.a, options_of, with_a_label), resumed = copy search
+  expect search.next()?.state == :d
+  expect resumed.restore_with_score(search.checkpoint(), (7, "y")) fails :goal
+
+  resumed.restore_with_score(search.checkpoint(), (7, "x"))
+  resumed.set_score_to_beat((4, "y"))
+  expect with_totals(resumed.collect()) == [(:e, 1)] and resumed.score_to_beat() == (4, "x")
+}
+
+fn always_seven(_letter: Letter) -> Int { 7 }
+
+test "what an untrue bound lost stays lost in its checkpoint, unless the name changes with it" {
+  var untrue = lowest(name: "bound 1", bound: always_seven)
+  expect remaining(edit untrue) == [:d] and untrue.steps == 4 and untrue.pruned == 1
+
+  var mended = lowest(name: "bound 1", bound: bound_of)
+  mended.restore_with_score(untrue.checkpoint(), 7)
+  expect mended.collect().is_empty()
+
+  var renamed = lowest(name: "bound 2", bound: bound_of)
+  expect renamed.restore_with_score(untrue.checkpoint(), 7) fails :name
+  expect remaining(edit renamed) == [:d, :e] and renamed.steps == 8 and renamed.pruned == 2
 }
 
 // A score to set, and then a step to go to, by its checkpoint and saved score.
@@ -282,6 +323,32 @@ test "a mistaken score is taken back by a checkpoint with its saved score, and n
     each<(Checkpoint, Int?, List<Letter>)>((after_d, 7, [:e]), (start, none, [:d, :e]))
   search.restore_with_score(checkpoint, score)
   expect remaining(edit search) == expected and search.steps == 8 and search.pruned == 2
+}
+
+test "a set score outlasts a rewind, until a saved score that doesn't count as set clears it" {
+  var search = lowest()
+  start = search.checkpoint()
+  search.set_score_to_beat(8)
+  expect remaining(edit search) == [:d, :e]
+  search.restore(start)
+  expect search.score_to_beat() == 8
+
+  _ = search.collect()
+  search.restore_with_score(search.checkpoint(), 4)
+  search.restore(start)
+  expect search.score_to_beat() is none and remaining(edit search) == [:d, :e]
+}
+
+test "a rewind with a saved score forgets the end, the pruning and the cuts" {
+  var search = bounded(max_depth: 1, starting_score: 5), resumed = copy search
+  start = search.checkpoint()
+  resumed.restore_with_score(saved_at_end(search), 5)
+  expect resumed.is_exhausted() and resumed.steps == 5
+  expect resumed.pruned == 1 and resumed.has_cut_off
+
+  resumed.restore_with_score(start, 5)
+  expect not resumed.is_exhausted() and resumed.steps == 0
+  expect resumed.pruned == 0 and not resumed.has_cut_off
 }
 
 test "a search that has ended has left no path that beats its score, even if it was rewound" (

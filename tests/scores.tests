@@ -1,10 +1,9 @@
 // Searches by score, and the score to beat, whether it's a solution's, a starting score or a set
 // one.
 import departures { DepthTally, Search }
-import sim
-import tasks
 import ./helpers/letters { Letter, as_float, bounded, lowest, options_of, with_totals }
 import ./helpers/model { Tree }
+import ./helpers/panics { panic_of }
 import ./helpers/searches
 
 // ---- The states' scores ----
@@ -44,12 +43,11 @@ test "a score can be a tuple" {
 }
 
 test "a NaN is a panic, wherever it comes" {
-  sim.allow_panics(1)
   words = each("undefined 1", "1 undefined")
-  expect tasks.isolated(() => {
+  expect panic_of(() => {
     var search = departures.minimize(Text(), pick(_, words), parse_score)
-    search.collect()
-  }) fails tasks.StopReport { reason: :panic, .. }
+    _ = search.collect()
+  }) == "a score is NaN: return none for a state that has no score"
 }
 
 // ---- A starting score ----
@@ -73,15 +71,14 @@ test "a tie with the starting score isn't enough" {
 }
 
 test "a starting score that's NaN is a panic at once" {
-  sim.allow_panics(1)
   is_for_lowest = each(true, false)
-  expect tasks.isolated(() => {
-    if is_for_lowest {
-      departures.minimize(Letter.a, options_of, as_float, starting_score: 0.0 / 0.0).steps
+  expect panic_of(() => {
+    _ = if is_for_lowest {
+      departures.minimize(Letter.a, options_of, as_float, starting_score: 0.0 / 0.0)
     } else {
-      departures.maximize(Letter.a, options_of, as_float, starting_score: 0.0 / 0.0).steps
+      departures.maximize(Letter.a, options_of, as_float, starting_score: 0.0 / 0.0)
     }
-  }) fails tasks.StopReport { reason: :panic, .. }
+  }) == "the starting score is NaN: pass none for a search that has none"
 }
 
 // ---- A set score ----
@@ -159,29 +156,29 @@ test "a search that has taken steps with one score doesn't take a worse one" {
 
 fn is_e(letter: Letter) -> Bool { letter == :e }
 
-// Sets a score on a copy of the search, and fails if that panics.
-fn set_in_isolation<Score: Ordered + Owned + Copy>(search: Search<Letter, Score>, score: Score) {
-  tasks.isolated(() => {
+fn panic_of_setting<Score: Ordered + Owned + Copy>(
+  search: Search<Letter, Score>,
+  score: Score,
+) -> Text? {
+  panic_of(() => {
     var changed = copy search
     changed.set_score_to_beat(score)
   })
 }
 
 test "setting NaN is a panic at once" {
-  sim.allow_panics(1)
   var search = each(
     departures.minimize(Letter.a, options_of, as_float),
     departures.maximize(Letter.a, options_of, as_float, starting_score: 1.0),
   )
 
   _ = search.collect(max_steps: each(0, 3, 16))
-  set_in_isolation(search, 5.0)
-  expect set_in_isolation(search, 0.0 / 0.0) fails tasks.StopReport { reason: :panic, .. }
+  expect panic_of_setting(search, 5.0) is none
+  expect panic_of_setting(search, 0.0 / 0.0) == "the score to beat can't be set to NaN"
 }
 
 test "setting a score on a search by test is a panic at once" {
-  sim.allow_panics(1)
   var search = departures.satisfy(Letter.a, options_of, is_e)
   _ = search.collect(max_steps: each(0, 3, 16))
-  expect set_in_isolation(search, 5) fails tasks.StopReport { reason: :panic, .. }
+  expect panic_of_setting(search, 5) == "a search by test has no score to beat"
 }
