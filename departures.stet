@@ -10,10 +10,12 @@ part search/terms, search/lemmas, search/runs, search/pace
 
 import bytes { Bytes }
 import json { Json }
-import ./search/judge { Goal, GoalKind, Scoring }
+import ./search/goal_kind { GoalKind, is_nan }
+import ./search/judge { Goal, Scoring }
 import ./search/order
 import ./search/path as paths
 import ./search/progress
+import ./search/scoreboard { Scoreboard }
 import ./search/tally as tallies { departed_at, departs_at, followed_at, follows_at }
 import ./search/tree { Tree }
 import ./search/walk { Walk, can_share_tree }
@@ -49,7 +51,8 @@ pub data Solution<State> {
 // Why `advance` stopped. After a pause, it can be called again to carry on.
 pub type Outcome<State> = found(Solution<State>) | paused | exhausted
 
-// What a search was asked to do. That decides which solutions come, and in what order.
+// What a search was asked to do, which never changes. With the score to beat, it decides which
+// solutions come, and in what order.
 pub type Problem<State: Owned + Copy, Score: Ordered + Owned> {
   tree: Tree<State>,
   goal: Goal<State, Score>,
@@ -62,8 +65,7 @@ pub type Problem<State: Owned + Copy, Score: Ordered + Owned> {
 pub type Search<State: Owned + Copy, Score: Ordered + Owned = Int> {
   problem: Problem<State, Score>,
   walk: Walk,
-  // The latest solution's score, unless a score that was set beats it.
-  best_score: Score? = none,
+  scoreboard: Scoreboard<Score>,
   // The options at each depth of the walk's path.
   levels: List<List<State>> = [],
   // How many times the search has visited a state. Unless it's pruned, a visit takes one call for
@@ -82,17 +84,17 @@ pub type Search<State: Owned + Copy, Score: Ordered + Owned = Int> {
   claim @walk.weights == @problem.weights
   claim @problem.tree.has_levels(@levels, @walk.path)
   claim if @latest is some(solution) { is_true_to(solution, @problem.tree, @problem.weights) }
-  claim if @latest is some(solution) { @problem.goal.could_have_accepted(solution.state) }
-  claim identical(@best_score, @problem.best_score(@latest))
+  claim @problem.agrees_with(@scoreboard, @latest)
   claim progress.is_consistent(@walk, @steps, @tally, @latest?.path)
   claim if @problem.max_depth is some(limit) { progress.is_within(@walk, @latest?.path, limit) }
   claim if @problem.max_depth is none { not @has_cut_off }
   claim @pruned <= @steps
   claim if @pruned > 0 {
-    @problem.goal.has_bound() and @problem.goal.score_to_beat(@best_score) is not none
+    @problem.goal.has_bound() and @scoreboard.score_to_beat() is not none
   }
+  claim every method { @is_asked_like(old self) }
   claim every method except [set_score_to_beat, restore_with_score, go_to] {
-    identical(@problem, old @problem)
+    identical(@scoreboard.set_score, old @scoreboard.set_score)
   }
   claim every method except [restore, restore_with_score, go_to] {
     if (old self).has_missed_nothing() { @has_missed_nothing() }
@@ -171,21 +173,19 @@ pub fn satisfy<State: Owned + Copy>(
   name: Str = "",
   max_depth: Size? = none,
 ) -> Search<State> {
-  claim result.begins(Problem {
-    tree: Tree { start, options_of },
-    goal: :satisfy(is_solution),
-    weights,
-    name,
-    max_depth,
-  })
+  claim result.begins(
+    Problem {
+      tree: Tree { start, options_of },
+      goal: :satisfy(is_solution),
+      weights,
+      name,
+      max_depth,
+    },
+    none,
+  )
 
-  new_search(Problem {
-    tree: Tree { start, options_of },
-    goal: :satisfy(is_solution),
-    weights,
-    name,
-    max_depth,
-  })
+  tree = Tree { start, options_of }
+  new_search(Problem { tree, goal: :satisfy(is_solution), weights, name, max_depth }, none)
 }
 
 // Like `satisfy`, but a solution is a finished state that scores lower than every one before it.
@@ -204,21 +204,20 @@ pub fn minimize<State: Owned + Copy, Score: Ordered + Owned>(
   take starting_score: Score? = none,
   take bound_of: (fn(State) -> Score)? = none,
 ) -> Search<State, Score> {
-  claim result.begins(Problem {
-    tree: Tree { start, options_of },
-    goal: :minimize(Scoring { score_of, starting_score, bound_of }),
-    weights,
-    name,
-    max_depth,
-  })
+  claim result.begins(
+    Problem {
+      tree: Tree { start, options_of },
+      goal: :minimize(Scoring { score_of, bound_of }),
+      weights,
+      name,
+      max_depth,
+    },
+    starting_score,
+  )
 
-  new_search(Problem {
-    tree: Tree { start, options_of },
-    goal: :minimize(Scoring { score_of, starting_score, bound_of }),
-    weights,
-    name,
-    max_depth,
-  })
+  tree = Tree { start, options_of }
+  scoring = Scoring { score_of, bound_of }
+  new_search(Problem { tree, goal: :minimize(scoring), weights, name, max_depth }, starting_score)
 }
 
 // Like `minimize`, but each solution scores higher than the last.
@@ -232,45 +231,44 @@ pub fn maximize<State: Owned + Copy, Score: Ordered + Owned>(
   take starting_score: Score? = none,
   take bound_of: (fn(State) -> Score)? = none,
 ) -> Search<State, Score> {
-  claim result.begins(Problem {
-    tree: Tree { start, options_of },
-    goal: :maximize(Scoring { score_of, starting_score, bound_of }),
-    weights,
-    name,
-    max_depth,
-  })
+  claim result.begins(
+    Problem {
+      tree: Tree { start, options_of },
+      goal: :maximize(Scoring { score_of, bound_of }),
+      weights,
+      name,
+      max_depth,
+    },
+    starting_score,
+  )
 
-  new_search(Problem {
-    tree: Tree { start, options_of },
-    goal: :maximize(Scoring { score_of, starting_score, bound_of }),
-    weights,
-    name,
-    max_depth,
-  })
+  tree = Tree { start, options_of }
+  scoring = Scoring { score_of, bound_of }
+  new_search(Problem { tree, goal: :maximize(scoring), weights, name, max_depth }, starting_score)
 }
 
 fn new_search<State: Owned + Copy, Score: Ordered + Owned>(
   take problem: Problem<State, Score>,
+  take starting_score: Score?,
 ) -> Search<State, Score> {
-  if problem.goal.starting_score() is some(score) and judge.is_nan(score) {
-    panic("the starting score is NaN: pass none for a search that has none")
-  }
+  proved require if not problem.is_by_score() { starting_score is none }
 
+  scoreboard = Scoreboard.new(problem.goal.kind(), starting_score)
   walk = Walk.new(problem.weights)
-  Search { problem, walk }
+  Search { problem, walk, scoreboard }
 }
 
 // Returns the next solution, or none once every path has been tried.
 pub fn Search.next(edit self) -> Solution<State>? {
   claim if result is some(solution) {
-    (old self).may_return(solution) and identical(@latest, result)
+    (old self).may_return(solution) and identical(@mark(), @problem.mark_of(solution))
   } else {
-    @is_exhausted() and identical(@latest, old @latest)
+    @is_exhausted() and identical(@mark(), (old self).mark())
   }
 
   claim counts(@tally, old @tally, if result is some(solution) { [solution] } else { [] })
   claim if (old self).has_missed_nothing() and result is some(solution) {
-    @problem.is_next(old @latest, solution)
+    @problem.is_next((old self).mark(), solution)
   }
 
   claim (old self).leads_to(self, if result is some(solution) { [solution] } else { [] })
@@ -292,15 +290,15 @@ pub fn Search.advance(
   max_total: Int? = none,
 ) -> Outcome<State> {
   claim if result is :found(solution) {
-    (old self).may_return(solution) and identical(@latest, some(solution))
+    (old self).may_return(solution) and identical(@mark(), @problem.mark_of(solution))
   } else {
-    identical(@latest, old @latest)
+    identical(@mark(), (old self).mark())
   }
 
   claim counts(@tally, old @tally, if result is :found(solution) { [solution] } else { [] })
   claim (old self).leads_to(self, if result is :found(solution) { [solution] } else { [] })
   claim if (old self).has_missed_nothing() and result is :found(solution) {
-    @problem.is_next(old @latest, solution)
+    @problem.is_next((old self).mark(), solution)
   }
 
   // It keeps to its limits, and doesn't stop short of them.
@@ -334,11 +332,11 @@ pub fn Search.collect(
   max_total: Int? = none,
 ) -> List<Solution<State>> {
   claim every solution in result { (old self).may_return(solution) }
-  claim in_order(result) and @problem.accepts_in_turn(old @latest, result)
-  claim identical(@latest, last_of(old @latest, result))
+  claim in_order(result) and @problem.accepts_in_turn((old self).mark(), result)
+  claim identical(@mark(), @problem.mark_after((old self).mark(), result))
   claim counts(@tally, old @tally, result)
   claim (old self).leads_to(self, result)
-  claim if (old self).has_missed_nothing() { @problem.are_next(old @latest, result) }
+  claim if (old self).has_missed_nothing() { @problem.are_next((old self).mark(), result) }
 
   // It keeps to its limits, and doesn't stop short of them.
   claim if max_steps is some(limit) { @steps - old @steps <= limit }
@@ -369,7 +367,7 @@ pub fn Search.collect(
 // Whether every path within any depth limit has been tried or pruned.
 pub fn Search.is_exhausted(self) -> Bool {
   claim if result and @has_missed_nothing() {
-    every path: List<Choice> { not @problem.could_follow(@latest, path) }
+    every path: List<Choice> { not @problem.could_follow(@mark(), path) }
   }
 
   // Pruning may hide every state that the limit would have cut off.
@@ -384,7 +382,7 @@ pub fn Search.is_exhausted(self) -> Bool {
 pub fn Search.current_total(self) -> Int {
   claim if @has_missed_nothing() {
     every path: List<Choice> {
-      if @problem.could_follow(@latest, path) { @problem.total_of(path) >= result }
+      if @problem.could_follow(@mark(), path) { @problem.total_of(path) >= result }
     }
   }
 
@@ -398,16 +396,16 @@ pub fn Search.score_to_beat(self) -> read Score? {
   spec best = if @latest is some(solution) { goal.score_of(solution.state) } else { none }
   claim identical(
     result,
-    if goal.set_score() is some(score) and goal.is_better(score, best) {
+    if @scoreboard.set_score is some(score) and goal.is_better(score, best) {
       some(score)
     } else if @latest is not none {
       best
     } else {
-      goal.starting_score()
+      @scoreboard.starting_score
     },
   )
 
-  @problem.goal.score_to_beat(@best_score)
+  @scoreboard.score_to_beat()
 }
 
 // Has the search carry on from where it is, and give only solutions that beat this score.
@@ -422,13 +420,11 @@ pub fn Search.set_score_to_beat(edit self, take score: Score) {
   }
 
   // Nothing else changes, and none of the caller's functions is called.
-  claim identical(self, Search { ..old self, problem: @problem, best_score: @best_score })
-  claim identical(@problem.without_set_score(), (old @problem).without_set_score())
+  claim identical(self, Search { ..old self, scoreboard: @scoreboard })
   claim Tree.options never called and Goal.passes never called
   claim Goal.score_of never called and Goal.bound_of never called
 
-  @problem.goal.set(score, is_under_way: @steps > 0)
-  @problem.goal.drop_if_beaten(edit @best_score)
+  @scoreboard.offer_set_score(score, is_under_way: @steps > 0)
 }
 
 // The depths where the advice has failed, with the most departures first. Ties go to the depth that
@@ -450,9 +446,9 @@ pub fn Search.checkpoint(self) -> Checkpoint {
     name: @problem.name,
     max_depth: @problem.max_depth,
     has_cut_off: @has_cut_off,
-    has_starting_score: @problem.goal.starting_score() is not none,
+    has_starting_score: @scoreboard.starting_score is not none,
     pruned: @pruned,
-    needs_set_score: @problem.goal.needs_set_score(@best_score),
+    needs_set_score: @scoreboard.needs_set_score(),
   }
 }
 
@@ -470,7 +466,7 @@ pub fn Search.restore(edit self, take checkpoint: Checkpoint) fails Mismatch {
   claim if succeeds {
     // It only comes to need a set score if this search has one.
     needs_set_score = old checkpoint.needs_set_score
-      or (@problem.goal.set_score() is not none and @checkpoint().needs_set_score)
+      or (@scoreboard.set_score is not none and @checkpoint().needs_set_score)
     identical(@checkpoint(), Checkpoint {
       ..old checkpoint,
       goal: @problem.goal.kind(),
@@ -481,8 +477,9 @@ pub fn Search.restore(edit self, take checkpoint: Checkpoint) fails Mismatch {
   }
 
   spec lacks_bound = old checkpoint.pruned > 0 and not (old @problem).goal.has_bound()
-  claim succeeds == (@problem.fits(old checkpoint) and not lacks_bound)
-  claim (fails :bound) == (@problem.fits(old checkpoint) and lacks_bound)
+  claim succeeds == ((old self).fits(old checkpoint, old @scoreboard.set_score) and not lacks_bound)
+  claim (fails :bound)
+    == ((old self).fits(old checkpoint, old @scoreboard.set_score) and lacks_bound)
   claim Goal.bound_of never called
 
   spec has_same_name = old checkpoint.name == old @problem.name
@@ -508,11 +505,9 @@ pub fn Search.restore_with_score(edit self, take checkpoint: Checkpoint, take sa
 
   // No score from before is left to hide a solution, even after a rewind.
   spec set_score = if old checkpoint.needs_set_score { old saved_score } else { none }
-  claim if succeeds {
-    identical(@problem, (old @problem).with_set_score(set_score))
-  }
+  claim if succeeds { identical(@scoreboard.set_score, set_score) }
 
-  spec fits = (old @problem).fits_with_score(old checkpoint, old saved_score)
+  spec fits = (old self).fits_with_score(old checkpoint, old saved_score)
   spec lacks_bound = old checkpoint.pruned > 0 and not (old @problem).goal.has_bound()
   claim succeeds == (fits and not lacks_bound)
   claim (fails :bound) == (fits and lacks_bound)
@@ -522,7 +517,7 @@ pub fn Search.restore_with_score(edit self, take checkpoint: Checkpoint, take sa
   claim (fails :name) == not has_same_name
   claim (fails :max_depth) == (has_same_name and old checkpoint.max_depth != @problem.max_depth)
 
-  if saved_score is some(score) and judge.is_nan(score) {
+  if saved_score is some(score) and is_nan(score) {
     panic("the saved score is NaN, which no search has as its score to beat")
   }
 
@@ -552,34 +547,33 @@ fn Search.go_to(edit self, take checkpoint: Checkpoint, take score: ScoreSource<
   if max_depth != @problem.max_depth { fail :max_depth }
   if walk.weights != @walk.weights { fail :weights }
   if goal is some(kind) and kind != @problem.goal.kind() { fail :goal }
-  if has_starting_score != (@problem.goal.starting_score() is not none) { fail :goal }
+  if has_starting_score != (@scoreboard.starting_score is not none) { fail :goal }
   if steps > max_restored_steps { fail :steps }
   levels = @problem.tree.replay(walk.path) else fail :options
 
-  var best_score: Score? = none, latest: Solution<State>? = none
+  var latest_score: Score? = none, latest: Solution<State>? = none
   if latest_path is some(path) {
     total = Int(paths.total_departure(path, walk.weights))
     latest_levels = @problem.tree.replay(path) else fail :options
     solution = solution_at(@problem.tree, latest_levels, path, total)
     if not @problem.tree.options(solution.state).is_empty() { fail :options }
-    if not @problem.goal.readmit(solution.state, edit best_score) { fail :goal }
+    if not @problem.goal.readmit(solution.state, edit latest_score) { fail :goal }
     latest = solution
   }
 
   score_fits = match score {
-    :as_set => @problem.goal.can_resume(best_score, needs_set_score, is_under_way: steps > 0)
-    :saved(saved_score) => @problem.goal.could_have_saved(saved_score, best_score, needs_set_score)
+    :as_set => @scoreboard.can_resume(latest_score, needs_set_score, is_under_way: steps > 0)
+    :saved(saved_score) => @scoreboard.could_have_saved(saved_score, latest_score, needs_set_score)
   }
 
   if not score_fits { fail :goal }
   if pruned > 0 and not @problem.goal.has_bound() { fail :bound }
 
   if take score is :saved(saved_score) {
-    @problem.goal.replace_set_score(if needs_set_score { saved_score } else { none })
+    @scoreboard.replace_set_score(if needs_set_score { saved_score } else { none })
   }
 
-  @problem.goal.drop_if_beaten(edit best_score)
-  @best_score = best_score
+  @scoreboard.replace_latest_score(latest_score)
   @walk = walk
   @levels = levels
   @steps = steps
@@ -598,9 +592,9 @@ fn Search.must_pause(self, steps_taken: Int, max_steps: Size?, max_total: Int?) 
 fn Search.step(edit self) -> Solution<State>? {
   require not @walk.is_exhausted
   claim if result is some(solution) {
-    (old self).may_return(solution) and identical(@latest, result)
+    (old self).may_return(solution) and identical(@mark(), @problem.mark_of(solution))
   } else {
-    identical(@latest, old @latest)
+    identical(@mark(), (old self).mark())
   }
 
   claim if result is some(solution) { solution.total == old @walk.allowance }
@@ -612,7 +606,7 @@ fn Search.step(edit self) -> Solution<State>? {
 
   claim counts(@tally, old @tally, if result is some(solution) { [solution] } else { [] })
   claim if (old self).has_missed_nothing() and result is some(solution) {
-    @problem.is_next(old @latest, solution)
+    @problem.is_next((old self).mark(), solution)
   }
 
   // The bound is asked once if there's a score to beat, and a pruned state is asked nothing else.
@@ -620,18 +614,19 @@ fn Search.step(edit self) -> Solution<State>? {
     == Int(@problem.goal.has_bound() and (old self).score_to_beat() is not none)
   claim if @pruned > old @pruned { Tree.options never called and Goal.admit never called }
 
+  spec mark = @mark()
   state = @problem.tree.state_after(@levels, @walk.path)
 
   // To the walk, a state that's pruned or cut off is a dead end, which causes no later round.
   var found: Solution<State>? = none, option_count: Size = 0
 
   // Testing for a bound here, and not just in `prunes`, keeps a search that has none fast.
-  if @problem.goal.has_bound() and @problem.goal.prunes(state, @best_score) {
+  if @problem.goal.has_bound() and @problem.goal.prunes(state, @scoreboard) {
     @pruned += 1
   } else {
     options = @problem.tree.options(state)
     if options.is_empty() {
-      if @walk.is_first_visit() and @problem.goal.admit(state, edit @best_score) {
+      if @walk.is_first_visit() and @problem.goal.admit(state, edit @scoreboard) {
         found = solution_at(@problem.tree, @levels, @walk.path, @walk.spent)
       }
     } else if @problem.max_depth == @walk.path.size {
@@ -655,9 +650,9 @@ fn Search.step(edit self) -> Solution<State>? {
   @steps += 1
   proof {
     if @pruned > old @pruned {
-      @problem.pruning_misses_nothing(@latest, old @walk, @walk)
+      @problem.pruning_misses_nothing(mark, old @walk, @walk)
     } else {
-      @problem.step_misses_nothing(old @latest, found, old @walk, @walk)
+      @problem.step_misses_nothing(mark, found, old @walk, @walk)
       @problem.step_notes_cut(old @has_cut_off, @pruned, old @walk, @walk)
     }
   }

@@ -3,7 +3,7 @@
 
 import bytes
 import json
-import ./departures { Checkpoint, Search, Solution, counts, in_order, last_of }
+import ./departures { Checkpoint, Search, Solution, counts, in_order }
 import ./search/judge { Goal }
 import ./search/order { earlier_path_differs, take_same_options }
 import ./search/path { Choice, Weight, total_of }
@@ -18,25 +18,27 @@ pub fn resumed<State: Owned + Copy, Score: Ordered + Owned + Copy>(
   spare: Search<State, Score>,
 ) -> Search<State, Score> {
   // A score that's set on `spare` stays set, so its next checkpoint may come to need it.
-  claim if succeeds and not spare.problem().has_set_score() {
+  claim if succeeds and not spare.has_set_score() {
     identical(result.checkpoint(), search.checkpoint())
   }
 
-  // If they have the same problem, that gives exactly the same search. It's only refused after more
-  // steps than one can take.
-  claim if identical(spare.problem(), search.problem()) {
+  // If they have the same problem and scores, that gives exactly the same search. It's only refused
+  // after more steps than one can take.
+  claim if is_spare_for(spare, search) {
     if search.steps <= 1 << 55 { succeeds and identical(result, search) } else { fails :steps }
   }
 
   // The caller only has to get the start, the functions and any starting or set score right, since
   // those can't be saved. Any other difference is refused.
-  claim if succeeds and spare.problem().has_same_start_and_functions(search.problem()) {
+  claim if succeeds
+      and spare.problem().has_same_start_and_functions(search.problem())
+      and spare.is_given_scores_like(search) {
     identical(result, search)
   }
 
   // A bound can always be added, and can be dropped until it has pruned. A true one loses nothing.
-  spec only_bound_differs =
-    identical(spare.problem().without_bound(), search.problem().without_bound())
+  spec only_bound_differs = spare.is_given_scores_like(search)
+    and identical(spare.problem().without_bound(), search.problem().without_bound())
   claim if only_bound_differs and search.steps <= 1 << 55 {
     if search.pruned == 0 or spare.problem().has_bound() { succeeds } else { fails :bound }
   }
@@ -70,10 +72,10 @@ pub fn gather<State: Owned + Copy, Score: Ordered + Owned + Copy>(
   claim if succeeds { in_order(result) }
 
   // They carry on from the solutions before them.
-  spec is_resumable = identical(spare.problem(), (old search).problem())
+  spec is_resumable = is_spare_for(spare, old search)
   claim if succeeds and is_resumable {
-    identical(search.problem(), spare.problem())
-      and identical(search.latest, last_of(old search.latest, result))
+    is_spare_for(spare, search)
+      and identical(search.mark(), search.problem().mark_after((old search).mark(), result))
       and if old search.latest is some(latest) {
         every solution in result { latest.comes_before(solution) }
       }
@@ -100,11 +102,11 @@ pub fn gather<State: Owned + Copy, Score: Ordered + Owned + Copy>(
   for call in calls {
     invariant in_order(found)
     invariant if is_resumable {
-      identical(search.problem(), spare.problem()) and (old search).leads_to(search, found)
+      is_spare_for(spare, search) and (old search).leads_to(search, found)
     }
 
     invariant if is_resumable {
-      identical(search.latest, last_of(old search.latest, found))
+      identical(search.mark(), search.problem().mark_after((old search).mark(), found))
         and if old search.latest is some(latest) {
           every solution in found { latest.comes_before(solution) }
         }
@@ -152,15 +154,23 @@ pub fn gather<State: Owned + Copy, Score: Ordered + Owned + Copy>(
   found
 }
 
+// `spare` has the same problem, starting score and set score, though it may be anywhere.
+spec fn is_spare_for<State: Owned + Copy, Score: Ordered + Owned>(
+  spare: Search<State, Score>,
+  search: Search<State, Score>,
+) -> Bool {
+  identical(spare.problem(), search.problem()) and spare.is_given_scores_like(search)
+}
+
 spec fn has_given<State: Owned + Copy, Score: Ordered + Owned>(
   search: Search<State, Score>,
   before: Search<State, Score>,
   solutions: [Solution<State>],
 ) -> Bool {
-  identical(search.problem(), before.problem())
-    and search.problem().are_next(before.latest, solutions)
+  is_spare_for(before, search)
+    and search.problem().are_next(before.mark(), solutions)
     and search.has_missed_nothing()
-    and identical(search.latest, last_of(before.latest, solutions))
+    and identical(search.mark(), search.problem().mark_after(before.mark(), solutions))
 }
 
 // A generic function is only proved for the types that it's given, and floats compare unlike Ints.
@@ -169,7 +179,7 @@ pub fn gather_by_float(
   spare: Search<Text, F64>,
   calls: [Call],
 ) -> List<Solution<Text>> {
-  proved require search.has_missed_nothing() and identical(spare.problem(), search.problem())
+  proved require search.has_missed_nothing() and is_spare_for(spare, search)
   claim if succeeds { has_given(search, old search, result) }
 
   gather(edit search, spare, calls)
@@ -182,7 +192,7 @@ pub fn gather_twice(
   calls: [Call],
   other_calls: [Call],
 ) -> ProofOnly<Bool> {
-  proved require identical(spare.problem(), search.problem())
+  proved require is_spare_for(spare, search)
   claim if succeeds { result }
 
   var one = copy search, other = copy search
@@ -208,7 +218,7 @@ pub fn gather_with_and_without_limit(
   calls: [Call],
   other_calls: [Call],
 ) -> ProofOnly<Bool> {
-  proved require limited.is_new()
+  proved require limited.is_new() and limited.is_given_scores_like(unlimited)
   proved require unlimited.is_new()
     and identical(unlimited.problem(), limited.problem().without_limit())
   claim if succeeds { result }
@@ -240,16 +250,17 @@ pub fn gather_with_and_without_bound(
 ) -> ProofOnly<Bool> {
   proved require bounded.is_new() and bounded.problem().is_bound_true()
   proved require plain.is_new() and identical(plain.problem(), bounded.problem().without_bound())
+  proved require plain.is_given_scores_like(bounded)
   claim if succeeds { result }
 
   var one = copy bounded, other = copy plain
   ours = gather(edit one, bounded, calls)
   theirs = gather(edit other, plain, other_calls)
   proof bounded.problem().bound_changes_no_next()
-  proof plain.problem().has_one_sequence(none, ours, theirs)
+  proof plain.problem().has_one_sequence(plain.mark(), ours, theirs)
   proof bounded.keeps_up(one, ours, plain, other, theirs)
-  prove if ours.size < theirs.size { one.problem().is_next(one.latest, theirs[ours.size]) }
-  prove if theirs.size < ours.size { other.problem().is_next(other.latest, ours[theirs.size]) }
+  prove if ours.size < theirs.size { one.problem().is_next(one.mark(), theirs[ours.size]) }
+  prove if theirs.size < ours.size { other.problem().is_next(other.mark(), ours[theirs.size]) }
 
   // The bounded one's next solution can't be one that the other has given in no more steps.
   prove if ours.size < theirs.size - 1 { theirs[ours.size].comes_before(theirs[theirs.size - 1]) }
@@ -269,15 +280,16 @@ pub fn gather_with_and_without_bound(
 // solution.
 pub fn first_solution(edit search: Search<Int>) -> Solution<Int>? {
   proved require search.is_new() and search.problem().is_bound_true()
+  spec start = (old search).mark()
   claim every greedy: List<Choice> {
-    if greedy.all(choice => choice.rank == 0) and search.problem().could_follow(none, greedy) {
+    if greedy.all(choice => choice.rank == 0) and search.problem().could_follow(start, greedy) {
       result is some(first) and first.path == greedy
     }
   }
 
   first = search.next()
   prove every greedy: List<Choice> {
-    if greedy.all(choice => choice.rank == 0) and search.problem().could_follow(none, greedy) {
+    if greedy.all(choice => choice.rank == 0) and search.problem().could_follow(start, greedy) {
       first is some(solution) and solution.path == greedy
     }
   } by {
@@ -311,8 +323,9 @@ pub fn all_that_pass(
   }
 
   var search = departures.satisfy(start, options_of, is_solution, weights, max_depth: max_depth)
+  spec mark = search.mark()
   found = search.collect(max_total: max_total)
-  proof search.problem().leaves_out_none(found)
+  proof search.problem().leaves_out_none(mark, found)
   found
 }
 
@@ -352,15 +365,15 @@ pub fn lowest(
     start,
     options_of,
     score_of,
-    weights,
-    "",
-    max_depth,
-    starting_score,
-    bound_of,
+    weights: weights,
+    max_depth: max_depth,
+    starting_score: starting_score,
+    bound_of: bound_of,
   )
   prove if is_true { search.problem().is_bound_true() }
+  spec mark = search.mark()
   found = search.collect()
-  proof if is_true { search.problem().leaves_out_no_better(none, found) }
+  proof if is_true { search.problem().leaves_out_no_better(mark, found) }
   search
 }
 
@@ -399,15 +412,15 @@ pub fn highest(
     start,
     options_of,
     score_of,
-    weights,
-    "",
-    max_depth,
-    starting_score,
-    bound_of,
+    weights: weights,
+    max_depth: max_depth,
+    starting_score: starting_score,
+    bound_of: bound_of,
   )
   prove if is_true { search.problem().is_bound_true() }
+  spec mark = search.mark()
   found = search.collect()
-  proof if is_true { search.problem().leaves_out_no_better(none, found) }
+  proof if is_true { search.problem().leaves_out_no_better(mark, found) }
   search
 }
 
@@ -425,11 +438,7 @@ pub fn gather_after_setting(
   search.set_score_to_beat(score)
   var found = List<Solution<Int>>()
   for change in changes {
-    invariant search.problem().is_held_to(score)
-    invariant identical(
-      search.problem().without_set_score(),
-      (old search).problem().without_set_score(),
-    )
+    invariant search.is_held_to(score) and search.is_asked_like(old search)
     invariant every solution in found {
       (old search).problem().scores_better(solution.state, score)
     }
@@ -473,14 +482,14 @@ pub fn gather_in_stages(
   for at in 0..stages.size + 1 {
     invariant search.problem().is_by_score()
     invariant in_order(found) and counts(search.tally, [], found)
-    invariant identical(search.latest, last_of(none, found))
+    invariant identical(search.latest, found.last())
     invariant if is_true {
-      search.has_missed_nothing() and search.problem().has_none_better_before(search.latest)
+      search.has_missed_nothing() and search.problem().has_none_better_before(search.mark())
     }
 
     spare = copy search
     more = gather(edit search, spare, if at < stages.size { stages[at].calls } else { last_calls })
-    proof if is_true { search.problem().leaves_out_no_better(spare.latest, more) }
+    proof if is_true { search.problem().leaves_out_no_better(spare.mark(), more) }
     found.append(more)
     if at < stages.size { search.set_score_to_beat(stages[at].score) }
   }
@@ -497,7 +506,7 @@ pub fn gather_with_and_without_resuming(
   calls: [Call],
   other_calls: [Call],
 ) -> ProofOnly<Bool> {
-  proved require spare.is_new() and identical(spare.problem(), search.problem().without_set_score())
+  proved require spare.is_new() and spare.is_asked_like(search) and not spare.has_set_score()
   claim if succeeds { result }
 
   // Only a caller who forgets to set the score again is refused, short of the limit on steps.
@@ -540,10 +549,7 @@ pub fn gather_alike(
 // Carries a search on in a copy of `spare`, by way of a checkpoint and its saved score. `spare` may
 // be anywhere in the same problem, and either may have been set any scores.
 pub fn resumed_with_score(search: Search<Int>, spare: Search<Int>) -> Search<Int> {
-  proved require identical(
-    spare.problem().without_set_score(),
-    search.problem().without_set_score(),
-  )
+  proved require spare.is_asked_like(search)
 
   // So by `gather_alike`, it changes no solution and no count.
   claim if search.steps <= 1 << 55 { succeeds and result.stands_with(search) } else { fails :steps }
@@ -551,8 +557,8 @@ pub fn resumed_with_score(search: Search<Int>, spare: Search<Int>) -> Search<Int
   // Nor does it leave a solution or a better path behind, or make the search wrong about its cuts.
   claim if succeeds and search.has_missed_nothing() { result.has_missed_nothing() }
   claim if succeeds and search.is_right_about_cuts() { result.is_right_about_cuts() }
-  claim if succeeds and search.problem().has_none_better_before(search.latest) {
-    result.problem().has_none_better_before(result.latest)
+  claim if succeeds and search.problem().has_none_better_before(search.mark()) {
+    result.problem().has_none_better_before(result.mark())
   }
 
   var restored = copy spare

@@ -20,46 +20,46 @@ proof fn Problem.paths_share_tree(self, path: [Choice]) {
 // A step returns the state that it visits if that could follow, and keeps every other one ahead.
 proof fn Problem.step_misses_nothing(
   self,
-  latest: Solution<State>?,
+  mark: Mark<State, Score>,
   found: Solution<State>?,
   before: Walk,
   after: Walk,
 ) {
   require before.weights == @weights, @is_within_limit(before.path)
   require after.skips_nothing_from(before, @open_option_count(before.path))
-  require if latest is some(last) {
+  require if mark.latest is some(last) {
     order.comes_before(last.total, last.path, before.allowance, before.path)
   }
 
   require (found is not none)
     == (@tree.options_at(before.path).is_empty()
       and before.spent == before.allowance
-      and @goal.accepts(@tree.state_at(before.path), @best_score(latest)))
+      and @goal.accepts(@tree.state_at(before.path), mark.to_beat))
   require if found is some(solution) {
     solution.path == before.path and is_true_to(solution, @tree, @weights)
   }
 
-  claim if @is_all_ahead(latest, before) {
+  claim if @is_all_ahead(mark, before) {
     if found is some(solution) {
-      @is_next(latest, solution) and @is_all_ahead(found, after)
+      @is_next(mark, solution) and @is_all_ahead(@mark_of(solution), after)
     } else {
-      @is_all_ahead(latest, after)
+      @is_all_ahead(mark, after)
     }
   }
 
-  if not @is_all_ahead(latest, before) { return }
+  if not @is_all_ahead(mark, before) { return }
   @paths_share_tree(before.path)
 }
 
 // A true bound prunes no path that could follow.
-proof fn Problem.pruning_misses_nothing(self, latest: Solution<State>?, before: Walk, after: Walk) {
+proof fn Problem.pruning_misses_nothing(self, mark: Mark<State, Score>, before: Walk, after: Walk) {
   require after.skips_nothing_from(before, 0)
-  require @goal.rules_out(@tree.state_at(before.path), @best_score(latest))
-  claim if @is_bound_true() and @is_all_ahead(latest, before) { @is_all_ahead(latest, after) }
+  require @goal.rules_out(@tree.state_at(before.path), mark.to_beat)
+  claim if @is_bound_true() and @is_all_ahead(mark, before) { @is_all_ahead(mark, after) }
 
   if not @is_bound_true() { return }
   prove every path: List<Choice> {
-    if @could_follow(latest, path) { not order.agree_to(before.path, path, before.path.size) }
+    if @could_follow(mark, path) { not order.agree_to(before.path, path, before.path.size) }
   } by {
     if order.agree_to(before.path, path, before.path.size) {
       prove path[..before.path.size] == before.path
@@ -78,9 +78,9 @@ proof fn Problem.step_notes_cut(self, had_cut_off: Bool, pruned: Int, before: Wa
 
 // Which solution is next doesn't depend on the bound.
 pub proof fn Problem.bound_changes_no_next(self) {
-  claim every latest: Solution<State>? {
+  claim every mark: Mark<State, Score> {
     every solution: Solution<State> {
-      @is_next(latest, solution) == @without_bound().is_next(latest, solution)
+      @is_next(mark, solution) == @without_bound().is_next(mark, solution)
     }
   }
 }
@@ -88,17 +88,17 @@ pub proof fn Problem.bound_changes_no_next(self) {
 // A problem has only one sequence of solutions.
 pub proof fn Problem.has_one_sequence(
   self,
-  latest: Solution<State>?,
+  mark: Mark<State, Score>,
   a: [Solution<State>],
   b: [Solution<State>],
 ) {
-  require @are_next(latest, a), @are_next(latest, b)
+  require @are_next(mark, a), @are_next(mark, b)
   decreases a.size
   claim every at in 0..min(a.size, b.size) { identical(a[at], b[at]) }
 
   if a.is_empty() { return }
   last = a.size - 1
-  @has_one_sequence(latest, a[..last], b)
+  @has_one_sequence(mark, a[..last], b)
 }
 
 // No other finished path comes before the greedy one.
@@ -119,30 +119,28 @@ pub proof fn Problem.greedy_leads(self, greedy: [Choice], other: [Choice]) {
 }
 
 // A path that passes the test is one of the solutions so far, or is still to come.
-pub proof fn Problem.leaves_out_none(self, solutions: [Solution<State>]) {
-  require @are_next(none, solutions), @goal is :satisfy(_)
+pub proof fn Problem.leaves_out_none(self, mark: Mark<State, Score>, solutions: [Solution<State>]) {
+  require @are_next(mark, solutions), @goal is :satisfy(_)
   decreases solutions.size
   claim every path: List<Choice> {
-    if @could_follow(none, path) {
-      @could_follow(last_of(none, solutions), path)
+    if @could_follow(mark, path) {
+      @could_follow(@mark_after(mark, solutions), path)
         or any solution in solutions { solution.path == path }
     }
   }
 
-  if not solutions.is_empty() { @leaves_out_none(solutions[..solutions.size - 1]) }
+  if not solutions.is_empty() { @leaves_out_none(mark, solutions[..solutions.size - 1]) }
 }
 
 // A path that scores better than the last solution so far is still to come.
 pub proof fn Problem.leaves_out_no_better(
   self,
-  latest: Solution<State>?,
+  mark: Mark<State, Score>,
   solutions: [Solution<State>],
 ) {
-  require @are_next(latest, solutions), @is_by_score(), @has_none_better_before(latest)
+  require @are_next(mark, solutions), @is_by_score(), @has_none_better_before(mark)
   decreases solutions.size
-  claim @has_none_better_before(last_of(latest, solutions))
+  claim @has_none_better_before(@mark_after(mark, solutions))
 
-  if not solutions.is_empty() {
-    @leaves_out_no_better(latest, solutions[..solutions.size - 1])
-  }
+  if not solutions.is_empty() { @leaves_out_no_better(mark, solutions[..solutions.size - 1]) }
 }

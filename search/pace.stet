@@ -157,7 +157,7 @@ pub proof fn Search.keeps_up(
   require one.has_missed_nothing()
   claim if one.steps >= other.steps and other.latest is some(latest) {
     every path: List<Choice> {
-      if one.problem.could_follow(one.latest, path) {
+      if one.problem.could_follow(one.mark(), path) {
         path != latest.path
           and not order.comes_before(one.problem.total_of(path), path, latest.total, latest.path)
       }

@@ -6,7 +6,7 @@ part of departures
 // How far a search has got, and the paths of the solutions that it has given since some point.
 spec data Run<Score> {
   walk: Walk,
-  best: Score?,
+  to_beat: Score?,
   steps: Int,
   pruned: Int,
   has_cut_off: Bool,
@@ -16,7 +16,7 @@ spec data Run<Score> {
 spec fn Search.as_run(self, found: [List<Choice>]) -> Run<Score> {
   Run {
     walk: @walk,
-    best: @best_score,
+    to_beat: @scoreboard.score_to_beat(),
     steps: @steps,
     pruned: @pruned,
     has_cut_off: @has_cut_off,
@@ -31,13 +31,15 @@ spec fn Run.move_on(self, option_count: Int) -> Run<Score>? {
 spec fn Problem.after_step(self, run: Run<Score>) -> Run<Score>? {
   path = run.walk.path
   (state, option_count) = (@tree.state_at(path), @tree.options_at(path).size)
-  if @goal.rules_out(state, run.best) { return Run { ..run, pruned: run.pruned + 1 }.move_on(0) }
+  if @goal.rules_out(state, run.to_beat) { return Run { ..run, pruned: run.pruned + 1 }.move_on(0) }
   if option_count > 0 and @max_depth == path.size {
     return Run { ..run, has_cut_off: true }.move_on(0)
   }
 
-  if option_count == 0 and run.walk.spent == run.walk.allowance and @goal.accepts(state, run.best) {
-    return Run { ..run, best: @goal.score_of(state), found: run.found + [path] }.move_on(0)
+  if option_count == 0
+      and run.walk.spent == run.walk.allowance
+      and @goal.accepts(state, run.to_beat) {
+    return Run { ..run, to_beat: @goal.score_of(state), found: run.found + [path] }.move_on(0)
   }
 
   run.move_on(option_count)
@@ -120,6 +122,7 @@ pub proof fn Search.runs_agree(
 // Until it cuts off a state, a search takes the steps that it would with no limit.
 pub proof fn Search.uncut_is_unlimited(self, unlimited: Search<State, Score>, steps: Int) {
   require @is_new(), unlimited.is_new(), identical(unlimited.problem, @problem.without_limit())
+  require unlimited.is_given_scores_like(self)
   decreases steps
   claim if @run_to(steps) is some(run) and not run.has_cut_off {
     identical(unlimited.run_to(steps), some(run))
@@ -130,9 +133,8 @@ pub proof fn Search.uncut_is_unlimited(self, unlimited: Search<State, Score>, st
 
 // The searches are in the same place, and the same in all but how they came by their score to beat.
 pub spec fn Search.stands_with(self, other: Search<State, Score>) -> Bool {
-  identical(@problem.without_set_score(), other.problem.without_set_score())
+  @is_asked_like(other)
     and identical(@as_run([]), other.as_run([]))
-    and identical(@score_to_beat(), other.score_to_beat())
     and identical(@latest, other.latest)
     and @tally == other.tally
 }
@@ -142,7 +144,6 @@ pub proof fn Search.runs_alike(self, other: Search<State, Score>, steps: Int) {
   require @stands_with(other)
   decreases steps
   claim identical(@run_to(steps), other.run_to(steps))
-  claim if @run_to(steps) is some(run) and run.best is none { @best_score is none }
 
   if steps > @steps { @runs_alike(other, steps - 1) }
 }

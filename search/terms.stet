@@ -45,14 +45,54 @@ pub spec fn Problem.improves_on(self, path: [Choice], score: Score?) -> Bool {
     and @goal.is_better(own, score)
 }
 
-pub spec fn Problem.has_set_score(self) -> Bool { @goal.set_score() is not none }
+pub spec fn Search.has_set_score(self) -> Bool { @scoreboard.set_score is not none }
 
-spec fn Problem.with_set_score(self, score: Score?) -> Problem<State, Score> {
-  Problem { ..self, goal: @goal.with_set_score(score) }
+// The searches have the same problem and starting score.
+pub spec fn Search.is_asked_like(self, other: Search<State, Score>) -> Bool {
+  identical(@problem, other.problem) and @starts_like(other)
 }
 
-pub spec fn Problem.without_set_score(self) -> Problem<State, Score> {
-  Problem { ..self, goal: @goal.without_set_score() }
+pub spec fn Search.starts_like(self, other: Search<State, Score>) -> Bool {
+  identical(@scoreboard.starting_score, other.scoreboard.starting_score)
+}
+
+// They have the same starting score, and the same set score.
+pub spec fn Search.is_given_scores_like(self, other: Search<State, Score>) -> Bool {
+  @starts_like(other) and identical(@scoreboard.set_score, other.scoreboard.set_score)
+}
+
+// The scoreboard is for this goal, and has the latest solution's score. That solution passed the
+// test or beat the starting score, unless a set score has taken its place.
+spec fn Problem.agrees_with(self, scoreboard: Scoreboard<Score>, latest: Solution<State>?) -> Bool {
+  scoreboard.kind == @goal.kind()
+    and (@is_by_score() or (scoreboard.starting_score is none and scoreboard.set_score is none))
+    and if latest is some(solution) {
+      to_beat = if scoreboard.set_score is none { scoreboard.starting_score } else { none }
+      @goal.accepts(solution.state, to_beat)
+        and identical(scoreboard.latest_score, @goal.score_of(solution.state))
+    } else {
+      scoreboard.latest_score is none
+    }
+}
+
+// What the next solution has to come after, and what it has to beat.
+pub spec data Mark<State, Score> { latest: Solution<State>?, to_beat: Score? }
+
+pub spec fn Search.mark(self) -> Mark<State, Score> {
+  Mark { latest: @latest, to_beat: @scoreboard.score_to_beat() }
+}
+
+// A solution is the mark for the next one.
+pub spec fn Problem.mark_of(self, solution: Solution<State>) -> Mark<State, Score> {
+  Mark { latest: solution, to_beat: @goal.score_of(solution.state) }
+}
+
+pub spec fn Problem.mark_after(
+  self,
+  mark: Mark<State, Score>,
+  solutions: [Solution<State>],
+) -> Mark<State, Score> {
+  if solutions.is_empty() { mark } else { @mark_of(solutions[solutions.size - 1]) }
 }
 
 // There's no bound, or no finished state scores better than the bound of any state on its path.
@@ -67,25 +107,15 @@ pub spec fn Problem.is_bound_true(self) -> Bool {
   }
 }
 
-// The path is a finished one within the depth limit that comes after `latest`, and passes the test
+// The path is a finished one within the depth limit that comes after the mark, and passes the test
 // or beats the score to beat.
-pub spec fn Problem.could_follow(self, latest: Solution<State>?, path: [Choice]) -> Bool {
+pub spec fn Problem.could_follow(self, mark: Mark<State, Score>, path: [Choice]) -> Bool {
   @tree.is_finished(path)
     and @is_within_limit(path)
-    and @goal.accepts(@tree.state_at(path), @best_score(latest))
-    and if latest is some(solution) {
+    and @goal.accepts(@tree.state_at(path), mark.to_beat)
+    and if mark.latest is some(solution) {
       order.comes_before(solution.total, solution.path, @total_of(path), path)
     }
-}
-
-// The latest solution's score, unless a score that was set beats it.
-spec fn Problem.best_score(self, latest: Solution<State>?) -> Score? {
-  score = @goal.score_of((try latest).state)
-  if @goal.set_score() is some(set_score) and @goal.is_better(set_score, score) {
-    none
-  } else {
-    score
-  }
 }
 
 // The state has a score, and it's strictly better than this one.
@@ -94,74 +124,65 @@ pub spec fn Problem.scores_better(self, state: State, score: Score) -> Bool {
 }
 
 // The caller has asked for nothing but solutions that beat this score, even after a rewind.
-pub spec fn Problem.is_held_to(self, score: Score) -> Bool {
-  (@goal.set_score() else @goal.starting_score()) is some(asked)
-    and not @goal.is_better(score, asked)
+pub spec fn Search.is_held_to(self, score: Score) -> Bool {
+  (@scoreboard.set_score else @scoreboard.starting_score) is some(asked)
+    and not @problem.goal.is_better(score, asked)
 }
 
-// Every finished path within the depth limit that beats the score to beat comes after `latest`.
-pub spec fn Problem.has_none_better_before(self, latest: Solution<State>?) -> Bool {
+// Every finished path within the depth limit that beats the score to beat comes after the mark.
+pub spec fn Problem.has_none_better_before(self, mark: Mark<State, Score>) -> Bool {
   every path: List<Choice> {
     if @tree.is_finished(path)
         and @is_within_limit(path)
-        and @goal.accepts(@tree.state_at(path), @best_score(latest)) {
-      @could_follow(latest, path)
+        and @goal.accepts(@tree.state_at(path), mark.to_beat) {
+      @could_follow(mark, path)
     }
   }
 }
 
-// Of all the paths that could follow `latest`, this solution's is the first.
-pub spec fn Problem.is_next(self, latest: Solution<State>?, solution: Solution<State>) -> Bool {
+// Of all the paths that could follow the mark, this solution's is the first.
+pub spec fn Problem.is_next(self, mark: Mark<State, Score>, solution: Solution<State>) -> Bool {
   opaque
   is_true_to(solution, @tree, @weights)
-    and @could_follow(latest, solution.path)
+    and @could_follow(mark, solution.path)
     and every path: List<Choice> {
-      if @could_follow(latest, path) {
+      if @could_follow(mark, path) {
         path == solution.path
           or order.comes_before(solution.total, solution.path, @total_of(path), path)
       }
     }
 }
 
-// These are the solutions that come after `latest`, with none left out between them.
-pub spec fn Problem.are_next(self, latest: Solution<State>?, solutions: [Solution<State>]) -> Bool {
+// These are the solutions that come after the mark, with none left out between them.
+pub spec fn Problem.are_next(self, mark: Mark<State, Score>, solutions: [Solution<State>]) -> Bool {
   every at, solution in solutions {
-    @is_next(if at == 0 { latest } else { some(solutions[at - 1]) }, solution)
+    @is_next(if at == 0 { mark } else { @mark_of(solutions[at - 1]) }, solution)
   }
 }
 
 // Each of these passes the test, or beats the one before it.
 pub spec fn Problem.accepts_in_turn(
   self,
-  latest: Solution<State>?,
+  mark: Mark<State, Score>,
   solutions: [Solution<State>],
 ) -> Bool {
   every at, solution in solutions {
-    @goal.accepts(
-      solution.state,
-      @best_score(if at == 0 { latest } else { some(solutions[at - 1]) }),
-    )
+    before = if at == 0 { mark } else { @mark_of(solutions[at - 1]) }
+    @goal.accepts(solution.state, before.to_beat)
   }
-}
-
-pub spec fn last_of<State>(
-  latest: Solution<State>?,
-  solutions: [Solution<State>],
-) -> Solution<State>? {
-  if solutions.is_empty() { latest } else { some(solutions[solutions.size - 1]) }
 }
 
 // The search has gone by no solution without returning it, and has no bound that could lose one.
 // That's true of a new search with a true bound or none, and every call keeps it so, unless it
 // restores a checkpoint that was edited or is from another problem.
 pub spec fn Search.has_missed_nothing(self) -> Bool {
-  @problem.is_bound_true() and @problem.is_all_ahead(@latest, @walk)
+  @problem.is_bound_true() and @problem.is_all_ahead(@mark(), @walk)
 }
 
-spec fn Problem.is_all_ahead(self, latest: Solution<State>?, walk: Walk) -> Bool {
+spec fn Problem.is_all_ahead(self, mark: Mark<State, Score>, walk: Walk) -> Bool {
   opaque
   every path: List<Choice> {
-    if @could_follow(latest, path) { walk.has_ahead(path) }
+    if @could_follow(mark, path) { walk.has_ahead(path) }
   }
 }
 
@@ -180,7 +201,7 @@ spec fn Problem.cuts_agree(self, has_cut_off: Bool, pruned: Int, walk: Walk) -> 
   }
 }
 
-// The problems agree on all that a checkpoint can't hold, which includes a starting or set score.
+// The problems agree on all of theirs that a checkpoint can't hold.
 pub spec fn Problem.has_same_start_and_functions(self, other: Problem<State, Score>) -> Bool {
   identical(@tree, other.tree) and match (@goal, other.goal) {
     (:satisfy(ours), :satisfy(theirs)) => identical(ours, theirs)
@@ -190,45 +211,69 @@ pub spec fn Problem.has_same_start_and_functions(self, other: Problem<State, Sco
   }
 }
 
-// What `restore` asks of a checkpoint, apart from a bound if it has pruned.
-spec fn Problem.fits(self, checkpoint: Checkpoint) -> Bool {
-  checkpoint.name == @name
-    and checkpoint.max_depth == @max_depth
-    and checkpoint.walk.weights == @weights
-    and (if checkpoint.goal is some(kind) { kind == @goal.kind() })
-    and checkpoint.has_starting_score == (@goal.starting_score() is not none)
+// What `restore` asks of a checkpoint if this score is set, apart from a bound if it has pruned.
+spec fn Search.fits(self, checkpoint: Checkpoint, set_score: Score?) -> Bool {
+  checkpoint.name == @problem.name
+    and checkpoint.max_depth == @problem.max_depth
+    and checkpoint.walk.weights == @problem.weights
+    and (if checkpoint.goal is some(kind) { kind == @problem.goal.kind() })
+    and checkpoint.has_starting_score == (@scoreboard.starting_score is not none)
     and checkpoint.steps <= max_restored_steps
-    and @tree.has_path(checkpoint.walk.path)
+    and @problem.tree.has_path(checkpoint.walk.path)
     and if checkpoint.latest_path is some(path) {
-      @tree.is_finished(path)
-        and @is_within_limit(path)
-        and @goal.fits_latest(@tree.state_at(path), checkpoint.needs_set_score)
+      @problem.tree.is_finished(path)
+        and @problem.is_within_limit(path)
+        and @fits_latest(@problem.tree.state_at(path), checkpoint.needs_set_score, set_score)
     } else {
-      @goal.fits_no_latest(checkpoint.needs_set_score, checkpoint.steps)
+      @fits_no_latest(checkpoint, set_score)
     }
 }
 
-// And what `restore_with_score` asks, whatever score is set already.
-spec fn Problem.fits_with_score(self, checkpoint: Checkpoint, saved_score: Score?) -> Bool {
+// What it asks of a checkpoint's latest solution.
+spec fn Search.fits_latest(self, state: State, needs_set_score: Bool, set_score: Score?) -> Bool {
+  (goal, starting_score) = (@problem.goal, @scoreboard.starting_score)
+  if not needs_set_score { return goal.accepts(state, starting_score) }
+  set_score is some(asked)
+    and goal.score_of(state) is some(score)
+    and (goal.is_better(asked, score) or not goal.is_better(score, starting_score))
+}
+
+// And what it asks if there's none.
+spec fn Search.fits_no_latest(self, checkpoint: Checkpoint, set_score: Score?) -> Bool {
+  if checkpoint.needs_set_score { return set_score is not none }
+  if checkpoint.steps > 0
+      and set_score is some(asked)
+      and @scoreboard.starting_score is some(first) {
+    not @problem.goal.is_better(first, asked)
+  }
+}
+
+// What `restore_with_score` asks, whatever score is set already.
+spec fn Search.fits_with_score(self, checkpoint: Checkpoint, saved_score: Score?) -> Bool {
   latest_score = if checkpoint.latest_path is some(path) {
-    @goal.score_of(@tree.state_at(path))
+    @problem.goal.score_of(@problem.tree.state_at(path))
   } else {
     none
   }
 
   if checkpoint.needs_set_score {
     saved_score is some(score)
-      and @with_set_score(score).fits(checkpoint)
-      and if latest_score is some(latest) { not @goal.is_better(latest, score) }
+      and @problem.is_by_score()
+      and @fits(checkpoint, score)
+      and if latest_score is some(latest) { not @problem.goal.is_better(latest, score) }
   } else {
-    @without_set_score().fits(checkpoint)
-      and saved_score == (latest_score else @goal.starting_score())
+    @fits(checkpoint, none) and saved_score == (latest_score else @scoreboard.starting_score)
   }
 }
 
 // The search is at the start of this problem.
-spec fn Search.begins(self, problem: Problem<State, Score>) -> Bool {
-  identical(@problem, problem) and @is_new() and @is_right_about_cuts() and not @has_cut_off
+spec fn Search.begins(self, problem: Problem<State, Score>, starting_score: Score?) -> Bool {
+  identical(@problem, problem)
+    and identical(@scoreboard.starting_score, starting_score)
+    and not @has_set_score()
+    and @is_new()
+    and @is_right_about_cuts()
+    and not @has_cut_off
 }
 
 pub spec fn Search.is_new(self) -> Bool {
@@ -243,7 +288,7 @@ pub spec fn Search.is_new(self) -> Bool {
 pub spec fn Search.may_return(self, solution: Solution<State>) -> Bool {
   is_true_to(solution, @problem.tree, @problem.weights)
     and @problem.is_within_limit(solution.path)
-    and @problem.goal.accepts(solution.state, @problem.best_score(@latest))
+    and @problem.goal.accepts(solution.state, @scoreboard.score_to_beat())
     and if @latest is some(latest) { latest.comes_before(solution) }
 }
 

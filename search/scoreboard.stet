@@ -1,0 +1,109 @@
+// Keeps the score to beat, and the three scores that it comes from.
+
+import ./goal_kind { GoalKind, is_nan }
+
+pub type Scoreboard<Score: Ordered + Owned> {
+  pub readonly kind: GoalKind,
+  pub readonly starting_score: Score?,
+  // What the caller has set, in place of the starting score. It's kept after a solution beats it,
+  // in case the search is rewound.
+  pub readonly set_score: Score? = none,
+  // The latest solution's score, even if the set score beats it.
+  pub readonly latest_score: Score? = none,
+  // Comparing those two whenever one changes saves doing it at every step.
+  is_set_score_ahead: Bool = false,
+}
+  claim @is_set_score_ahead == (@set_score is some(score) and @kind.beats(score, @latest_score))
+
+pub fn Scoreboard.new(kind: GoalKind, take starting_score: Score?) -> Scoreboard<Score> {
+  if starting_score is some(score) and is_nan(score) {
+    panic("the starting score is NaN: pass none for a search that has none")
+  }
+
+  Scoreboard { kind, starting_score }
+}
+
+// The better of the latest score and the set one, or with neither, the starting score.
+pub fn Scoreboard.score_to_beat(self) -> read Score? {
+  if not @is_set_score_ahead and @latest_score is some(score) { score } else { @asked_score() }
+}
+
+// Takes a finished state's score as the latest, if it beats the score to beat.
+pub fn Scoreboard.offer(edit self, take score: Score) -> Bool {
+  if not @kind.beats(score, @score_to_beat()) { return false }
+  @replace_latest_score(score)
+  true
+}
+
+// A search that's under way can't go back for the paths that beat a worse score, so it keeps the
+// better one.
+pub fn Scoreboard.offer_set_score(edit self, take score: Score, is_under_way: Bool) {
+  if @kind == :satisfy { panic("a search by test has no score to beat") }
+  if is_nan(score) { panic("the score to beat can't be set to NaN") }
+  if is_under_way and not @kind.beats(score, @asked_score()) { return }
+  @replace_set_score(score)
+}
+
+// What the caller has asked solutions to beat, whatever has been found since.
+fn Scoreboard.asked_score(self) -> read Score? { @set_score else try @starting_score }
+
+pub fn Scoreboard.replace_set_score(edit self, take score: Score?) {
+  @is_set_score_ahead = score is some(set_score) and @kind.beats(set_score, @latest_score)
+  @set_score = score
+}
+
+pub fn Scoreboard.replace_latest_score(edit self, take score: Score?) {
+  @is_set_score_ahead = @set_score is some(set_score) and @kind.beats(set_score, score)
+  @latest_score = score
+}
+
+// Whether the search can't be resumed without the score that was set: no solution has reached that
+// score, or the latest solution was only one because it replaced the starting score.
+pub fn Scoreboard.needs_set_score(self) -> Bool { @would_need(@set_score, @latest_score) }
+
+fn Scoreboard.would_need(self, set_score: Score?, latest_score: Score?) -> Bool {
+  score = set_score else return false
+  @kind.beats(score, latest_score) or not @beats_starting_score(latest_score)
+}
+
+fn Scoreboard.beats_starting_score(self, latest_score: Score?) -> Bool {
+  if latest_score is some(score) { @kind.beats(score, @starting_score) } else { true }
+}
+
+// Whether a checkpoint's search could have had these scores, or worse ones.
+pub fn Scoreboard.can_resume(
+  self,
+  latest_score: Score?,
+  needs_set_score: Bool,
+  is_under_way: Bool,
+) -> Bool {
+  if needs_set_score { return @would_need(@set_score, latest_score) }
+  if latest_score is not none { return @beats_starting_score(latest_score) }
+
+  // The steps so far were taken with the starting score, so it's too late for a worse one.
+  starting_score = @starting_score else return true
+  set_score = @set_score else return true
+  not (is_under_way and @kind.beats(starting_score, set_score))
+}
+
+// Whether this could have been the score to beat of a checkpoint's search. Any score that's set on
+// this one has no bearing on that.
+pub fn Scoreboard.could_have_saved(
+  self,
+  saved_score: Score?,
+  latest_score: Score?,
+  needs_set_score: Bool,
+) -> Bool {
+  if not needs_set_score {
+    latest = latest_score else return saved_score == @starting_score
+    return saved_score == latest_score and @kind.beats(latest, @starting_score)
+  }
+
+  if @kind == :satisfy { return false }
+  score = saved_score else return false
+
+  // Once a solution has reached a set score, that's only needed in place of a better starting
+  // score.
+  @kind.beats(score, latest_score)
+    or (saved_score == latest_score and not @kind.beats(score, @starting_score))
+}
