@@ -6,7 +6,7 @@
 
 pub module
 
-part search/terms, search/lemmas, search/runs, search/pace
+part search/restoring, search/terms, search/lemmas, search/runs, search/pace
 
 import bytes { Bytes }
 import json { Json }
@@ -84,7 +84,8 @@ pub type Search<State: Owned + Copy, Score: Ordered + Owned = Int> {
   claim @walk.weights == @problem.weights
   claim @problem.tree.has_levels(@levels, @walk.path)
   claim if @latest is some(solution) { is_true_to(solution, @problem.tree, @problem.weights) }
-  claim @problem.agrees_with(@scoreboard, @latest)
+  claim @problem.suits(@scoreboard)
+  claim @problem.is_latest_score(@scoreboard.latest_score, @latest, @scoreboard)
   claim progress.is_consistent(@walk, @steps, @tally, @latest?.path)
   claim if @problem.max_depth is some(limit) { progress.is_within(@walk, @latest?.path, limit) }
   claim if @problem.max_depth is none { not @has_cut_off }
@@ -93,13 +94,13 @@ pub type Search<State: Owned + Copy, Score: Ordered + Owned = Int> {
     @problem.goal.has_bound() and @scoreboard.score_to_beat() is not none
   }
   claim every method { @is_asked_like(old self) }
-  claim every method except [set_score_to_beat, restore_with_score, go_to] {
+  claim every method except [set_score_to_beat, restore_with_score] {
     identical(@scoreboard.set_score, old @scoreboard.set_score)
   }
-  claim every method except [restore, restore_with_score, go_to] {
+  claim every method except [restore, restore_with_score, install] {
     if (old self).has_missed_nothing() { @has_missed_nothing() }
   }
-  claim every method except [restore, restore_with_score, go_to] {
+  claim every method except [restore, restore_with_score, install] {
     if (old self).is_right_about_cuts() { @is_right_about_cuts() }
   }
 
@@ -117,7 +118,8 @@ pub type Checkpoint {
   has_cut_off: Bool = false,
   has_starting_score: Bool = false,
   pruned: Size = 0,
-  // A score that was set can't be saved, so the search that restores this has to have it too.
+  // The search depends on a score that was set, which isn't saved here. `restore_with_score` takes
+  // the saved score as that one, and `restore` refuses unless one has been set already.
   needs_set_score: Bool = false,
 }
   // These are tested as a checkpoint is read, and proved of each one that a search makes.
@@ -135,10 +137,6 @@ pub Checkpoint is Json {
 }
 
 pub Checkpoint is Bytes
-
-// Half of what the step counter holds, so a restored search has as many again before it overflows.
-// At 10 ns a step, they'd take 11 years.
-const max_restored_steps = 1 << 55
 
 // Why a checkpoint can't be from a search like this one.
 pub type Mismatch = weights | options | goal | steps | name | max_depth | bound
@@ -476,17 +474,20 @@ pub fn Search.restore(edit self, take checkpoint: Checkpoint) fails Mismatch {
     identical(self, old self)
   }
 
-  spec lacks_bound = old checkpoint.pruned > 0 and not (old @problem).goal.has_bound()
-  claim succeeds == ((old self).fits(old checkpoint, old @scoreboard.set_score) and not lacks_bound)
-  claim (fails :bound)
-    == ((old self).fits(old checkpoint, old @scoreboard.set_score) and lacks_bound)
+  spec fits = (old self).fits(old checkpoint, old @scoreboard.set_score)
+  claim succeeds == (fits and @problem.has_bound_for(old checkpoint))
+  claim if fails mismatch { @problem.is_right_refusal(mismatch, old checkpoint, fits) }
   claim Goal.bound_of never called
 
-  spec has_same_name = old checkpoint.name == old @problem.name
-  claim (fails :name) == not has_same_name
-  claim (fails :max_depth) == (has_same_name and old checkpoint.max_depth != @problem.max_depth)
+  @check_settings(checkpoint)
+  replay = @problem.replay(checkpoint)
+  (needs_set_score, is_under_way) = (checkpoint.needs_set_score, checkpoint.steps > 0)
+  if not @scoreboard.allows_restore(replay.latest_score, needs_set_score, is_under_way) {
+    fail :goal
+  }
 
-  @go_to(checkpoint, :as_set)
+  @problem.check_bound(checkpoint)
+  @install(checkpoint, replay)
 }
 
 // Like `restore`, but with the checkpoint's saved score, which is what `score_to_beat()` gave when
@@ -508,79 +509,28 @@ pub fn Search.restore_with_score(edit self, take checkpoint: Checkpoint, take sa
   claim if succeeds { identical(@scoreboard.set_score, set_score) }
 
   spec fits = (old self).fits_with_score(old checkpoint, old saved_score)
-  spec lacks_bound = old checkpoint.pruned > 0 and not (old @problem).goal.has_bound()
-  claim succeeds == (fits and not lacks_bound)
-  claim (fails :bound) == (fits and lacks_bound)
+  claim succeeds == (fits and @problem.has_bound_for(old checkpoint))
+  claim if fails mismatch { @problem.is_right_refusal(mismatch, old checkpoint, fits) }
   claim Goal.bound_of never called
-
-  spec has_same_name = old checkpoint.name == old @problem.name
-  claim (fails :name) == not has_same_name
-  claim (fails :max_depth) == (has_same_name and old checkpoint.max_depth != @problem.max_depth)
 
   if saved_score is some(score) and is_nan(score) {
     panic("the saved score is NaN, which no search has as its score to beat")
   }
 
-  @go_to(checkpoint, :saved(saved_score))
-}
-
-// A restored search either keeps any score that's set on it, or goes by the one that was saved.
-type ScoreSource<Score> = as_set | saved(Score?)
-
-fn Search.go_to(edit self, take checkpoint: Checkpoint, take score: ScoreSource<Score>)
-    fails Mismatch {
-  Checkpoint {
-    walk,
-    steps,
-    tally,
-    latest_path,
-    goal,
-    name,
-    max_depth,
-    has_cut_off,
-    has_starting_score,
-    pruned,
-    needs_set_score,
-  } = take checkpoint
-
-  if name != @problem.name { fail :name }
-  if max_depth != @problem.max_depth { fail :max_depth }
-  if walk.weights != @walk.weights { fail :weights }
-  if goal is some(kind) and kind != @problem.goal.kind() { fail :goal }
-  if has_starting_score != (@scoreboard.starting_score is not none) { fail :goal }
-  if steps > max_restored_steps { fail :steps }
-  levels = @problem.tree.replay(walk.path) else fail :options
-
-  var latest_score: Score? = none, latest: Solution<State>? = none
-  if latest_path is some(path) {
-    total = Int(paths.total_departure(path, walk.weights))
-    latest_levels = @problem.tree.replay(path) else fail :options
-    solution = solution_at(@problem.tree, latest_levels, path, total)
-    if not @problem.tree.options(solution.state).is_empty() { fail :options }
-    if not @problem.goal.readmit(solution.state, edit latest_score) { fail :goal }
-    latest = solution
+  @check_settings(checkpoint)
+  replay = @problem.replay(checkpoint)
+  needs_set_score = checkpoint.needs_set_score
+  if not @scoreboard.allows_restore_with_score(replay.latest_score, needs_set_score, saved_score) {
+    fail :goal
   }
 
-  score_fits = match score {
-    :as_set => @scoreboard.can_resume(latest_score, needs_set_score, is_under_way: steps > 0)
-    :saved(saved_score) => @scoreboard.could_have_saved(saved_score, latest_score, needs_set_score)
-  }
+  @problem.check_bound(checkpoint)
 
-  if not score_fits { fail :goal }
-  if pruned > 0 and not @problem.goal.has_bound() { fail :bound }
-
-  if take score is :saved(saved_score) {
-    @scoreboard.replace_set_score(if needs_set_score { saved_score } else { none })
-  }
-
-  @scoreboard.replace_latest_score(latest_score)
-  @walk = walk
-  @levels = levels
-  @steps = steps
-  @pruned = pruned
-  @tally = tally
-  @latest = latest
-  @has_cut_off = has_cut_off
+  // A search can never lack a set score that it needs, so one goes in before the move, or comes out
+  // after it.
+  if needs_set_score { @scoreboard.replace_set_score(saved_score) }
+  @install(checkpoint, replay)
+  if not needs_set_score { @scoreboard.replace_set_score(none) }
 }
 
 fn Search.must_pause(self, steps_taken: Int, max_steps: Size?, max_total: Int?) -> Bool {

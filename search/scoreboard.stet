@@ -70,8 +70,10 @@ fn Scoreboard.beats_starting_score(self, latest_score: Score?) -> Bool {
   if latest_score is some(score) { @kind.beats(score, @starting_score) } else { true }
 }
 
-// Whether a checkpoint's search could have had these scores, or worse ones.
-pub fn Scoreboard.can_resume(
+// The next two take a checkpoint's latest score, and whether it says that it needs a set score.
+
+// Whether the checkpoint's search could have had the scores that are here, or worse ones.
+pub fn Scoreboard.allows_restore(
   self,
   latest_score: Score?,
   needs_set_score: Bool,
@@ -81,29 +83,33 @@ pub fn Scoreboard.can_resume(
   if latest_score is not none { return @beats_starting_score(latest_score) }
 
   // The steps so far were taken with the starting score, so it's too late for a worse one.
-  starting_score = @starting_score else return true
-  set_score = @set_score else return true
-  not (is_under_way and @kind.beats(starting_score, set_score))
+  not (is_under_way and @is_set_score_worse_than_starting())
 }
 
-// Whether this could have been the score to beat of a checkpoint's search. Any score that's set on
-// this one has no bearing on that.
-pub fn Scoreboard.could_have_saved(
+// Whether the saved score could have been that search's score to beat, whatever is set here.
+pub fn Scoreboard.allows_restore_with_score(
   self,
-  saved_score: Score?,
   latest_score: Score?,
   needs_set_score: Bool,
+  saved_score: Score?,
 ) -> Bool {
-  if not needs_set_score {
-    latest = latest_score else return saved_score == @starting_score
-    return saved_score == latest_score and @kind.beats(latest, @starting_score)
+  if needs_set_score {
+    return @would_need(saved_score, latest_score) and @would_be_to_beat(saved_score, latest_score)
   }
 
-  if @kind == :satisfy { return false }
-  score = saved_score else return false
+  if latest_score is not none {
+    return @beats_starting_score(latest_score) and saved_score == latest_score
+  }
 
-  // Once a solution has reached a set score, that's only needed in place of a better starting
-  // score.
-  @kind.beats(score, latest_score)
-    or (saved_score == latest_score and not @kind.beats(score, @starting_score))
+  saved_score == @starting_score
+}
+
+fn Scoreboard.is_set_score_worse_than_starting(self) -> Bool {
+  @set_score is some(set_score) and @starting_score is some(score) and @kind.beats(score, set_score)
+}
+
+// Whether this would be the score to beat if it were set. A search by test can't be set one.
+fn Scoreboard.would_be_to_beat(self, set_score: Score?, latest_score: Score?) -> Bool {
+  score = set_score else return false
+  @kind != :satisfy and (@kind.beats(score, latest_score) or set_score == latest_score)
 }

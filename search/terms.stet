@@ -61,18 +61,23 @@ pub spec fn Search.is_given_scores_like(self, other: Search<State, Score>) -> Bo
   @starts_like(other) and identical(@scoreboard.set_score, other.scoreboard.set_score)
 }
 
-// The scoreboard is for this goal, and has the latest solution's score. That solution passed the
-// test or beat the starting score, unless a set score has taken its place.
-spec fn Problem.agrees_with(self, scoreboard: Scoreboard<Score>, latest: Solution<State>?) -> Bool {
+// The scoreboard is for this goal, and has no scores if that's a test.
+spec fn Problem.suits(self, scoreboard: Scoreboard<Score>) -> Bool {
   scoreboard.kind == @goal.kind()
     and (@is_by_score() or (scoreboard.starting_score is none and scoreboard.set_score is none))
-    and if latest is some(solution) {
-      to_beat = if scoreboard.set_score is none { scoreboard.starting_score } else { none }
-      @goal.accepts(solution.state, to_beat)
-        and identical(scoreboard.latest_score, @goal.score_of(solution.state))
-    } else {
-      scoreboard.latest_score is none
-    }
+}
+
+// The score is this solution's, if there is one. That passed the test or beat the starting score,
+// unless a set score has taken its place.
+spec fn Problem.is_latest_score(
+  self,
+  score: Score?,
+  latest: Solution<State>?,
+  scoreboard: Scoreboard<Score>,
+) -> Bool {
+  solution = latest else return score is none
+  to_beat = if scoreboard.set_score is none { scoreboard.starting_score } else { none }
+  @goal.accepts(solution.state, to_beat) and identical(score, @goal.score_of(solution.state))
 }
 
 // What the next solution has to come after, and what it has to beat.
@@ -264,6 +269,24 @@ spec fn Search.fits_with_score(self, checkpoint: Checkpoint, saved_score: Score?
   } else {
     @fits(checkpoint, none) and saved_score == (latest_score else @scoreboard.starting_score)
   }
+}
+
+spec fn Problem.has_bound_for(self, checkpoint: Checkpoint) -> Bool {
+  checkpoint.pruned == 0 or @goal.has_bound()
+}
+
+// Both calls report another name first, then another depth limit, and a missing bound only if the
+// checkpoint fits in every other way.
+spec fn Problem.is_right_refusal(
+  self,
+  mismatch: Mismatch,
+  checkpoint: Checkpoint,
+  fits: Bool,
+) -> Bool {
+  has_same_name = checkpoint.name == @name
+  (mismatch == :name) == (not has_same_name)
+    and (mismatch == :max_depth) == (has_same_name and checkpoint.max_depth != @max_depth)
+    and (mismatch == :bound) == (fits and not @has_bound_for(checkpoint))
 }
 
 // The search is at the start of this problem.
