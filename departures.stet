@@ -87,12 +87,11 @@ pub type Search<State: Owned + Copy, Score: Ordered + Owned = Int> {
   claim @problem.suits(@scoreboard)
   claim @problem.is_latest_score(@scoreboard.latest_score, @latest, @scoreboard)
   claim progress.is_consistent(@walk, @steps, @tally, @latest?.path)
-  claim if @problem.max_depth is some(limit) { progress.is_within(@walk, @latest?.path, limit) }
-  claim if @problem.max_depth is none { not @has_cut_off }
-  claim @pruned <= @steps
-  claim if @pruned > 0 {
-    @problem.goal.has_bound() and @scoreboard.score_to_beat() is not none
-  }
+  claim progress.is_within(@walk, @latest?.path, @problem.max_depth)
+  claim progress.only_cuts_at_a_limit(@has_cut_off, @problem.max_depth)
+  claim progress.only_prunes_visits(@pruned, @steps)
+  claim progress.only_prunes_against_a_score(@pruned, @scoreboard.score_to_beat() is not none)
+  claim if @pruned > 0 { @problem.goal.has_bound() }
   claim every method { @is_asked_like(old self) }
   claim every method except [set_score_to_beat, restore_with_score] {
     identical(@scoreboard.set_score, old @scoreboard.set_score)
@@ -124,12 +123,13 @@ pub type Checkpoint {
 }
   // These are tested as a checkpoint is read, and proved of each one that a search makes.
   claim progress.parts_agree(@walk, @steps, @tally, @latest_path)
-  claim if @max_depth is some(limit) { progress.is_within(@walk, @latest_path, limit) }
-  claim if @max_depth is none { not @has_cut_off }
-  claim @pruned <= @steps
-  claim if @pruned > 0 {
-    @has_starting_score or @needs_set_score or @latest_path is not none
-  }
+  claim progress.is_within(@walk, @latest_path, @max_depth)
+  claim progress.only_cuts_at_a_limit(@has_cut_off, @max_depth)
+  claim progress.only_prunes_visits(@pruned, @steps)
+  claim progress.only_prunes_against_a_score(
+    @pruned,
+    @has_starting_score or @needs_set_score or @latest_path is not none,
+  )
 
 pub Checkpoint is Json {
   is_saved = true

@@ -38,6 +38,19 @@ pub fn parts_agree(
   walk.fits_visit(path) and tallies.fits_latest(tally, path, walk.weights)
 }
 
-pub fn is_within(walk: Walk, latest_path: List<Choice>?, max_depth: Size) -> Bool {
-  walk.path.size <= max_depth and (latest_path?.size else 0) <= max_depth
+// These four are kept apart because a reader's error names the fields of the claim that was broken.
+
+pub fn is_within(walk: Walk, latest_path: List<Choice>?, max_depth: Size?) -> Bool {
+  limit = max_depth else return true
+  walk.path.size <= limit and (latest_path?.size else 0) <= limit
+}
+
+pub fn only_cuts_at_a_limit(has_cut_off: Bool, max_depth: Size?) -> Bool {
+  not has_cut_off or max_depth is not none
+}
+
+pub fn only_prunes_visits(pruned: Size, steps: Size) -> Bool { pruned <= steps }
+
+pub fn only_prunes_against_a_score(pruned: Size, has_score_to_beat: Bool) -> Bool {
+  pruned == 0 or has_score_to_beat
 }
