@@ -85,7 +85,7 @@ pub type Search<State: Owned + Copy, Score: Ordered + Owned = Int> {
   claim @problem.tree.has_levels(@levels, @walk.path)
   claim if @latest is some(solution) { is_true_to(solution, @problem.tree, @problem.weights) }
   claim @problem.suits(@scoreboard)
-  claim @problem.is_latest_score(@scoreboard.latest_score, @latest, @scoreboard)
+  claim @problem.is_latest_score(@scoreboard.latest_score(), @latest, @scoreboard)
   claim progress.is_consistent(@walk, @steps, @tally, @latest?.path)
   claim progress.is_within(@walk, @latest?.path, @problem.max_depth)
   claim progress.only_cuts_at_a_limit(@has_cut_off, @problem.max_depth)
@@ -605,6 +605,11 @@ fn Search.step(edit self) -> Solution<State>? {
       @problem.step_misses_nothing(mark, found, old @walk, @walk)
       @problem.step_notes_cut(old @has_cut_off, @pruned, old @walk, @walk)
     }
+
+    // These two steps keep the proof quick.
+    next_mark = if found is some(solution) { @problem.mark_of(solution) } else { mark }
+    prove if (old self).has_missed_nothing() { @problem.is_all_ahead(next_mark, @walk) }
+    prove identical(@mark(), next_mark)
   }
 
   found

@@ -34,7 +34,7 @@ pub fn Goal.admit<State, Score: Ordered + Owned>(
   proved require scoreboard.kind == @kind()
   claim result == @accepts(state, (old scoreboard).score_to_beat())
   claim if result and self is not :satisfy(_) {
-    identical(scoreboard.latest_score, @score_of(state))
+    identical(scoreboard.latest_score(), @score_of(state))
       and identical(scoreboard.score_to_beat(), @score_of(state))
   } else {
     identical(scoreboard, old scoreboard)

@@ -8,12 +8,21 @@ pub type Scoreboard<Score: Ordered + Owned> {
   // What the caller has set, in place of the starting score. It's kept after a solution beats it,
   // in case the search is rewound.
   pub readonly set_score: Score? = none,
-  // The latest solution's score, even if the set score beats it.
-  pub readonly latest_score: Score? = none,
-  // Comparing those two whenever one changes saves doing it at every step.
-  is_set_score_ahead: Bool = false,
+  latest: Latest<Score> = :no_score,
 }
-  claim @is_set_score_ahead == (@set_score is some(score) and @kind.beats(score, @latest_score))
+  claim match @latest {
+    :no_score => true
+    :leading(score) => not is_beaten(@kind, score, @set_score)
+    :beaten(score) => is_beaten(@kind, score, @set_score)
+  }
+
+// The latest solution's score, and whether the set score beats it. Comparing the two whenever one
+// changes saves doing it at every step.
+type Latest<Score> = no_score | leading(Score) | beaten(Score)
+
+fn is_beaten<Score: Ordered>(kind: GoalKind, latest: Score, set_score: Score?) -> Bool {
+  set_score is some(score) and kind.beats(score, latest)
+}
 
 pub fn Scoreboard.new(kind: GoalKind, take starting_score: Score?) -> Scoreboard<Score> {
   if starting_score is some(score) and is_nan(score) {
@@ -25,8 +34,18 @@ pub fn Scoreboard.new(kind: GoalKind, take starting_score: Score?) -> Scoreboard
 
 // The better of the latest score and the set one, or with neither, the starting score.
 pub fn Scoreboard.score_to_beat(self) -> read Score? {
-  if not @is_set_score_ahead and @latest_score is some(score) { score } else { @asked_score() }
+  if @latest is :leading(score) { score } else { @asked_score() }
 }
+
+pub fn Scoreboard.latest_score(self) -> read Score? {
+  match @latest {
+    :no_score => none
+    :leading(score) | :beaten(score) => score
+  }
+}
+
+// What the caller has asked solutions to beat, whatever has been found since.
+fn Scoreboard.asked_score(self) -> read Score? { @set_score else try @starting_score }
 
 // Takes a finished state's score as the latest, if it beats the score to beat.
 pub fn Scoreboard.offer(edit self, take score: Score) -> Bool {
@@ -44,29 +63,34 @@ pub fn Scoreboard.offer_set_score(edit self, take score: Score, is_under_way: Bo
   @replace_set_score(score)
 }
 
-// What the caller has asked solutions to beat, whatever has been found since.
-fn Scoreboard.asked_score(self) -> read Score? { @set_score else try @starting_score }
-
 pub fn Scoreboard.replace_set_score(edit self, take score: Score?) {
-  @is_set_score_ahead = score is some(set_score) and @kind.beats(set_score, @latest_score)
+  latest_score: Score? = match replace(edit @latest, :no_score) {
+    :no_score => none
+    :leading(latest) | :beaten(latest) => latest
+  }
+
   @set_score = score
+  @replace_latest_score(latest_score)
 }
 
 pub fn Scoreboard.replace_latest_score(edit self, take score: Score?) {
-  @is_set_score_ahead = @set_score is some(set_score) and @kind.beats(set_score, score)
-  @latest_score = score
+  @latest = match take score {
+    none => :no_score
+    some(latest) if is_beaten(@kind, latest, @set_score) => :beaten(latest)
+    some(latest) => :leading(latest)
+  }
 }
 
 // Whether the search can't be resumed without the score that was set: no solution has reached that
 // score, or the latest solution was only one because it replaced the starting score.
-pub fn Scoreboard.needs_set_score(self) -> Bool { @would_need(@set_score, @latest_score) }
+pub fn Scoreboard.needs_set_score(self) -> Bool { @would_need(@set_score, @latest_score()) }
 
-fn Scoreboard.would_need(self, set_score: Score?, latest_score: Score?) -> Bool {
+fn Scoreboard.would_need(self, set_score: Score?, latest_score: read Score?) -> Bool {
   score = set_score else return false
   @kind.beats(score, latest_score) or not @beats_starting_score(latest_score)
 }
 
-fn Scoreboard.beats_starting_score(self, latest_score: Score?) -> Bool {
+fn Scoreboard.beats_starting_score(self, latest_score: read Score?) -> Bool {
   if latest_score is some(score) { @kind.beats(score, @starting_score) } else { true }
 }
 
