@@ -10,7 +10,23 @@ import ./search/path { Choice, Weight, total_of }
 import ./search/tree { Tree }
 
 pub data Limits { max_steps: Size?, max_total: Int? }
-pub type Call = next | advance(Limits) | collect(Limits) | resume
+pub type Call = next | advance(Limits) | collect(Limits)
+
+// Makes one call, and returns the solutions that it gives.
+fn make_call<State: Owned + Copy, Score: Ordered + Owned>(
+  edit search: Search<State, Score>,
+  call: Call,
+) -> List<Solution<State>> {
+  match call {
+    :next => if search.next() is some(solution) { [solution] } else { [] }
+    :advance(Limits { max_steps, max_total }) => {
+      if search.advance(max_steps, max_total) is :found(solution) { [solution] } else { [] }
+    }
+    :collect(Limits { max_steps, max_total }) => search.collect(max_steps, max_total)
+  }
+}
+
+pub type CallOrResume = call(Call) | resume
 
 // Carries a search on in a copy of `spare`, by way of a checkpoint.
 pub fn resumed<State: Owned + Copy, Score: Ordered + Owned + Copy>(
@@ -56,7 +72,7 @@ pub fn resumed<State: Owned + Copy, Score: Ordered + Owned + Copy>(
 pub fn gather<State: Owned + Copy, Score: Ordered + Owned + Copy>(
   edit search: Search<State, Score>,
   spare: Search<State, Score>,
-  calls: [Call],
+  calls: [CallOrResume],
 ) -> List<Solution<State>> {
   // A solution never has less total departure than an earlier one, and never takes the same
   // options.
@@ -125,12 +141,7 @@ pub fn gather<State: Owned + Copy, Score: Ordered + Owned + Copy>(
 
     spec (before, early) = (search, found)
     match call {
-      :next => if search.next() is some(solution) { found.push(solution) }
-      :advance(Limits { max_steps, max_total }) => {
-        if search.advance(max_steps, max_total) is :found(solution) { found.push(solution) }
-      }
-      :collect(Limits { max_steps, max_total }) =>
-        found.append(search.collect(max_steps, max_total))
+      :call(plain) => found.append(make_call(edit search, plain))
       :resume => {
         carried_on = resumed(search, spare)
         search = carried_on
@@ -177,7 +188,7 @@ spec fn has_given<State: Owned + Copy, Score: Ordered + Owned>(
 pub fn gather_by_float(
   edit search: Search<Text, F64>,
   spare: Search<Text, F64>,
-  calls: [Call],
+  calls: [CallOrResume],
 ) -> List<Solution<Text>> {
   proved require search.has_missed_nothing() and is_spare_for(spare, search)
   claim if succeeds { has_given(search, old search, result) }
@@ -185,38 +196,13 @@ pub fn gather_by_float(
   gather(edit search, spare, calls)
 }
 
-// Runs two copies of a search, with any bound, through different calls, pauses and resumptions.
-pub fn gather_twice(
-  search: Search<Int>,
-  spare: Search<Int>,
-  calls: [Call],
-  other_calls: [Call],
-) -> ProofOnly<Bool> {
-  proved require is_spare_for(spare, search)
-  claim if succeeds { result }
-
-  var one = copy search, other = copy search
-  ours = gather(edit one, spare, calls)
-  theirs = gather(edit other, spare, other_calls)
-  proof search.runs_agree(one, ours, other, theirs)
-  proof search.runs_agree(other, theirs, one, ours)
-
-  // They give exactly the same solutions as far as both have got, and neither ends before the
-  // other. After as many steps they've given as many solutions, and pruned as many visits.
-  proof_only(
-    (every at in 0..min(ours.size, theirs.size) { identical(ours[at], theirs[at]) })
-      and (if one.is_exhausted() { ours.size >= theirs.size and one.steps >= other.steps })
-      and if one.steps == other.steps { one.pruned == other.pruned and ours.size == theirs.size }
-  )
-}
-
 // Runs a new search, and one that only differs in having no depth limit, through different calls,
 // pauses and resumptions.
 pub fn gather_with_and_without_limit(
   limited: Search<Int>,
   unlimited: Search<Int>,
-  calls: [Call],
-  other_calls: [Call],
+  calls: [CallOrResume],
+  other_calls: [CallOrResume],
 ) -> ProofOnly<Bool> {
   proved require limited.is_new() and limited.is_given_scores_like(unlimited)
   proved require unlimited.is_new()
@@ -245,8 +231,8 @@ pub fn gather_with_and_without_limit(
 pub fn gather_with_and_without_bound(
   bounded: Search<Int>,
   plain: Search<Int>,
-  calls: [Call],
-  other_calls: [Call],
+  calls: [CallOrResume],
+  other_calls: [CallOrResume],
 ) -> ProofOnly<Bool> {
   proved require bounded.is_new() and bounded.problem().is_bound_true()
   proved require plain.is_new() and identical(plain.problem(), bounded.problem().without_bound())
@@ -424,7 +410,7 @@ pub fn highest(
   search
 }
 
-pub type Change = next | advance(Limits) | collect(Limits) | set(Int) | restore(Checkpoint)
+pub type Change = call(Call) | set(Int) | restore(Checkpoint)
 
 // Once a score is set, every solution beats it, whatever the bound, whatever checkpoint is restored
 // alone, and whatever other score is set, unless that's before the first step.
@@ -444,12 +430,7 @@ pub fn gather_after_setting(
     }
 
     match change {
-      :next => if search.next() is some(solution) { found.push(solution) }
-      :advance(Limits { max_steps, max_total }) => {
-        if search.advance(max_steps, max_total) is :found(solution) { found.push(solution) }
-      }
-      :collect(Limits { max_steps, max_total }) =>
-        found.append(search.collect(max_steps, max_total))
+      :call(call) => found.append(make_call(edit search, call))
       :set(other) => if search.steps > 0 { search.set_score_to_beat(other) }
       :restore(checkpoint) => search.restore(checkpoint) catch _ {}
     }
@@ -459,13 +440,13 @@ pub fn gather_after_setting(
 }
 
 // Some calls, and then a score to set.
-pub data Stage { calls: List<Call>, score: Int }
+pub data Stage { calls: List<CallOrResume>, score: Int }
 
 // Gathers the solutions of a new search that's set any scores, better or worse, at any times.
 pub fn gather_in_stages(
   edit search: Search<Int>,
   stages: [Stage],
-  last_calls: [Call],
+  last_calls: [CallOrResume],
 ) -> List<Solution<Int>> {
   proved require search.is_new() and search.problem().is_by_score()
   claim if succeeds { in_order(result) and counts(search.tally, [], result) }
@@ -503,8 +484,8 @@ pub fn gather_with_and_without_resuming(
   search: Search<Int>,
   spare: Search<Int>,
   is_set_again: Bool,
-  calls: [Call],
-  other_calls: [Call],
+  calls: [CallOrResume],
+  other_calls: [CallOrResume],
 ) -> ProofOnly<Bool> {
   proved require spare.is_new() and spare.is_asked_like(search) and not spare.has_set_score()
   claim if succeeds { result }
@@ -517,23 +498,27 @@ pub fn gather_with_and_without_resuming(
   restored.restore(search.checkpoint())
 
   // If it's accepted, even without the score, it changes no solution and no count.
-  gather_alike(search, restored, calls, other_calls)
+  gather_alike(search, search, restored, restored, calls, other_calls)
 }
 
-// Runs two searches that stand in the same place through different calls.
+// Runs two searches that stand in the same place through different calls, pauses and resumptions.
+// They may have any bound, and may be two copies of one search.
 pub fn gather_alike(
   search: Search<Int>,
-  restored: Search<Int>,
-  calls: [Call],
-  other_calls: [Call],
+  spare: Search<Int>,
+  twin: Search<Int>,
+  twin_spare: Search<Int>,
+  calls: [CallOrResume],
+  other_calls: [CallOrResume],
 ) -> ProofOnly<Bool> {
-  proved require restored.stands_with(search)
+  proved require identical(twin, search) or twin.stands_with(search)
+  proved require is_spare_for(spare, search) and is_spare_for(twin_spare, twin)
   claim if succeeds { result } else { fails :steps }
 
-  var one = copy search, other = copy restored
-  ours = gather(edit one, search, calls)
-  theirs = gather(edit other, restored, other_calls)
-  proof search.runs_alike(restored, other.steps)
+  var one = copy search, other = copy twin
+  ours = gather(edit one, spare, calls)
+  theirs = gather(edit other, twin_spare, other_calls)
+  proof search.runs_alike(twin, other.steps)
   proof search.runs_agree(one, ours, other, theirs)
   proof search.runs_agree(other, theirs, one, ours)
 
