@@ -32,35 +32,78 @@ Rules 5, 8 and 9 compare searches that are set the same scores at the same place
 order. A bound gets a search to a place in fewer steps.
 
 ## Other rules
-- Depth counts every move from the start, including forced ones, so each uses up a weight.
-- Visiting a state that's cut off takes a step, and one call for its options.
-- The tally counts a forced move as neither followed nor departed.
-- A weight can't be 0, since a free departure would tie with the greedy path.
-- States are never compared, so two paths to the same state are two solutions.
+### Order and depth
+- Among solutions with the same total, the one that departs earlier comes first, and then the one
+  that takes the more trusted option. Any option but the first is one departure.
+- Two paths to the same state are two solutions.
+- A forced move uses up a weight, and the tally counts it as neither followed nor departed.
+- Ties in `trouble_spots` go to the depth that was followed less, and then to the shallower.
+- A depth limit may be 0. Visiting a state that's cut off takes a step, and one call for its
+  options.
+
+### Scores and bounds
 - A score that only ties the score to beat isn't a solution, and a bound that only ties it prunes.
-- A starting score that's NaN is a panic as the search is started, before any step.
-- Restored alone, a checkpoint that has no solution yet takes its score to beat from the search that
-  restores it.
-- If a search has been set a score worse than its starting score, `restore` refuses, with `:goal`, a
-  checkpoint that has taken steps against the starting score and has no solution yet.
-- Setting a score that's NaN is a panic even if the search has ended.
-- A saved score that's NaN is a panic even if its checkpoint would be refused.
+- A starting or set score is no solution, and adds nothing to the tally. A search that has ended
+  stays ended when I set one.
+- Before the first step, or after a rewind to there, any score that I set replaces a starting score
+  or one that I set before.
+- Each visit asks for the bound once if there's a score to beat, and otherwise not at all. A pruned
+  visit takes one step. Its options aren't asked for, it isn't scored or cut off, and the choices
+  below it cause no later round.
+
+### Panics
+- It's a panic to give a weight outside 1 to 2^32 - 1, or a `max_steps` or `max_depth` outside 0 to
+  2^56, or to set a score on a search by test. A weight of 0 would tie with the greedy path.
+- So is a score or a bound that's NaN. A starting score panics as the search is started, a set score
+  even if the search has ended, and a saved score even if its checkpoint would be refused.
+- For a state that has no float bound, return minus infinity to `minimize`, and plus infinity to
+  `maximize`, as the panic says.
+
+### Restoring
 - A checkpoint keeps the tally, the step count and the latest solution, but no call's `max_steps` or
   `max_total`.
-- A checkpoint from before the kind of search was saved is accepted by any kind that it fits.
+- A checkpoint *needs a set score* if I had set one that no solution had reached, or if its latest
+  solution was only one because I replaced the starting score. Its saved score then counts as set.
+  Any other saved score leaves the search with no set score.
+- Restored alone, a checkpoint that has no solution yet takes its score to beat from the search that
+  restores it.
 - Restoring an earlier checkpoint rewinds the search, which then gives the later solutions again,
   and forgets what it cut off or pruned later. If I restore it alone, the search keeps the best
-  score that I've set, even one that was no better than the latest solution's, and gives only the
-  solutions that beat it.
-- Keeping a checkpoint undamaged is the job of whatever stores it.
-- A saved checkpoint can't be read if:
-  - its path costs more than its round allows, or it has ended in the middle of a round;
-  - its next round is one that no departure could lead to, or would be too late for a departure from
-    its path, or from the path of a latest solution that's in this round;
-  - its latest solution is one that it hasn't reached;
-  - its path or its latest solution is deeper than its limit;
-  - it has cut off a state, but has no limit;
-  - it has pruned more visits than it has made, or has pruned one with no score to beat;
-  - its tally has rows out of order, leaves out the latest solution, counts a departure that costs
-    more than that solution, or has rows when there has been no solution;
-  - it counts too few steps for its path or its tally, or too many for the first round.
+  score that's set, even one that was no better than the latest solution's, or was a saved score.
+- A checkpoint that has pruned nothing resumes with or without a bound.
+- A checkpoint from an earlier version has no name, depth limit, starting score or pruned visits if
+  that version had none. One from before the kind of search was saved fits any kind.
+- After a wrong checkpoint is accepted, solutions are still true to their paths, in order and never
+  repeated, but `latest`, the counts and `has_cut_off` may be wrong. One that ended with no solution
+  has no paths to check, so it ends a search of that name from any start.
+
+### Refusing a checkpoint
+Both calls report the first of these that applies:
+- `:name`, if the name isn't exactly the same. No name is the same as the empty name.
+- `:max_depth`, if the depth limit differs. Having none differs from every limit.
+- `:weights`, if the weights differ.
+- `:goal`, if the kind of search differs, or only one of the two has a starting score.
+- `:steps`, if it counts more than 2^55 steps.
+- `:options`, if its path isn't in the tree, or its latest solution's isn't a finished one.
+- `:goal`, if its latest solution fails the test, has no score, or doesn't beat the starting score
+  when no set score took its place, or if the scores don't fit, as below.
+- `:bound`, if it has pruned and the search has no bound.
+
+| The checkpoint | `restore` asks | `restore_with_score` asks |
+|-|-|-|
+| Needs a set score | That one is set, and beats any latest solution's score, unless that solution doesn't beat the starting score | That the saved score isn't none, and beats any latest solution's score, or ties it if that doesn't beat the starting score |
+| Doesn't, and has a solution | Nothing more | That the saved score equals that solution's |
+| Doesn't, and has none | That no score worse than the starting score is set, if the checkpoint has taken steps | That the saved score equals the starting score, or is none if that is |
+
+### Reading a checkpoint
+A saved checkpoint can't be read if:
+- its path costs more than its round allows, or it has ended in the middle of a round;
+- its next round is one that no departure could lead to, or would be too late for a departure from
+  its path, or from the path of a latest solution that's in this round;
+- its latest solution is one that it hasn't reached;
+- its path or its latest solution is deeper than its limit;
+- it has cut off a state, but has no limit;
+- it has pruned more visits than it has made, or has pruned one with no score to beat;
+- its tally has rows out of order, leaves out the latest solution, counts a departure that costs
+  more than that solution, or has rows when there has been no solution;
+- it counts too few steps for its path or its tally, or too many for the first round.
