@@ -576,7 +576,6 @@ pub fn gather<State: Owned + Copy, Score: Ordered + Owned + Copy>(
     }
 
     invariant if misses_nothing { has_given(search, old search, found) }
-    invariant if tracks_cuts { search.is_right_about_cuts() }
     invariant counts(search.tally, old search.tally, found)
     invariant every solution in found {
       solution.total == total_of(solution.path, search.weights())

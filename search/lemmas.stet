@@ -63,6 +63,8 @@ proof fn Problem.pruning_misses_nothing(self, mark: Mark<State, Score>, before: 
   } by {
     if order.agree_to(before.path, path, before.path.size) {
       prove path[..before.path.size] == before.path
+
+      // The pruned state is on this path, so its bound covers the path's score.
       prove @goal.bounds(@tree.state_at(path[..before.path.size]), @tree.state_at(path))
     }
   }
